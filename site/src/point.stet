@@ -3,8 +3,13 @@
 // A grain is the smallest distance that there is.
 pub const grains_per_cm = 256
 
+// 650 m is far more than any cave, and little enough that measuring a distance can't overflow.
+const farthest = 65_000 * grains_per_cm
+
+pub type Grains = Int where -farthest <= it <= farthest
+
 // A place or an offset, in grains, with y pointing down.
-pub data Point { x: Int, y: Int }
+pub data Point { x: Grains, y: Grains }
 
 pub fn Point.cm(x: Int, y: Int) -> Point { Point { x: x * grains_per_cm, y: y * grains_per_cm } }
 
@@ -20,13 +25,19 @@ pub fn Point.turned(self) -> Point { Point { x: -@y, y: @x } }
 pub data Segment { from: Point, to: Point }
 
 // Whether some part of the segment is within `reach` grains of the point.
-pub fn Segment.is_near(self, point: Point, reach: Int) -> Bool {
-  along = @to.minus(@from)
-  offset = point.minus(@from)
-  progress = offset.dot(along)
-  if progress <= 0 { return is_within(offset, reach) }
-  if progress >= along.dot(along) { return is_within(point.minus(@to), reach) }
-  offset.dot(along.turned()).abs() <= reach * along.dot(along).isqrt()
+pub fn Segment.is_near(self, point: Point, reach: Grains) -> Bool {
+  claim never panics
+
+  (along_x, along_y) = (Int(@to.x) - @from.x, Int(@to.y) - @from.y)
+  (x, y) = (Int(point.x) - @from.x, Int(point.y) - @from.y)
+  progress = x * along_x + y * along_y
+  length_squared = along_x * along_x + along_y * along_y
+  if progress <= 0 { return @from.is_near(point, reach) }
+  if progress >= length_squared { return @to.is_near(point, reach) }
+  (y * along_x - x * along_y).abs() <= length_squared.isqrt() * reach
 }
 
-fn is_within(offset: Point, reach: Int) -> Bool { offset.dot(offset) <= reach * reach }
+fn Point.is_near(self, other: Point, reach: Grains) -> Bool {
+  (x, y) = (Int(other.x) - @x, Int(other.y) - @y)
+  x * x + y * y <= Int(reach) * reach
+}

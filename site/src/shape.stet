@@ -1,6 +1,6 @@
 // Convex shapes, and the two questions that the rules ask of them: are they apart, and do they
 // touch?
-import ./point { Point, Segment, grains_per_cm }
+import ./point { Grains, Point, Segment, grains_per_cm }
 
 part proofs/shape
 
@@ -108,7 +108,7 @@ fn Shape.extent(self, direction: Point) -> (Int, Int) {
 }
 
 // Whether the shape's outline comes within `reach` grains of the point.
-pub fn Shape.is_near(self, point: Point, reach: Int) -> Bool {
+pub fn Shape.is_near(self, point: Point, reach: Grains) -> Bool {
   @corners.size.any_below(index => @edge(index).is_near(point, reach))
 }
 
