@@ -1,0 +1,118 @@
+// All of a cave that never changes: its rock, its lamp, its alcoves and the sling.
+import math { tau }
+import ./mineral { Mineral, Pocket }
+import ./plan { Patch, Plan, Turn }
+import ./point { Point, Segment, grains_per_cm }
+import ./shape { Shape }
+import ./vector { Vector }
+
+pub const lamp_radius = 34.0
+pub const sling_radius = 30.0
+pub const pocket_spacing = 40
+
+// A beam touches an alcove by coming this close to its middle.
+pub const alcove_radius = 46 * grains_per_cm
+
+const niche_radius = 60.0
+
+pub data Cave {
+  // The first outline has the water inside it, and the rest are boulders.
+  outlines: List<List<Point>>,
+  // Each straight piece of each outline, as a shape with two corners.
+  rock_faces: List<Shape>,
+  lamp_center: Point,
+  lamp: Shape,
+  sling: Point,
+  // Beams stop at the ring around the sling, so that it's never buried. Seeds pass through.
+  ring: Shape,
+  alcoves: List<Point>,
+}
+
+pub fn Cave.new(plan: Plan) -> Cave {
+  outlines = [carve(plan.wall)] + plan.boulders.map(corners => corners.map(point_at))
+  Cave {
+    rock_faces: outlines.flat_map(outline => faces(outline)),
+    outlines,
+    lamp_center: point_at(plan.lamp),
+    lamp: polygon(point_at(plan.lamp), lamp_radius, 6),
+    sling: point_at(plan.sling),
+    ring: polygon(point_at(plan.sling), sling_radius, 12),
+    alcoves: plan.wall.filter(turn => turn is :alcove(_, _)).map(place_of),
+  }
+}
+
+fn point_at(cm: (Int, Int)) -> Point { Point.cm(cm.0, cm.1) }
+
+fn place_of(turn: Turn) -> Point {
+  match turn {
+    :corner(x, y) | :alcove(x, y) => Point.cm(x, y)
+  }
+}
+
+fn polygon(center: Point, radius: F64, sides: Int) -> Shape {
+  Shape(List.filled_by(sides, side => around(center, radius, tau * F64(side) / F64(sides))))
+}
+
+fn around(center: Point, radius: F64, angle: F64) -> Point {
+  center.plus((Vector.toward(angle) * radius).to_point())
+}
+
+fn faces(outline: [Point]) -> List<Shape> {
+  List.filled_by(outline.size, i => Shape([outline[i], outline[(i + 1) % outline.size]]))
+}
+
+fn carve(wall: [Turn]) -> List<Point> {
+  var outline = List<Point>()
+  for i, turn in wall {
+    before = place_of(wall[(i + wall.size - 1) % wall.size])
+    after = place_of(wall[(i + 1) % wall.size])
+    match turn {
+      :corner(_, _) => outline.push(place_of(turn))
+      :alcove(_, _) => outline.append(niche(before, place_of(turn), after))
+    }
+  }
+
+  outline
+}
+
+// An arc that leaves the wall on its way in from `before`, and rejoins it on its way to `after`.
+fn niche(before: Point, center: Point, after: Point) -> List<Point> {
+  start = Vector.at(before.minus(center)).angle()
+  sweep = (Vector.at(after.minus(center)).angle() - start).floor_mod(tau)
+  List.filled_by(8, step => around(center, niche_radius, start + sweep * F64(step) / 7.0))
+}
+
+// A line that's drawn leftward from the water crosses an odd number of rock faces.
+pub fn Cave.is_water(self, point: Point) -> Bool {
+  @rock_faces.count(face => passes_left_of(face.edge(0), point)) % 2 == 1
+}
+
+fn passes_left_of(face: Segment, point: Point) -> Bool {
+  (top, bottom) = if face.from.y < face.to.y { (face.from, face.to) } else { (face.to, face.from) }
+  top.y <= point.y < bottom.y and bottom.minus(top).turned().dot(point.minus(top)) < 0
+}
+
+// The mineral that's in the water before anything has grown.
+pub fn Cave.dissolve(self, recipe: Plan) -> Mineral {
+  var pockets = List<Pocket>()
+  for y in pocket_spacing / 2..plan.height by pocket_spacing {
+    for x in pocket_spacing / 2..plan.width by pocket_spacing {
+      at = Point.cm(x, y)
+      if @is_water(at) { pockets.push(Pocket { at, units: richness(recipe, at) }) }
+    }
+  }
+
+  Mineral(pockets)
+}
+
+fn richness(recipe: Plan, at: Point) -> Size {
+  var units = F64(recipe.richness)
+  for patch in recipe.patches { units += (F64(patch.richness) - units) * strength(patch, at) }
+  units.round().to_int_clamped(0, 9999)
+}
+
+// A patch has its full strength out to two thirds of its radius, and then fades.
+fn strength(patch: Patch, at: Point) -> F64 {
+  distance = Vector.at(at.minus(Point.cm(patch.x, patch.y))).length()
+  (3.0 * (1.0 - distance / F64(patch.radius))).clamp(0.0, 1.0)
+}
