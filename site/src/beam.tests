@@ -1,0 +1,51 @@
+import ./shape { touching_gap }
+
+const east = Vector { x: 1.0 }
+const upright = Vector { y: 1.0 }
+
+fn grown(stance: Stance, steps: [Step]) -> Beam {
+  var beam = Beam(stance)
+  for step in steps {
+    if beam.is_ready_for(step) { beam = beam.after(step) }
+  }
+
+  beam
+}
+
+test "a beam stands square on a wall that it faces, and comes to a point" {
+  beam = built(Stance(Vector {}, east, upright), Build { segments: 100, left: 10, right: 4 })
+  corners = [(0, -10), (280, -10), (300, 0), (292, 4), (0, 4)]
+  expect beam.shape.corners == corners.map(((x, y)) => Point.cm(x, y))
+  expect (beam.length_cm(), beam.width_cm()) == (300, 14)
+}
+
+test "a beam's foot lies along a slanted wall, whichever way the wall runs" {
+  wall = Vector { x: 2.0, y: 1.0 } * each(1.0, -7.0)
+  beam = built(Stance(Vector {}, east, wall), Build { segments: 100, left: 10, right: 4 })
+  expect (beam.shape.corners[0], beam.shape.corners[4]) == (Point.cm(-20, -10), Point.cm(8, 4))
+}
+
+test "a short beam stays slender, and a long one stops thickening at 36 cm" {
+  (segments, width) = each((8, 2), (10, 4), (52, 20), (400, 36))
+  steps = List.filled(segments - 2, Step.lengthen)
+    + List.filled(30, Step.thicken_left)
+    + List.filled(30, Step.thicken_right)
+  expect grown(Stance(Vector {}, east, upright), steps).width_cm() == width
+}
+
+test "a step keeps a beam convex, and moves no corner as far as the touching gap" (
+  heading: u8,
+  surface: u8,
+  steps: List<Step>,
+  last: Step,
+) {
+  stance = Stance(Vector {}, Vector.toward(F64(heading)), Vector.toward(F64(surface)))
+  before = grown(stance, steps)
+  if not before.is_ready_for(last) { return }
+  after = before.after(last).shape
+  for i, edge in after.edges() {
+    inward = edge.to.minus(edge.from).turned()
+    expect after.corners.all(corner => inward.dot(corner.minus(edge.from)) >= 0)
+    expect Vector.at(edge.from.minus(before.shape.corners[i])).length() * 256.0 < F64(touching_gap)
+  }
+}
