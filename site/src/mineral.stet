@@ -25,47 +25,48 @@ fn Mineral.offers(self, site: Segment) -> List<Int> {
 // The units that are within reach of `site`.
 pub fn Mineral.supply(self, site: Segment) -> Int { @offers(site).sum() }
 
+// No pocket has moved or gained, and those that are out of reach of `site` have lost nothing.
+pub spec fn Mineral.is_drawn_from(self, before: Mineral, site: Segment) -> Bool {
+  @pockets.size == before.pockets.size and every i, was in before.pockets {
+    @pockets[i].at == was.at
+      and @pockets[i].units <= was.units
+      and (site.is_near(was.at, reach) or @pockets[i].units == was.units)
+  }
+}
+
 // Takes `cost` units from around `site`, if there are that many, and otherwise takes none.
 pub fn Mineral.spend(edit self, site: Segment, cost: Size) -> Bool {
   claim result == (cost <= (old self).supply(site))
   claim if result { @total() == (old self).total() - cost } else { identical(self, old self) }
+  claim @is_drawn_from(old self, site)
 
-  // No pocket moves or gains, and those that are out of reach lose nothing.
-  claim @pockets.size == old @pockets.size
-  claim every i, before in old @pockets {
-    @pockets[i].at == before.at
-      and @pockets[i].units <= before.units
-      and (site.is_near(before.at, reach) or @pockets[i].units == before.units)
-  }
+  var offers = @offers(site)
+  if offers.sum() < cost { return false }
 
-  offers = @offers(site)
-  var supply = offers.sum(), owed: Int = cost
-  if supply < owed { return false }
-
-  // Each pocket gives in proportion to what it has, and leaves the rest of the debt to later ones.
-  for i, offer in offers {
-    invariant 0 <= owed <= supply and supply == offers[i..].sum()
-    invariant @total() == (old self).total() - cost + owed
-    invariant @pockets.size == offers.size
-    invariant every j, before in old @pockets {
-      @pockets[j].at == before.at
-        and before.units - (if j < i { offers[j] } else { 0 }) <= @pockets[j].units <= before.units
+  // Each unit comes from the richest pocket in reach, so the water thins out evenly.
+  for paid in 0..cost {
+    invariant @total() == (old self).total() - paid and @is_drawn_from(old self, site)
+    invariant offers.size == @pockets.size and offers.sum() >= cost - paid
+    invariant every i, pocket in @pockets {
+      offers[i] == if site.is_near(pocket.at, reach) { Int(pocket.units) } else { 0 }
     }
 
-    if offer == 0 { continue }
-    given = share(owed, offer, supply)
-    @pockets[i].units -= given
-    owed -= given
-    supply -= offer
+    richest = position_of_largest(offers)
+    offers[richest] -= 1
+    @pockets[richest].units -= 1
   }
 
   true
 }
 
-// A pocket's part of a debt. It never leaves more owing than the other pockets have.
-fn share(owed: Int, offer: Int, supply: Int) -> Int {
-  require 0 <= owed <= supply and 0 < offer <= supply
-  claim 0 <= result <= min(offer, owed) and owed - result <= supply - offer
+fn position_of_largest(amounts: [Int]) -> Size {
+  require amounts.size > 0
+  claim result < amounts.size and every amount in amounts { amount <= amounts[result] }
 
-  owed * offer / supply
+  var largest: Size = 0
+  for i, amount in amounts {
+    if amount > amounts[largest] { largest = i }
+  }
+
+  largest
 }

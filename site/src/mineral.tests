@@ -7,16 +7,16 @@ fn water(pockets: [(Int, Size)]) -> Mineral {
 
 fn units(mineral: Mineral) -> List<Int> { mineral.pockets.map(pocket => Int(pocket.units)) }
 
-test "pockets in reach give in proportion to what they have" {
+test "the richest pocket in reach gives first, until they're level" {
   var mineral = water([(0, 30), (80, 10), (81, 50)])
-  expect mineral.spend(origin, 8)
-  expect units(mineral) == [24, 8, 50]
+  expect mineral.spend(origin, 24)
+  expect units(mineral) == [8, 8, 50]
 }
 
 test "a cost that doesn't divide evenly is still paid in whole units" {
   var mineral = water([(0, 5), (10, 5), (20, 5)])
   expect mineral.spend(origin, 4)
-  expect units(mineral) == [4, 4, 3]
+  expect units(mineral) == [3, 4, 4]
 }
 
 test "the last unit can be spent, and then nothing more" {
