@@ -36,13 +36,8 @@ pub fn Stance.new(root: Vector, heading: Vector, surface: Vector) -> Stance {
   Stance { root: root.to_point(), heading: along.to_point(), footing: footing.to_point() }
 }
 
-fn Stance.tip(self, build: Build) -> Point {
-  @root.plus(@heading.times(build.segments * cm_per_segment))
-}
-
 // The corners are the left foot, the left shoulder, the tip, the right shoulder and the right foot.
-fn Stance.outline(self, build: Build) -> Shape {
-  tip = @tip(build)
+fn Stance.outline(self, build: Build, tip: Point) -> Shape {
   back = @heading.times(bevel)
   Shape([
     @root.minus(@footing.times(build.left)),
@@ -53,16 +48,21 @@ fn Stance.outline(self, build: Build) -> Shape {
   ])
 }
 
-pub type Beam { pub readonly stance: Stance, pub readonly build: Build, pub readonly shape: Shape }
+pub type Beam {
+  pub readonly stance: Stance,
+  pub readonly build: Build,
+  pub readonly tip: Point,
+  pub readonly shape: Shape,
+}
 
 // The seed itself, which is as small as a beam can be.
 pub fn Beam.new(stance: Stance) -> Beam { built(stance, Build { segments: 2, left: 1, right: 1 }) }
 
 fn built(stance: Stance, build: Build) -> Beam {
-  Beam { stance, build, shape: stance.outline(build) }
+  tip = stance.root.plus(stance.heading.times(build.segments * cm_per_segment))
+  Beam { stance, build, tip, shape: stance.outline(build, tip) }
 }
 
-pub fn Beam.tip(self) -> Point { @stance.tip(@build) }
 pub fn Beam.length_cm(self) -> Int { @build.segments * cm_per_segment }
 pub fn Beam.width_cm(self) -> Int { @build.left + @build.right }
 
@@ -77,7 +77,7 @@ pub fn Beam.cost(self, step: Step) -> Size {
 
 // Where a step draws its mineral from: around the tip for length, and all along for thickness.
 pub fn Beam.site(self, step: Step) -> Segment {
-  Segment { from: if step == :lengthen { @tip() } else { @stance.root }, to: @tip() }
+  Segment { from: if step == :lengthen { @tip } else { @stance.root }, to: @tip }
 }
 
 // Whether a step would keep the beam in proportion.

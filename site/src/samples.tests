@@ -1,5 +1,9 @@
 // Caves that are simple enough to work out answers for by hand.
+import ./beam { Stance }
+import ./cave { Cave }
+import ./grove { Grove }
 import ./plan { Plan }
+import ./vector { Vector }
 
 // A room from (100, 100) to (1300, 800), with an alcove in the middle of its right wall and a
 // square boulder near its top.
@@ -17,4 +21,25 @@ pub fn room(richness: Size = 400) -> Plan {
     sling: (300, 300),
     richness,
   }
+}
+
+// A seed at (x, y) that points at an angle in degrees, clockwise from the right.
+pub fn seed(x: Int, y: Int, degrees: Int) -> Stance {
+  heading = Vector.toward(F64(degrees).to_radians())
+  Stance(Vector { x: F64(x), y: F64(y) }, heading, heading.turned())
+}
+
+pub fn sown(plan: Plan, seeds: [Stance]) -> Grove {
+  var grove = Grove(Cave(plan), Cave(plan).dissolve(plan))
+  for stance in seeds { expect grove.plant(stance) }
+  grove
+}
+
+// Lengthens each beam in turn, as far as it will go.
+pub fn stretched(take grove: Grove) -> Grove {
+  for index in 0..grove.beams.size {
+    while grove.grow(index, :lengthen) {}
+  }
+
+  grove
 }

@@ -1,0 +1,109 @@
+// The beams in a cave, and the mineral that they compete for. Only this file can add or grow one.
+import ./beam { Beam, Stance, Step }
+import ./cave { Cave }
+import ./mineral { Mineral }
+import ./shape { Shape, are_apart }
+
+// What a shape has run into.
+pub type Obstacle = rock | lamp | ring | beam
+
+pub type Grove {
+  pub readonly cave: Cave,
+  pub readonly beams: List<Beam>,
+  pub readonly mineral: Mineral,
+  // All the mineral that has come in: what the water began with, and the seeds themselves.
+  pub readonly supplied: Int,
+}
+  // Beams never grow through rock, or through each other.
+  claim every beam in @beams { is_in_the_open(@cave, beam.shape) }
+  claim every i, one in @beams {
+    every j, other in @beams { i == j or are_apart(one.shape, other.shape) }
+  }
+  // Every unit of mineral is either in the water or in a beam.
+  claim @supplied == @mineral.total() + @beams.sum(beam => beam.units())
+
+spec fn is_in_the_open(cave: Cave, shape: Shape) -> Bool {
+  (every face in cave.rock_faces { are_apart(shape, face) })
+    and are_apart(shape, cave.lamp)
+    and are_apart(shape, cave.ring)
+}
+
+pub fn Grove.new(take cave: Cave, take mineral: Mineral) -> Grove {
+  Grove { cave, beams: [], supplied: mineral.pockets.sum(pocket => Int(pocket.units)), mineral }
+}
+
+// What the shape would run into if the beam at `index` had it.
+fn Grove.obstacle(self, shape: Shape, index: Int) -> Obstacle? {
+  claim if result is none {
+    is_in_the_open(@cave, shape)
+      and every i, other in @beams { i == index or are_apart(shape, other.shape) }
+  }
+
+  for i, other in @beams {
+    if i != index and not shape.is_clear_of(other.shape) { return :beam }
+  }
+
+  for face in @cave.rock_faces {
+    if not shape.is_clear_of(face) { return :rock }
+  }
+
+  if not shape.is_clear_of(@cave.lamp) { return :lamp }
+  if not shape.is_clear_of(@cave.ring) { return :ring }
+  none
+}
+
+pub fn Grove.has_room_for_seed(self, stance: Stance) -> Bool {
+  @cave.is_water(stance.root) and @obstacle(Beam(stance).shape, @beams.size) is none
+}
+
+// Returns false, and changes nothing, if there's no room for a seed there.
+pub fn Grove.plant(edit self, stance: Stance) -> Bool {
+  claim result == (old self).has_room_for_seed(stance)
+  claim if result { @beams == old @beams + [Beam(stance)] } else { identical(self, old self) }
+  claim if result { @cave.is_water(stance.root) }
+  claim identical(@mineral, old @mineral) and identical(@cave, old @cave)
+
+  if not @has_room_for_seed(stance) { return false }
+  seed = Beam(stance)
+  @supplied += seed.build.segments * seed.width_cm()
+  @beams.push(seed)
+  true
+}
+
+// What's in the way of a beam's next step.
+pub fn Grove.blocker(self, index: Int, step: Step) -> Obstacle? {
+  @obstacle(@beams[index].after(step).shape, index)
+}
+
+// Whether there's too little mineral near a beam to pay for its next step.
+pub fn Grove.is_starved(self, index: Int, step: Step) -> Bool {
+  @mineral.supply(@beams[index].site(step)) < @beams[index].cost(step)
+}
+
+// Has one beam take one step, and returns whether it could.
+pub fn Grove.grow(edit self, index: Int, step: Step) -> Bool {
+  require 0 <= index < @beams.size
+  spec before = old self
+  spec beam = before.beams[index]
+
+  // A starved beam stops growing, and one that has room and mineral doesn't.
+  claim result
+    == (beam.is_ready_for(step)
+      and before.blocker(index, step) is none
+      and beam.cost(step) <= before.mineral.supply(beam.site(step)))
+  claim if not result { identical(self, before) }
+
+  // Only this beam changes, and it's paid for by the water that's near it.
+  claim @beams.size == before.beams.size and identical(@cave, before.cave)
+  claim every i, was in before.beams {
+    @beams[i] == if result and i == index { was.after(step) } else { was }
+  }
+
+  claim if result { @mineral.total() == before.mineral.total() - beam.cost(step) }
+  claim @mineral.is_drawn_from(before.mineral, beam.site(step))
+
+  if not @beams[index].is_ready_for(step) or @blocker(index, step) is not none { return false }
+  if not @mineral.spend(@beams[index].site(step), @beams[index].cost(step)) { return false }
+  @beams[index] = @beams[index].after(step)
+  true
+}
