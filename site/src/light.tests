@@ -1,0 +1,44 @@
+import ./samples { room, seed, sown, stretched }
+
+const dark: Chain? = none
+
+fn chain(links: Chain) -> Chain? { links }
+
+test "an empty cave is dark" {
+  light = shine(sown(room(), []))
+  expect light.alcoves == [dark] and light.lit_count() == 0 and not light.is_complete()
+}
+
+test "one beam from the lamp lights the alcove that it grows into" {
+  var grove = sown(room(), [seed(736, 450, 0)])
+  while grove.beams[0].length_cm() < 516 { expect grove.grow(0, :lengthen) }
+
+  // The tip is now 48 cm from the alcove's middle, and one more segment brings it within 46.
+  expect shine(grove) == Light { beams: [chain([0])], alcoves: [dark] }
+  expect grove.grow(0, :lengthen)
+  expect shine(grove).alcoves == [chain([0])] and shine(grove).is_complete()
+}
+
+test "the glow passes along a chain, whatever order its beams grew in" {
+  floor = seed(102, 700, 0)
+  from_alcove = seed(1310, 450, 135)
+  from_lamp = seed(700, 481, 90)
+  light = shine(stretched(sown(room(), [floor, from_alcove, from_lamp])))
+  expect light.beams == [chain([2, 0]), chain([2, 0, 1]), chain([2])]
+  expect light.alcoves == [chain([2, 0, 1])]
+}
+
+test "beams that join an alcove but not the lamp stay dark" {
+  light = shine(stretched(sown(room(), [seed(102, 700, 0), seed(1310, 450, 135)])))
+  expect light == Light { beams: [dark, dark], alcoves: [dark] }
+}
+
+test "rock doesn't carry the glow" {
+  light = shine(stretched(sown(room(), [seed(700, 481, 90), seed(1310, 450, 135)])))
+  expect light == Light { beams: [chain([0]), dark], alcoves: [dark] }
+}
+
+test "an alcove doesn't pass the glow to another beam that's in it" {
+  light = shine(stretched(sown(room(), [seed(736, 450, 0), seed(1290, 480, 135)])))
+  expect light == Light { beams: [chain([0]), dark], alcoves: [chain([0])] }
+}

@@ -1,0 +1,59 @@
+// Why spreading the glow one link at a time finds a chain for every beam that has one.
+part of light
+
+spec fn are_real(grove: Grove, chains: [Chain?]) -> Bool {
+  every end, found in chains {
+    if found is some(chain) { is_chain_to(grove, chain, end) }
+  }
+}
+
+spec fn cover_the_lamp(grove: Grove, chains: [Chain?]) -> Bool {
+  every i, beam in grove.beams {
+    if beam.shape.touches(grove.cave.lamp) { chains.get(i) is some(some(_)) }
+  }
+}
+
+spec fn is_link(grove: Grove, chains: [Chain?], lit: Int, dark: Int) -> Bool {
+  require chains.size == grove.beams.size and 0 <= lit < chains.size and 0 <= dark < chains.size
+
+  chains[lit] is not none
+    and chains[dark] is none
+    and grove.beams[lit].shape.touches(grove.beams[dark].shape)
+}
+
+spec fn is_settled(grove: Grove, chains: [Chain?]) -> Bool {
+  require chains.size == grove.beams.size
+
+  every lit in 0..chains.size {
+    every dark in 0..chains.size { not is_link(grove, chains, lit, dark) }
+  }
+}
+
+proof fn extends(grove: Grove, chain: [Int], end: Int, next: Int) {
+  require is_chain_to(grove, chain, end) and 0 <= next < grove.beams.size
+  require grove.beams[end].shape.touches(grove.beams[next].shape)
+  claim is_chain_to(grove, chain + [next], next)
+}
+
+// Each link of a chain is lit because the one before it is.
+proof fn lights_its_end(grove: Grove, chains: [Chain?], chain: [Int], end: Int) {
+  require chains.size == grove.beams.size and cover_the_lamp(grove, chains)
+  require is_settled(grove, chains) and is_chain_to(grove, chain, end)
+  claim chains[end] is not none
+
+  prove every k in 0..chain.size { chains[chain[k]] is not none }
+}
+
+proof fn are_all_found(grove: Grove, chains: [Chain?]) {
+  require chains.size == grove.beams.size and cover_the_lamp(grove, chains)
+  require is_settled(grove, chains) and are_real(grove, chains)
+  claim are_right(grove, chains)
+
+  prove every end in 0..chains.size {
+    every chain: Chain {
+      if is_chain_to(grove, chain, end) { chains[end] is not none }
+    }
+  } by {
+    lights_its_end(grove, chains, chain, end)
+  }
+}
