@@ -1,0 +1,13 @@
+test "a seed flies away from the pull" {
+  expect Aim.of_pull(Vector { x: -0.5 }) == Aim { notch: 0, power: 50 }
+  expect Aim.of_pull(Vector { y: 0.25 }) == Aim { notch: 180, power: 25 }
+  expect Aim.of_pull(Vector { x: 3.0, y: -3.0 }) == Aim { notch: 450, power: 100 }
+  expect Aim { notch: 180, power: 25 }.direction().y == -1.0
+}
+
+test "a very short pull isn't an aim" { expect Aim.of_pull(Vector { x: each(0.0, 0.09) }) is none }
+
+test "a nudge wraps the angle, and holds the power in its limits" {
+  expect Aim { notch: 1, power: 99 }.nudged(notches: -4, power: 5) == Aim { notch: 717, power: 100 }
+  expect Aim { notch: 719, power: 12 }.nudged(notches: 1, power: -5) == Aim { notch: 0, power: 10 }
+}
