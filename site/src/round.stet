@@ -1,0 +1,110 @@
+// One try at a cave. Each seed flies, and then six centuries pass.
+import ./aim { Aim }
+import ./cave { Cave }
+import ./flight { Flight, fly, steps_per_second }
+import ./grove { Grove, Obstacle }
+import ./light { shine }
+import ./plan { Plan }
+
+pub const seeds_in_pouch = 12
+
+// Beams grow a segment in a season, and a layer on each side in every sixteenth.
+const years_per_season = 3
+const seasons_per_layer = 16
+const seasons_per_seed = 200
+const seasons_per_second = 64.0
+
+// Each phase that takes time counts the steps or the seasons that have gone by.
+pub type Phase = aiming | flying(flight: Flight, step: Size) | growing(season: Size)
+
+// Why a beam isn't any longer than it is.
+pub type Fate = met(Obstacle) | starved | still_growing
+
+pub type Round {
+  pub readonly grove: Grove,
+  pub readonly shots: List<Aim> = [],
+  pub readonly years: Int = 0,
+  pub readonly phase: Phase = :aiming,
+  // Seconds that have passed, but are too few for the next step or season.
+  spare_seconds: F64 = 0.0,
+}
+  claim @shots.size <= seeds_in_pouch
+
+pub fn Round.new(plan: Plan) -> Round {
+  cave = Cave(plan)
+  Round { grove: Grove(cave, cave.dissolve(plan)) }
+}
+
+pub fn Round.is_busy(self) -> Bool { @phase is not :aiming }
+pub fn Round.is_won(self) -> Bool { not @is_busy() and shine(@grove).is_complete() }
+
+pub fn Round.can_flick(self) -> Bool {
+  not @is_busy() and not @is_won() and @shots.size < seeds_in_pouch
+}
+
+// Returns false, and keeps the seed, if it can't be flicked now or would find no room to grow.
+pub fn Round.flick(edit self, aim: Aim) -> Bool {
+  claim if result { @shots == old @shots + [aim] } else { identical(self, old self) }
+
+  if not @can_flick() { return false }
+  flight = fly(@grove, aim)
+  if flight.landing is none { return false }
+  @shots.push(aim)
+  @phase = :flying(flight, 0)
+  true
+}
+
+// Time passes in whole steps and seasons, so the frame rate makes no difference to what grows.
+pub fn Round.advance(edit self, seconds: F64) {
+  @spare_seconds += seconds
+  while @is_busy() and @spare_seconds >= @tick_seconds() {
+    @spare_seconds -= @tick_seconds()
+    @tick()
+  }
+
+  if not @is_busy() { @spare_seconds = 0.0 }
+}
+
+// Skips to the end of the flight and the centuries.
+pub fn Round.finish(edit self) {
+  while @is_busy() { @tick() }
+  @spare_seconds = 0.0
+}
+
+fn Round.tick_seconds(self) -> F64 {
+  1.0 / if @phase is :flying(_, _) { steps_per_second } else { seasons_per_second }
+}
+
+fn Round.tick(edit self) {
+  match edit @phase {
+    :aiming => return
+    :flying(flight, step) if step + 1 < flight.path.size => step += 1
+    :flying(flight, _) => {
+      stance = flight.landing else panic("only a seed that will land is flicked")
+      if not @grove.plant(stance) { panic("nothing grows while a seed is in flight") }
+      @phase = :growing(0)
+    }
+    :growing(season) => {
+      season += 1
+      @years += years_per_season
+      pass_season(edit @grove, season)
+      if season == seasons_per_seed { @phase = :aiming }
+    }
+  }
+}
+
+// The beams take turns at the mineral, oldest first.
+fn pass_season(edit grove: Grove, season: Int) {
+  for index in 0..grove.beams.size {
+    _ = grove.grow(index, :lengthen)
+    if season % seasons_per_layer == 0 {
+      _ = grove.grow(index, :thicken_left)
+      _ = grove.grow(index, :thicken_right)
+    }
+  }
+}
+
+pub fn Round.fate(self, index: Int) -> Fate {
+  if @grove.blocker(index, :lengthen) is some(obstacle) { return :met(obstacle) }
+  if @grove.is_starved(index, :lengthen) { :starved } else { :still_growing }
+}

@@ -1,0 +1,55 @@
+import ./samples { room }
+
+// From (1000, 620) this sticks to the left wall, and its beam has a clear run across the room.
+const long_shot = Aim { notch: 360, power: 58 }
+
+fn played(plan: Plan, aims: [Aim]) -> Round {
+  var round = Round(plan)
+  for aim in aims {
+    _ = round.flick(aim)
+    round.finish()
+  }
+
+  round
+}
+
+test "a beam with room and mineral grows six meters in its six centuries" {
+  round = played(Plan { ..room(), sling: (1000, 620) }, [long_shot])
+  beam = round.grove.beams[0]
+  expect round.years == 600 and round.fate(0) == :still_growing
+  expect (beam.length_cm(), beam.width_cm()) == (606, 26)
+}
+
+test "an older beam goes on growing when the next seed has landed" {
+  aims = [long_shot, Aim { notch: 0, power: 20 }]
+  round = played(Plan { ..room(), sling: (1000, 620) }, aims)
+  expect round.years == 1200 and round.grove.beams[0].length_cm() > 606
+}
+
+test "a beam's fate says what stopped it" {
+  drop = Aim { notch: 540, power: 10 }
+  expect played(room(), [drop]).fate(0) == :met(:ring)
+  expect played(room(3), [drop]).fate(0) == :starved
+}
+
+test "a second seed can't be flicked until the centuries have passed" {
+  var round = Round(room())
+  expect round.flick(long_shot) and not round.flick(long_shot)
+  while round.phase is :flying(_, _) { round.advance(0.1) }
+  expect not round.flick(long_shot)
+  round.finish()
+  expect round.flick(long_shot) and round.shots.size == 2
+}
+
+test "the same beams grow at any frame rate" {
+  seconds = each(0.001, 0.0167, 0.25, 60.0)
+  var round = Round(room())
+  expect round.flick(long_shot)
+  while round.is_busy() { round.advance(seconds) }
+  expect round == played(room(), [long_shot])
+}
+
+test "the pouch runs out after twelve seeds" {
+  round = played(room(0), List.filled_by(14, i => Aim { notch: i * 50, power: 30 }))
+  expect round.shots.size == 12 and round.grove.beams.size == 12 and not round.can_flick()
+}
