@@ -12,8 +12,10 @@ const most_layers = 18
 // A side has to be this much longer for each new layer, which leaves room for the beam's two ends.
 const segments_per_layer = 5
 
-// How far each layer of the tip is set back from the one inside it, in centimeters.
-const bevel = 2
+// Gypsum ends in a slanted chisel. On each side, a layer is set this many centimeters back from the
+// one inside it.
+const left_bevel = 1
+const right_bevel = 3
 
 // A seed that lands at a shallow angle stands on a slant, up to this many centimeters a layer.
 const steepest_footing = 3.0
@@ -38,12 +40,11 @@ pub fn Stance.new(root: Vector, heading: Vector, surface: Vector) -> Stance {
 
 // The corners are the left foot, the left shoulder, the tip, the right shoulder and the right foot.
 fn Stance.outline(self, build: Build, tip: Point) -> Shape {
-  back = @heading.times(bevel)
   Shape([
     @root.minus(@footing.times(build.left)),
-    tip.minus(back.plus(@heading.turned()).times(build.left)),
+    tip.minus(@heading.times(left_bevel).plus(@heading.turned()).times(build.left)),
     tip,
-    tip.minus(back.minus(@heading.turned()).times(build.right)),
+    tip.minus(@heading.times(right_bevel).minus(@heading.turned()).times(build.right)),
     @root.plus(@footing.times(build.right)),
   ])
 }

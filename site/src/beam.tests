@@ -14,7 +14,7 @@ fn grown(stance: Stance, steps: [Step]) -> Beam {
 
 test "a beam stands square on a wall that it faces, and comes to a point" {
   beam = built(Stance(Vector {}, east, upright), Build { segments: 100, left: 10, right: 4 })
-  corners = [(0, -10), (280, -10), (300, 0), (292, 4), (0, 4)]
+  corners = [(0, -10), (290, -10), (300, 0), (288, 4), (0, 4)]
   expect beam.shape.corners == corners.map(((x, y)) => Point.cm(x, y))
   expect (beam.length_cm(), beam.width_cm()) == (300, 14)
 }
