@@ -22,7 +22,12 @@ main {
   container-type: size;
   display: grid;
   place-items: center;
+  cursor: grab;
+  touch-action: none;
+  user-select: none;
 }
+
+.stage.pulling { cursor: grabbing }
 
 canvas {
   width: min(100cqw, 160cqh);

@@ -1,9 +1,13 @@
-import test_tabs { open_tab, role, wait }
+import test_tabs { wait }
+import ./player { color_at, open_game, pull }
 
 with test_tabs
 
-test "the page shows the cave" {
-  tab = open_tab("/")
-  wait(100ms)
-  expect tab.is_visible(role(:img, "The cave"))
+test "pulling back and letting go grows a beam from the alcove to the lamp" {
+  tab = open_game()
+  expect color_at(tab, 1100.0, 406.0).r < 60
+  pull(tab, -139.0, 32.0)
+  tab.pointer_up()
+  wait(6s)
+  expect color_at(tab, 1100.0, 406.0).r > 150
 }

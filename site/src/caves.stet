@@ -19,8 +19,8 @@ pub const levels: List<Level> = [
         :alcove(1270, 470), :corner(1140, 660), :corner(960, 760), :corner(760, 730),
         :corner(560, 800), :corner(320, 760), :corner(150, 620),
       ],
-      lamp: (760, 545),
-      sling: (330, 330),
+      lamp: (900, 400),
+      sling: (330, 560),
       richness: 170,
     },
   },

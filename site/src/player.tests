@@ -1,0 +1,28 @@
+// What a player does, for the page tests.
+import test_tabs { BrowserTab, css, open_blank_tab, wait }
+
+pub const cave = css("canvas")
+
+// Every frame has to be drawn, so the tests run at a low rate.
+pub fn open_game() -> BrowserTab {
+  tab = open_blank_tab()
+  tab.resize(1200, 800)
+  tab.set_frame_rate(4)
+  tab.visit("/")
+  wait(500ms)
+  tab
+}
+
+// Presses on the cave, and drags by some pixels without letting go.
+pub fn pull(tab: BrowserTab, x: F64, y: F64) {
+  tab.point_at(cave, 600.0, 300.0)
+  tab.pointer_down()
+  tab.point_at(cave, 600.0 + x, 300.0 + y)
+}
+
+// The color at a place in the cave, which is given in centimeters.
+pub fn color_at(tab: BrowserTab, x: F64, y: F64) -> test_tabs.TestColor {
+  wait(500ms)
+  scale = tab.bounding_box(cave).width / 1440.0
+  tab.color_at(cave, x * scale, y * scale)
+}

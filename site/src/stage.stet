@@ -1,0 +1,90 @@
+// The canvas, and the drag that works the sling.
+import browser
+import ./aim { Aim }
+import ./paint/scene { Scene }
+import ./plan
+import ./play
+import ./vector { Vector }
+
+// A drag that's under way. Only the pointer that began it can move it or end it.
+data Pull { pointer: Int, start: Vector, aim_before: Aim, is_taut: Bool = false }
+
+var pull: Pull? = none
+
+pub view Stage() {
+  <div
+    class="stage"
+    class.pulling={@pull is not none}
+    on.pointerdown={begin_pull(event)}
+    on.pointermove={move_pull(event)}
+    on.pointerup={end_pull(event)}
+    on.pointercancel={if @pull?.pointer == event.id { cancel_pull() }}
+  >
+    <canvas role="img" aria-label="The cave" on.mount={await animate(element)}></canvas>
+  </div>
+}
+
+fn begin_pull(event: PointerEvent) {
+  if event.button != 0 or @pull is not none { return }
+  if play.round.is_busy() {
+    play.skip_ahead()
+  } else if play.round.can_flick() {
+    @pull = Pull { pointer: event.id, start: place_of(event), aim_before: play.aim }
+  }
+}
+
+fn move_pull(event: PointerEvent) {
+  held = @pull else return
+  if held.pointer != event.id { return }
+  full_length = (event.width / 5.0).clamp(130.0, 240.0)
+  pulled = Aim.of_pull((place_of(event) - held.start) / full_length)
+  play.set_aim(pulled else held.aim_before)
+  @pull = Pull { ..held, is_taut: pulled is not none }
+}
+
+fn end_pull(event: PointerEvent) {
+  held = @pull else return
+  if held.pointer != event.id { return }
+  @pull = none
+  if held.is_taut { play.flick() }
+}
+
+pub fn cancel_pull() {
+  if @pull is some(held) { play.set_aim(held.aim_before) }
+  @pull = none
+}
+
+// A button that's let go in another window may never be reported.
+task cancel_on_blur {
+  loop {
+    await Window.wait_for(["blur"])
+    cancel_pull()
+  }
+}
+
+fn place_of(event: PointerEvent) -> Vector { Vector { x: event.client_x, y: event.client_y } }
+
+fn animate(canvas: HTMLCanvasElement) {
+  var scale = sharp_scale(canvas)
+  var scene = Scene(canvas, scale, play.round.grove.cave)
+  loop {
+    time = (await Window.next_frame()) / 1000.0
+    if sharp_scale(canvas) != scale {
+      scale = sharp_scale(canvas)
+      scene = Scene(canvas, scale, play.round.grove.cave)
+    }
+
+    scene.draw(play.round, play.light, time)
+
+    // Letting go of a slack pull shoots nothing, so it shows no path.
+    if play.preview is some(flight) and (@pull?.is_taut else true) {
+      scene.draw_aim(play.round, play.aim, flight, time)
+    }
+  }
+}
+
+// Pixels to the centimeter. It goes in steps, so that resizing the window seldom repaints the rock.
+fn sharp_scale(canvas: HTMLCanvasElement) -> F64 {
+  exact = F64(canvas.client_width) * window.device_pixel_ratio / F64(plan.width)
+  ((exact * 4.0).ceil() / 4.0).clamp(0.5, 2.0)
+}
