@@ -1,6 +1,7 @@
 // The canvas, and the drag that works the sling.
 import browser
 import ./aim { Aim }
+import ./glow { Glow }
 import ./paint/scene { Scene }
 import ./plan
 import ./play
@@ -67,14 +68,17 @@ fn place_of(event: PointerEvent) -> Vector { Vector { x: event.client_x, y: even
 fn animate(canvas: HTMLCanvasElement) {
   var scale = sharp_scale(canvas)
   var scene = Scene(canvas, scale, play.round.grove.cave)
+  var glow = Glow {}, last_time = 0.0
   loop {
     time = (await Window.next_frame()) / 1000.0
+    glow = glow.after(play.light, min(time - last_time, 0.25))
+    last_time = time
     if sharp_scale(canvas) != scale {
       scale = sharp_scale(canvas)
       scene = Scene(canvas, scale, play.round.grove.cave)
     }
 
-    scene.draw(play.round, play.light, time)
+    scene.draw(play.round, glow, time)
 
     // Letting go of a slack pull shoots nothing, so it shows no path.
     if play.preview is some(flight) and (@pull?.is_taut else true) {

@@ -2,7 +2,9 @@
 import browser
 import ../beam { Beam }
 import ../vector { Vector }
-import ./brush { Color, Pen, draw_line, fill, noise, stroke, trace_polygon, white }
+import ./brush {
+  Color, Pen, amber, draw_glow, draw_line, fill, noise, stroke, trace_polygon, white,
+}
 
 data Palette { shadow: Color, shine: Color }
 
@@ -21,6 +23,7 @@ const warm = Palette {
 const faces = [(0.0, 0.2, 1.0), (0.2, 0.74, 0.66), (0.74, 1.0, 0.22)]
 
 const flaw_spacing = 34
+const glint_spacing = 110
 
 // `glow` runs from 0 for a dark beam to 1 for a lit one.
 pub fn draw_beam(pen: Pen, beam: Beam, index: Int, glow: F64) {
@@ -46,6 +49,28 @@ pub fn draw_beam(pen: Pen, beam: Beam, index: Int, glow: F64) {
   pen.restore()
   trace_polygon(pen, outline)
   stroke(pen, shine.css(0.9), 1.2)
+}
+
+// The light that a lit beam sheds into the water around it.
+pub fn draw_aura(pen: Pen, beam: Beam, glow: F64) {
+  if glow == 0.0 { return }
+  pen.global_composite_operation = :lighter
+  trace_polygon(pen, beam.shape.corners.map(Vector.at))
+  for ring in 1..=8 { stroke(pen, amber.css(0.04 * glow), F64(ring * (ring + 3))) }
+  pen.global_composite_operation = :source_over
+}
+
+pub fn draw_glints(pen: Pen, beam: Beam, index: Int, glow: F64, time: F64) {
+  for i in 0..beam.length_cm() / glint_spacing {
+    center =
+      place_in(beam, (F64(i) + noise(i, index + 5)) * F64(glint_spacing), noise(index + 3, i))
+    flash = (time * 0.9 + 40.0 * noise(index, i + 60)).sin().powi(16) * (0.35 + 0.65 * glow)
+    if flash < 0.05 { continue }
+    draw_glow(pen, center, 18.0, white, flash)
+    for arm in [Vector { x: 15.0 }, Vector { y: 15.0 }] {
+      draw_line(pen, [center - arm * flash, center + arm * flash], white.css(flash), 1.2)
+    }
+  }
 }
 
 // The place that's some centimeters along the beam, and a fraction of the way across it.

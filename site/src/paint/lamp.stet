@@ -6,7 +6,7 @@ import ./brush {
   Pen, amber, draw_glow, draw_line, fill, stroke, trace_circle, trace_polygon, white,
 }
 
-const brass = "#c08a3e"
+const brass = "#6e4416"
 
 // The chain hangs behind the plane of play, so it's drawn faintly.
 pub fn draw_chain(pen: Pen, cave: Cave) {
@@ -20,7 +20,7 @@ pub fn draw_lamp(pen: Pen, cave: Cave, time: F64) {
   center = Vector.at(cave.lamp_center)
   corners = cave.lamp.corners.map(Vector.at)
   trace_polygon(pen, corners)
-  fill(pen, amber.css())
+  fill(pen, "#d98a2e")
   stroke(pen, brass, 4.0)
   for corner in corners {
     draw_line(pen, [corner, center.mix(corner, 0.55)], brass, 2.0)
@@ -31,6 +31,6 @@ pub fn draw_lamp(pen: Pen, cave: Cave, time: F64) {
   stroke(pen, brass, 1.5)
 
   pen.global_composite_operation = :lighter
-  draw_glow(pen, center, 130.0 + 5.0 * (time * 2.1).sin(), amber, 0.55)
+  draw_glow(pen, center, 130.0 + 5.0 * (time * 2.1).sin(), amber, 0.6)
   pen.global_composite_operation = :source_over
 }

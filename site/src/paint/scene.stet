@@ -3,16 +3,28 @@ import browser
 import ../aim { Aim }
 import ../cave { Cave }
 import ../flight { Flight }
-import ../light { Light }
+import ../glow { Glow }
+import ../grove { Grove }
 import ../round { Round }
-import ./brush { Layer, Pen, fit }
+import ../vector { Vector }
+import ./alcove { Relic, draw_alcove, draw_relic }
+import ./brush { Color, Layer, Pen, draw_glow, fit }
 import ./crystal
 import ./lamp
 import ./rock
 import ./shot
 import ./water
 
-pub type Scene { pen: Pen, depths: Layer, haze: Layer, rock: Layer }
+const firelight = Color { r: 210.0, g: 122.0, b: 70.0 }
+
+pub type Scene {
+  pen: Pen,
+  depths: Layer,
+  haze: Layer,
+  rock: Layer,
+  // How much light falls on each part of the water and the rock.
+  lighting: Layer,
+}
 
 // `scale` is in pixels to the centimeter.
 pub fn Scene.new(canvas: HTMLCanvasElement, scale: F64, cave: Cave) -> Scene {
@@ -21,6 +33,7 @@ pub fn Scene.new(canvas: HTMLCanvasElement, scale: F64, cave: Cave) -> Scene {
     depths: Layer(0.5),
     haze: water.haze_layer(),
     rock: Layer(scale),
+    lighting: Layer(0.125),
   }
 
   rock.draw_depths(scene.depths.pen, cave)
@@ -30,18 +43,50 @@ pub fn Scene.new(canvas: HTMLCanvasElement, scale: F64, cave: Cave) -> Scene {
 }
 
 // `time` is in seconds, and moves only what's decoration.
-pub fn Scene.draw(self, round: Round, light: Light, time: F64) {
+pub fn Scene.draw(self, round: Round, glow: Glow, time: F64) {
+  grove = round.grove
   @depths.copy_to(@pen)
-  water.draw_mineral(@pen, @haze, round.grove.mineral, time)
+  water.draw_mineral(@pen, @haze, grove.mineral, time)
   water.draw_bubbles(@pen, time)
   @rock.copy_to(@pen)
-  for i, beam in round.grove.beams {
-    crystal.draw_beam(@pen, beam, i, if light.beams[i] is none { 0.0 } else { 1.0 })
+  @draw_lighting(grove, glow)
+  for i, center in grove.cave.alcoves {
+    draw_alcove(@pen, Vector.at(center), relic_in(grove.cave, i), glow.alcoves[i], time)
+    draw_relic(@pen, Vector.at(center), relic_in(grove.cave, i), glow.alcoves[i])
   }
 
-  lamp.draw_lamp(@pen, round.grove.cave, time)
-  shot.draw_ring(@pen, round.grove.cave)
+  for i, beam in grove.beams { crystal.draw_aura(@pen, beam, glow.beams[i]) }
+  for i, beam in grove.beams { crystal.draw_beam(@pen, beam, i, glow.beams[i]) }
+  for i, beam in grove.beams { crystal.draw_glints(@pen, beam, i, glow.beams[i], time) }
+  lamp.draw_lamp(@pen, grove.cave, time)
+  shot.draw_ring(@pen, grove.cave)
   if round.phase is :flying(flight, step) { shot.draw_flight(@pen, flight, step) }
+}
+
+// The relics take turns, and each cave starts at a different one.
+fn relic_in(cave: Cave, alcove: Int) -> Relic {
+  Relic.all[(alcove + cave.rock_faces.size + 2) % Relic.all.size]
+}
+
+// Dodging multiplies the colors under it, so the light brings out the rock's facets.
+fn Scene.draw_lighting(self, grove: Grove, glow: Glow) {
+  @lighting.clear()
+  draw_glow(@lighting.pen, Vector.at(grove.cave.lamp_center), 460.0, firelight, 0.9)
+  for i, beam in grove.beams {
+    for cm in 0..beam.length_cm() by 70 {
+      place = Vector.at(beam.tip) - Vector.at(beam.stance.heading) * F64(cm)
+      draw_glow(@lighting.pen, place, 260.0, firelight, 0.42 * glow.beams[i])
+    }
+  }
+
+  for i, center in grove.cave.alcoves {
+    color = relic_in(grove.cave, i).color * 0.8
+    draw_glow(@lighting.pen, Vector.at(center), 260.0, color, glow.alcoves[i])
+  }
+
+  @pen.global_composite_operation = :color_dodge
+  @lighting.copy_to(@pen)
+  @pen.global_composite_operation = :source_over
 }
 
 pub fn Scene.draw_aim(self, round: Round, aim: Aim, preview: Flight, time: F64) {
