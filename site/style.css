@@ -12,7 +12,7 @@ body { background: var(--night) }
 
 main {
   display: grid;
-  grid-template: minmax(0, 1fr) / minmax(0, 1fr);
+  grid-template: auto minmax(0, 1fr) auto / minmax(0, 1fr);
   height: 100dvh;
   background: var(--night);
 }
@@ -32,4 +32,57 @@ main {
 canvas {
   width: min(100cqw, 160cqh);
   aspect-ratio: 16 / 10;
+
+  /* Light that spills to the picture's edge fades into the page. */
+  mask:
+    linear-gradient(to right, transparent, #000 3% 97%, transparent) intersect,
+    linear-gradient(transparent, #000 4% 96%, transparent);
 }
+
+header {
+  display: grid;
+  grid-template-columns: 1fr auto 1fr;
+  align-items: center;
+  gap: 0.5rem 1rem;
+  padding: 0.75rem 1.25rem 0;
+}
+
+h1, .tally dt, .aiming label {
+  color: var(--muted-foreground);
+  font: 500 0.7rem/1.4 var(--font-sans);
+  letter-spacing: 0.1em;
+  text-transform: uppercase;
+}
+
+header h2 {
+  margin: 0;
+  color: #ffe2b0;
+  font: 1.6rem/1.2 var(--font-heading);
+}
+
+.tally { display: flex; gap: 1rem; margin: 0; text-align: center }
+.tally div { min-width: 5.5rem }
+.tally dd { margin: 0; font: 1.4rem/1.3 var(--font-heading); font-variant-numeric: lining-nums tabular-nums }
+
+footer {
+  display: grid;
+  grid-template-columns: 1fr auto 1fr;
+  align-items: center;
+  gap: 0.5rem 1rem;
+  padding: 0 1.25rem 0.9rem;
+}
+
+footer [role="status"] {
+  grid-column: 1 / -1;
+  margin: 0;
+  color: #dfe7ee;
+  font: 1.15rem/1.3 var(--font-heading);
+  text-align: center;
+}
+
+.history { display: flex }
+.aiming { display: flex; align-items: center; gap: 1.25rem; height: 2.75rem }
+.aiming label { width: 11rem; gap: 0 }
+.aiming span { display: flex; justify-content: space-between }
+.aiming b { color: var(--foreground); font-variant-numeric: tabular-nums }
+.aiming input { width: 100%; accent-color: #c4aaff }

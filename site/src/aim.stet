@@ -24,10 +24,14 @@ pub fn Aim.nudged(self, notches: Int = 0, power: Int = 0) -> Aim {
   }
 }
 
+pub fn Aim.at_degrees(self, degrees: F64) -> Aim {
+  notch = (degrees * 2.0).round().to_int() else panic("an angle is finite")
+  Aim { ..self, notch: notch.floor_mod(notches_per_turn) }
+}
+
 // A sling fires away from its pull, and a pull of length one is full power. One that's too short to
 // reach the least power isn't an aim, so letting go there calls the shot off.
 pub fn Aim.of_pull(pull: Vector) -> Aim? {
   power = try Power.of((pull.length() * 100.0).round().to_int_clamped(0, most_power))
-  degrees = Vector { x: -pull.x, y: pull.y }.angle().to_degrees()
-  Aim { notch: 0, power }.nudged(notches: (degrees * 2.0).round().to_int_clamped(-360, 360))
+  Aim { notch: 0, power }.at_degrees(Vector { x: -pull.x, y: pull.y }.angle().to_degrees())
 }

@@ -1,5 +1,7 @@
 import test_tabs { wait }
-import ./player { color_at, open_game, pull }
+import ./player {
+  cave, color_at, dud, flick, open_game, pull, shoot, status, tally, winner, aim_shown,
+}
 
 with test_tabs
 
@@ -17,6 +19,48 @@ test "the alcove is drawn dark until a lit beam reaches it" {
   expect color_at(tab, 1262.0, 490.0).r < 70
   pull(tab, -139.0, 32.0)
   tab.pointer_up()
-  wait(7s)
+  tab.click(cave)
+  wait(2s)
   expect color_at(tab, 1262.0, 490.0).r > 100
+}
+
+test "the tally and the report follow each seed" {
+  tab = open_game()
+  expect tally(tab) == ["0 of 1", "0", "0"]
+  flick(tab, dud)
+  expect status(tab) == "The seed is on its way…" and tab.is_disabled("Flick")
+  wait(2s)
+  expect status(tab) == "Centuries pass…"
+  wait(3s)
+  expect tally(tab) == ["0 of 1", "1", "600"]
+  expect status(tab) == "The beam grew 1.7 m and met the sling. No chain joins it to the lamp yet."
+  shoot(tab, winner)
+  expect tally(tab) == ["1 of 1", "2", "1,200"]
+  expect status(tab) == "Every alcove is lit, after 2 seeds and 1,200 years."
+}
+
+test "Undo takes back a seed, its beam and the mineral that it ate, and restores its aim" {
+  tab = open_game()
+  expect tab.is_disabled("Undo")
+  water = color_at(tab, 380.0, 660.0).g
+  shoot(tab, dud)
+  expect color_at(tab, 330.0, 680.0).r > 70 and color_at(tab, 380.0, 660.0).g < water - 8
+  tab.type("Angle", "90")
+  tab.click("Undo")
+  expect tally(tab) == ["0 of 1", "0", "0"] and aim_shown(tab) == ["270.0°", "20"]
+
+  // The aim's preview would be drawn just where the beam was.
+  tab.type("Angle", "160")
+  expect color_at(tab, 330.0, 680.0).r < 40 and color_at(tab, 380.0, 660.0).g == water
+}
+
+test "Undo and Start over also work while a seed is flying or growing" {
+  tab = open_game()
+  shoot(tab, dud)
+  flick(tab, winner)
+  wait(each(500ms, 2s))
+  (button, seeds, years) = each(("Undo", "1", "600"), ("Start over", "0", "0"))
+  tab.click(button)
+  wait(1s)
+  expect tally(tab) == ["0 of 1", seeds, years]
 }

@@ -45,14 +45,14 @@ pub const levels: List<Level> = [
     tip: "A fast seed rebounds. Use the walls to get one behind the pillar.",
     plan: Plan {
       wall: [
-        :corner(90, 560), :corner(120, 300), :corner(280, 130), :corner(640, 80),
-        :corner(1010, 100), :alcove(1260, 210), :corner(1290, 400), :corner(1340, 580),
-        :alcove(1180, 770), :corner(960, 790), :corner(760, 830), :corner(660, 690),
-        :corner(640, 470), :corner(575, 370), :corner(520, 500), :corner(480, 720),
-        :corner(380, 810), :corner(190, 760),
+        :corner(90, 520), :corner(130, 280), :corner(300, 130), :corner(640, 90),
+        :corner(1000, 110), :alcove(1250, 250), :corner(1260, 440), :corner(1300, 590),
+        :alcove(1110, 760), :corner(920, 760), :corner(760, 810), :corner(660, 690),
+        :corner(630, 500), :corner(575, 400), :corner(520, 520), :corner(480, 710),
+        :corner(380, 790), :corner(190, 730),
       ],
-      lamp: (880, 440),
-      sling: (290, 600),
+      lamp: (880, 450),
+      sling: (340, 470),
       richness: 170,
     },
   },

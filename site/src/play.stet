@@ -1,23 +1,57 @@
 // The state of play, and what the player can do to it.
+import extra/undo
 import ./aim { Aim }
 import ./caves { levels }
 import ./flight { fly }
 import ./light { shine }
 import ./round { Round }
+import ./words
 
 const first_aim = Aim { notch: 60, power: 40 }
 
-pub var round = Round(levels[0].plan)
+pub live level = levels[0]
+pub var round = Round(@level.plan)
 pub var aim = first_aim
+var history = undo.History<Round>.new()
+
+// Something to say in place of the report, until the player's next move.
+var notice: Text? = none
 
 pub live light = shine(@round.grove)
 pub live preview = if @round.can_flick() { some(fly(@round.grove, @aim)) } else { none }
+pub live message = @notice else words.report(@round, @level.tip)
+pub live can_undo = @history.can_undo()
 
-pub fn set_aim(new_aim: Aim) { @aim = new_aim }
+pub fn say(text: Str) { @notice = text }
 
-pub fn flick() { _ = @round.flick(@aim) }
+pub fn set_aim(new_aim: Aim) {
+  @aim = new_aim
+  @notice = none
+}
+
+pub fn flick() {
+  if not @round.can_flick() { return }
+  before = copy @round
+  if not @round.flick(@aim) {
+    return say("A seed would have no room to grow there. Try another aim.")
+  }
+
+  @history.record(before)
+  @notice = none
+}
 
 pub fn skip_ahead() { @round.finish() }
+
+// The sling goes back to the aim of the seed that's taken back, so that it can be adjusted.
+pub fn undo_seed() {
+  last_shot = @round.shots.last() else return
+  @history.undo(edit @round)
+  set_aim(last_shot)
+}
+
+pub fn start_over() {
+  while @history.can_undo() { undo_seed() }
+}
 
 task pass_time {
   run while @round.is_busy()

@@ -26,3 +26,29 @@ pub fn color_at(tab: BrowserTab, x: F64, y: F64) -> test_tabs.TestColor {
   scale = tab.bounding_box(cave).width / 1440.0
   tab.color_at(cave, x * scale, y * scale)
 }
+
+// This aim lights the first cave.
+pub const winner = ("13", "59")
+
+// This one drops a seed on the floor, 168 cm below the sling's ring.
+pub const dud = ("270", "20")
+
+pub fn flick(tab: BrowserTab, aim: (Str, Str)) {
+  tab.type("Angle", aim.0)
+  tab.type("Power", aim.1)
+  tab.click("Flick")
+}
+
+// A click on the cave skips the flight and the centuries.
+pub fn shoot(tab: BrowserTab, aim: (Str, Str)) {
+  flick(tab, aim)
+  tab.click(cave)
+}
+
+pub fn status(tab: BrowserTab) -> Text { tab.texts(css("footer [role=status]")).join("") }
+
+// The alcoves that are lit, the seeds and the years.
+pub fn tally(tab: BrowserTab) -> List<Text> { tab.texts(css(".tally dd")) }
+
+// The angle and the power.
+pub fn aim_shown(tab: BrowserTab) -> List<Text> { tab.texts(css(".aiming b")) }

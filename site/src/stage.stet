@@ -8,7 +8,7 @@ import ./play
 import ./vector { Vector }
 
 // A drag that's under way. Only the pointer that began it can move it or end it.
-data Pull { pointer: Int, start: Vector, aim_before: Aim, is_taut: Bool = false }
+data Pull { pointer: Int, start: Vector, aim_before: Aim, has_skipped: Bool, is_taut: Bool = false }
 
 var pull: Pull? = none
 
@@ -27,10 +27,15 @@ pub view Stage() {
 
 fn begin_pull(event: PointerEvent) {
   if event.button != 0 or @pull is not none { return }
-  if play.round.is_busy() {
-    play.skip_ahead()
-  } else if play.round.can_flick() {
-    @pull = Pull { pointer: event.id, start: place_of(event), aim_before: play.aim }
+  was_busy = play.round.is_busy()
+  play.skip_ahead()
+  if play.round.can_flick() {
+    @pull = Pull {
+      pointer: event.id,
+      start: place_of(event),
+      aim_before: play.aim,
+      has_skipped: was_busy,
+    }
   }
 }
 
@@ -47,7 +52,11 @@ fn end_pull(event: PointerEvent) {
   held = @pull else return
   if held.pointer != event.id { return }
   @pull = none
-  if held.is_taut { play.flick() }
+  if held.is_taut {
+    play.flick()
+  } else if not held.has_skipped {
+    play.say("To shoot, drag away from your target and let go, as with a slingshot.")
+  }
 }
 
 pub fn cancel_pull() {

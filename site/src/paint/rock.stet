@@ -9,7 +9,7 @@ import ./brush { Color, Pen, add_line, fill, ice, noise, stroke, trace_polygon }
 
 // This is also the page's background, so the picture has no edge.
 const night = Color { r: 8.0, g: 10.0, b: 15.0 }
-const limestone = Color { r: 62.0, g: 54.0, b: 60.0 }
+const limestone = Color { r: 58.0, g: 58.0, b: 62.0 }
 
 const facet_size = 38
 const lit_depth = 120
@@ -19,7 +19,7 @@ pub fn draw_rock(pen: Pen, cave: Cave) {
   draw_facets(pen, cave)
   trace_water(pen, cave)
   stroke(pen, limestone.css(0.55), 14.0)
-  stroke(pen, "#7d7078", 3.0)
+  stroke(pen, "#78787e", 3.0)
   for i, face in cave.rock_faces { draw_crust(pen, face.edge(0), i) }
 
   pen.save()

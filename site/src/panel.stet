@@ -1,0 +1,60 @@
+// The figures above the cave, and the controls below it.
+import icons { Icon }
+import ./aim { Aim }
+import ./play
+
+pub view Tally() {
+  <dl class="tally">
+    <div>
+      <dt>"Alcoves lit"</dt><dd>"{play.light.lit_count()} of {play.light.alcoves.size}"</dd>
+    </div>
+    <div><dt>"Seeds"</dt><dd>"{play.round.shots.size}"</dd></div>
+    <div><dt>"Years"</dt><dd>{play.round.years.with_commas()}</dd></div>
+  </dl>
+}
+
+pub view Controls() {
+  <footer>
+    <p role="status">{play.message}</p>
+    <div class="history">
+      <button class="ghost" disabled={not play.can_undo} on.click={play.undo_seed()}>
+        <Icon name={icons.undo_2}/>"Undo"
+      </button>
+      <button class="ghost" disabled={not play.can_undo} on.click={play.start_over()}>
+        <Icon name={icons.rotate_ccw}/>"Start over"
+      </button>
+    </div>
+    <Aiming/>
+  </footer>
+}
+
+view Aiming() {
+  <div class="aiming">
+    <label>
+      <span>"Angle " <b>"{play.aim.degrees().to_fixed(1)}°"</b></span>
+      <input
+        type="range"
+        aria-label="Angle"
+        min="0"
+        max="359.5"
+        step="0.5"
+        value={play.aim.degrees()}
+        on.input={play.set_aim(play.aim.at_degrees(value))}
+      />
+    </label>
+    <label>
+      <span>"Power " <b>"{play.aim.power}"</b></span>
+      <input
+        type="range"
+        aria-label="Power"
+        min="10"
+        max="100"
+        value={play.aim.power}
+        on.input={play.set_aim(Aim { ..play.aim, power: value })}
+      />
+    </label>
+    <button class="primary" disabled={not play.round.can_flick()} on.click={play.flick()}>
+      "Flick"
+    </button>
+  </div>
+}

@@ -1,0 +1,44 @@
+import test_tabs { open_blank_tab }
+import ./player { aim_shown, cave, dud, flick, open_game, pull, status, tally }
+
+with test_tabs
+
+test "the sliders follow a pull, and nothing is shot until it's let go" {
+  tab = open_game()
+  pull(tab, 0.0, 120.0)
+  expect aim_shown(tab) == ["90.0°", "50"] and tab.value("Power") == "50" and tally(tab)[1] == "0"
+  tab.pointer_up()
+  expect tally(tab)[1] == "1"
+}
+
+test "a pull that's brought back to its start shoots nothing, and the page says how to shoot" {
+  tab = open_game()
+  pull(tab, -100.0, 0.0)
+  tab.point_at(cave, 603.0, 302.0)
+  tab.pointer_up()
+  expect tally(tab)[1] == "0" and aim_shown(tab) == ["30.0°", "40"]
+  expect status(tab).starts_with("To shoot, drag away from your target")
+}
+
+test "a click skips the centuries, and doesn't spend a seed" {
+  tab = open_game()
+  flick(tab, dud)
+  tab.click(cave)
+  expect tally(tab) == ["0 of 1", "1", "600"] and status(tab).starts_with("The beam grew 1.7 m")
+}
+
+test "a second finger doesn't move the aim, and a canceled touch shoots nothing" {
+  tab = open_blank_tab()
+  tab.add_touch_screen()
+  tab.resize(390, 800)
+  tab.set_frame_rate(4)
+  tab.visit("/")
+  tab.finger_down(cave, 200.0, 100.0)
+  tab.finger_move(cave, 135.0, 100.0)
+  tab.finger_down(cave, 300.0, 50.0, finger: 2)
+  tab.finger_move(cave, 300.0, 180.0, finger: 2)
+  tab.finger_up(finger: 2)
+  expect aim_shown(tab) == ["0.0°", "50"] and tally(tab)[1] == "0"
+  tab.cancel_touch()
+  expect aim_shown(tab) == ["30.0°", "40"] and tally(tab)[1] == "0"
+}

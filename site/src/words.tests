@@ -1,0 +1,34 @@
+import ./aim { Aim }
+import ./plan { Plan }
+import ./samples { room }
+
+fn report_after(plan: Plan, aims: [Aim]) -> Text {
+  var round = Round(plan)
+  for aim in aims {
+    expect round.flick(aim)
+    round.finish()
+  }
+
+  report(round, "A tip.")
+}
+
+const drop = Aim { notch: 540, power: 10 }
+
+test "the report gives the newest beam's length, what stopped it and whether it's lit" {
+  expect report_after(room(), []) == "A tip."
+
+  // The floor is 470 cm below the sling's ring.
+  expect report_after(room(), [drop])
+    == "The beam grew 4.7 m and met the sling. No chain joins it to the lamp yet."
+
+  // This one lands on top of the lamp, 91 cm below the ring.
+  expect report_after(Plan { ..room(), sling: (700, 300) }, [drop])
+    == "The beam grew 0.9 m and met the sling. It carries the lamp's glow."
+  expect report_after(room(0), [drop])
+    == "The beam grew 0.1 m and starved for want of mineral. No chain joins it to the lamp yet."
+}
+
+test "the report says when the pouch is empty" {
+  aims = List.filled_by(12, i => Aim { notch: i * 50, power: 30 })
+  expect report_after(room(0), aims) == "The pouch is empty. Undo a seed, or start over."
+}
