@@ -22,6 +22,7 @@ main {
   container-type: size;
   display: grid;
   place-items: center;
+  outline: none;
   cursor: grab;
   touch-action: none;
   user-select: none;
@@ -86,3 +87,10 @@ footer [role="status"] {
 .aiming span { display: flex; justify-content: space-between }
 .aiming b { color: var(--foreground); font-variant-numeric: tabular-nums }
 .aiming input { width: 100%; accent-color: #c4aaff }
+
+.menu { display: flex; justify-content: end; gap: 0.25rem }
+
+dialog h2 { color: #ffe2b0; font: 1.6rem/1.2 var(--font-heading) }
+.help { width: 34rem }
+.help ol { display: grid; gap: 0.6rem; padding-inline-start: 1.25rem; color: var(--muted-foreground) }
+.help b { color: var(--foreground) }

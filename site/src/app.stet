@@ -1,14 +1,36 @@
+import icons { Icon }
+import widgets/tooltips
+import ./help { Help }
+import ./keys
 import ./panel { Controls, Tally }
 import ./play
 import ./stage { Stage }
 
 view Page() {
-  <main class="dark">
+  <main class="dark" on.keydown={keys.press(event)}>
     <header>
       <hgroup><h1>"Seeds for a Crystal Cave"</h1><h2>{play.level.name}</h2></hgroup>
       <Tally/>
+      <Menu/>
     </header>
     <Stage/>
     <Controls/>
+    <tooltips.Tooltips/>
   </main>
+}
+
+view Menu() {
+  var shows_help = false
+
+  <div class="menu" on.keydown={keys.keep_space(event)}>
+    <button
+      class="ghost icon"
+      aria-label="How to play"
+      data-tip="How to play"
+      on.click={@shows_help = true}
+    >
+      <Icon name={icons.circle_question_mark}/>
+    </button>
+  </div>
+  if @shows_help { <Help on.close={@shows_help = false}/> }
 }

@@ -64,3 +64,15 @@ test "Undo and Start over also work while a seed is flying or growing" {
   wait(1s)
   expect tally(tab) == ["0 of 1", seeds, years]
 }
+
+test "a seed that would have no room to grow is kept, and the page says why" {
+  tab = open_game()
+  shoot(tab, dud)
+
+  // The same shot now lands on the first beam's tip, right against the sling's ring.
+  flick(tab, dud)
+  expect status(tab) == "A seed would have no room to grow there. Try another aim."
+  expect tally(tab) == ["0 of 1", "1", "600"]
+  tab.type("Angle", "90")
+  expect status(tab).starts_with("The beam grew")
+}

@@ -1,6 +1,7 @@
 // The figures above the cave, and the controls below it.
 import icons { Icon }
 import ./aim { Aim }
+import ./keys
 import ./play
 
 pub view Tally() {
@@ -16,7 +17,7 @@ pub view Tally() {
 pub view Controls() {
   <footer>
     <p role="status">{play.message}</p>
-    <div class="history">
+    <div class="history" on.keydown={keys.keep_space(event)}>
       <button class="ghost" disabled={not play.can_undo} on.click={play.undo_seed()}>
         <Icon name={icons.undo_2}/>"Undo"
       </button>
@@ -34,6 +35,7 @@ view Aiming() {
       <span>"Angle " <b>"{play.aim.degrees().to_fixed(1)}°"</b></span>
       <input
         type="range"
+        on.keydown={keys.keep_arrows(event)}
         aria-label="Angle"
         min="0"
         max="359.5"
@@ -46,6 +48,7 @@ view Aiming() {
       <span>"Power " <b>"{play.aim.power}"</b></span>
       <input
         type="range"
+        on.keydown={keys.keep_arrows(event)}
         aria-label="Power"
         min="10"
         max="100"

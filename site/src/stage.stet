@@ -14,7 +14,9 @@ var pull: Pull? = none
 
 pub view Stage() {
   <div
+    id="stage"
     class="stage"
+    tabindex="-1"
     class.pulling={@pull is not none}
     on.pointerdown={begin_pull(event)}
     on.pointermove={move_pull(event)}
@@ -24,6 +26,8 @@ pub view Stage() {
     <canvas role="img" aria-label="The cave" on.mount={await animate(element)}></canvas>
   </div>
 }
+
+pub fn focus() { Window.focus("stage") }
 
 fn begin_pull(event: PointerEvent) {
   if event.button != 0 or @pull is not none { return }

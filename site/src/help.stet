@@ -1,0 +1,38 @@
+import widgets/dialog
+import widgets/shortcuts
+import ./keys
+import ./round { seeds_in_pouch }
+
+pub view Help(on.close) {
+  <dialog.Dialog class="help" aria-label="How to play" on.close={on.close()}>
+    <h2>"How to play"</h2>
+    <p>"Light every alcove with as few of your {seeds_in_pouch} seeds as you can."</p>
+    <ol>
+      <li>
+        <b>"Flick a seed. "</b>
+        "Drag back anywhere and let go. It rebounds until it's slow enough to stick."
+      </li>
+      <li>
+        <b>"Centuries pass. "</b>
+        "Its beam grows back along the line that it came in on, until it meets something solid."
+      </li>
+      <li>
+        <b>"Beams eat the green mineral. "</b>
+        "They compete for it, and one that runs out stops growing."
+      </li>
+      <li>
+        <b>"Touching beams carry the glow. "</b>
+        "An alcove lights when a chain of them runs from the lamp into its ring."
+      </li>
+      <li>
+        <b>"Every beam is a wall. "</b>
+        "Later seeds can rebound from it or stick to it. If you wall yourself in, undo."
+      </li>
+    </ol>
+    <details class="wide-only">
+      <summary>"Keys"</summary>
+      <shortcuts.Sheet commands={keys.commands}/>
+    </details>
+    <button class="primary" autofocus on.click={on.close()}>"Back to the cave"</button>
+  </dialog.Dialog>
+}

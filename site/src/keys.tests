@@ -1,0 +1,58 @@
+import test_tabs { role }
+import ./player { aim_shown, open_game, pull, shoot, tally }
+
+with test_tabs
+
+test "the arrows aim, Space flicks and then skips ahead, and Z undoes" {
+  tab = open_game()
+  for key in ["left", "left", "shift+right", "down", "shift+up"] { tab.press(key) }
+  expect aim_shown(tab) == ["33.5°", "37"]
+  tab.press("space")
+  tab.press("space")
+  expect tally(tab) == ["0 of 1", "1", "600"]
+  tab.press("z")
+  expect tally(tab) == ["0 of 1", "0", "0"]
+}
+
+test "holding Space spends just one seed" {
+  tab = open_game()
+  tab.key_down("space")
+  for _ in 0..4 { tab.key_repeat("space") }
+  expect tally(tab)[1] == "1"
+}
+
+test "Escape calls off a drag" {
+  tab = open_game()
+  pull(tab, -100.0, 0.0)
+  tab.press("escape")
+  tab.pointer_up()
+  expect tally(tab)[1] == "0" and aim_shown(tab) == ["30.0°", "40"]
+}
+
+test "Space presses a button that has the focus, but flicks once the arrows have been used" {
+  tab = open_game()
+  for angle in ["200", "250", "300"] { shoot(tab, (angle, "20")) }
+  expect tally(tab)[1] == "3"
+  tab.click("Undo")
+  tab.press("space")
+  expect tally(tab)[1] == "1"
+  tab.press("left")
+  tab.press("space")
+  expect tally(tab)[1] == "2"
+}
+
+test "a slider that has the focus keeps the arrows for itself" {
+  tab = open_game()
+  tab.press_in("Power", "left")
+  expect aim_shown(tab) == ["30.0°", "39"]
+}
+
+test "keys don't play the game behind the help" {
+  tab = open_game()
+  tab.click("How to play")
+  expect tab.is_visible(role(:dialog, "How to play"))
+  tab.press("left")
+  tab.press("space")
+  expect not tab.is_visible(role(:dialog, "How to play"))
+  expect tally(tab)[1] == "0" and aim_shown(tab) == ["30.0°", "40"]
+}
