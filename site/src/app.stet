@@ -4,6 +4,7 @@ import ./help { Help }
 import ./keys
 import ./panel { Controls, Tally }
 import ./play
+import ./sound
 import ./stage { Stage }
 
 view Page() {
@@ -23,6 +24,15 @@ view Menu() {
   var shows_help = false
 
   <div class="menu" on.keydown={keys.keep_space(event)}>
+    <button
+      class="ghost icon"
+      aria-label="Mute"
+      aria-pressed={sound.is_muted}
+      data-tip="Mute"
+      on.click={sound.toggle_mute()}
+    >
+      <Icon name={if sound.is_muted { icons.volume_x } else { icons.volume_2 }}/>
+    </button>
     <button
       class="ghost icon"
       aria-label="How to play"

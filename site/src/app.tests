@@ -76,3 +76,11 @@ test "a seed that would have no room to grow is kept, and the page says why" {
   tab.type("Angle", "90")
   expect status(tab).starts_with("The beam grew")
 }
+
+test "muting is remembered" {
+  tab = open_game()
+  expect tab.attribute("Mute", "aria-pressed") == "false"
+  tab.click("Mute")
+  tab.reload()
+  expect tab.attribute("Mute", "aria-pressed") == "true"
+}

@@ -2,9 +2,11 @@
 import extra/undo
 import ./aim { Aim }
 import ./caves { levels }
+import ./cues { Counts, cues_between }
 import ./flight { fly }
 import ./light { shine }
 import ./round { Round }
+import ./sound
 import ./words
 
 const first_aim = Aim { notch: 60, power: 40 }
@@ -37,10 +39,19 @@ pub fn flick() {
   }
 
   @history.record(before)
+  sound.wake()
   @notice = none
 }
 
-pub fn skip_ahead() { @round.finish() }
+pub fn skip_ahead() {
+  before = Counts(@round)
+  @round.finish()
+  announce_since(before)
+}
+
+fn announce_since(before: Counts) {
+  for cue in cues_between(before, Counts(@round)) { sound.play(cue) }
+}
 
 // The sling goes back to the aim of the seed that's taken back, so that it can be adjusted.
 pub fn undo_seed() {
@@ -59,9 +70,11 @@ task pass_time {
   var last_frame = await Window.next_frame()
   loop {
     now = await Window.next_frame()
+    before = Counts(@round)
 
     // A hidden tab gets no frames, so a long gap counts as a short one.
     @round.advance(min(now - last_frame, 250.0) / 1000.0)
+    announce_since(before)
     last_frame = now
   }
 }
