@@ -1,4 +1,5 @@
 // The caves, in the order that they're played.
+import ./aim { Aim }
 import ./plan { Patch, Plan }
 
 pub data Level {
@@ -6,7 +7,11 @@ pub data Level {
   key name: Text,
   tip: Text,
   plan: Plan,
+  // Shots that light every alcove, from tools/solve.stet. They set the par, and are given as hints.
+  solution: List<Aim>,
 }
+
+pub fn Level.par(self) -> Int { @solution.size }
 
 pub const levels: List<Level> = [
   Level {
@@ -23,6 +28,7 @@ pub const levels: List<Level> = [
       sling: (330, 560),
       richness: 170,
     },
+    solution: [Aim { notch: 20, power: 56 }],
   },
   Level {
     name: "The Two Chapels",
@@ -39,6 +45,7 @@ pub const levels: List<Level> = [
       sling: (260, 480),
       richness: 170,
     },
+    solution: [Aim { notch: 608, power: 96 }, Aim { notch: 0, power: 44 }],
   },
   Level {
     name: "Bank Shot",
@@ -55,6 +62,7 @@ pub const levels: List<Level> = [
       sling: (340, 470),
       richness: 170,
     },
+    solution: [Aim { notch: 216, power: 76 }, Aim { notch: 36, power: 72 }],
   },
   Level {
     name: "Thin Water",
@@ -71,22 +79,7 @@ pub const levels: List<Level> = [
       richness: 170,
       patches: [Patch { x: 830, y: 450, radius: 290, richness: 0 }],
     },
-  },
-  Level {
-    name: "Cave of Swords",
-    tip: "Every beam is a wall for later seeds. Think about which alcove to reach first.",
-    plan: Plan {
-      wall: [
-        :corner(140, 400), :alcove(170, 180), :corner(380, 130), :corner(470, 300),
-        :corner(540, 110), :corner(860, 90), :corner(950, 320), :corner(1030, 120),
-        :alcove(1270, 190), :corner(1300, 420), :corner(1340, 600), :corner(1190, 780),
-        :corner(1000, 800), :corner(900, 650), :corner(830, 790), :alcove(640, 790),
-        :corner(440, 740), :corner(220, 760), :corner(90, 590),
-      ],
-      lamp: (700, 420),
-      sling: (1130, 620),
-      richness: 170,
-    },
+    solution: [Aim { notch: 48, power: 80 }, Aim { notch: 164, power: 52 }],
   },
   Level {
     name: "The Queen's Eye",
@@ -105,6 +98,11 @@ pub const levels: List<Level> = [
       sling: (300, 450),
       richness: 170,
     },
+    solution: [
+      Aim { notch: 656, power: 68 },
+      Aim { notch: 352, power: 76 },
+      Aim { notch: 120, power: 12 },
+    ],
   },
   Level {
     name: "Lean Years",
@@ -118,14 +116,40 @@ pub const levels: List<Level> = [
       ],
       boulders: [[(420, 560), (480, 500), (560, 530), (550, 620), (460, 630)]],
       lamp: (720, 430),
-      sling: (720, 680),
-      richness: 16,
+      sling: (700, 620),
+      richness: 55,
       patches: [
-        Patch { x: 390, y: 310, radius: 190, richness: 130 },
-        Patch { x: 1050, y: 330, radius: 180, richness: 130 },
-        Patch { x: 950, y: 590, radius: 140, richness: 110 },
+        Patch { x: 420, y: 310, radius: 220, richness: 170 },
+        Patch { x: 1020, y: 340, radius: 220, richness: 170 },
       ],
     },
+    solution: [
+      Aim { notch: 280, power: 52 },
+      Aim { notch: 40, power: 72 },
+      Aim { notch: 664, power: 64 },
+    ],
+  },
+  Level {
+    name: "Cave of Swords",
+    tip: "Every beam is a wall for later seeds. Think about which alcove to reach first.",
+    plan: Plan {
+      wall: [
+        :corner(140, 400), :alcove(170, 180), :corner(380, 130), :corner(470, 300),
+        :corner(540, 110), :corner(860, 90), :corner(950, 320), :corner(1030, 120),
+        :alcove(1270, 190), :corner(1300, 420), :corner(1340, 600), :corner(1190, 780),
+        :corner(1000, 800), :corner(900, 650), :corner(830, 790), :alcove(640, 790),
+        :corner(440, 740), :corner(220, 760), :corner(90, 590),
+      ],
+      lamp: (700, 380),
+      sling: (760, 600),
+      richness: 170,
+    },
+    solution: [
+      Aim { notch: 80, power: 48 },
+      Aim { notch: 192, power: 20 },
+      Aim { notch: 404, power: 60 },
+      Aim { notch: 212, power: 12 },
+    ],
   },
   Level {
     name: "Hall of Giants",
@@ -150,5 +174,13 @@ pub const levels: List<Level> = [
         Patch { x: 1230, y: 460, radius: 140, richness: 0 },
       ],
     },
+    solution: [
+      Aim { notch: 644, power: 72 },
+      Aim { notch: 568, power: 12 },
+      Aim { notch: 372, power: 84 },
+      Aim { notch: 44, power: 60 },
+      Aim { notch: 348, power: 72 },
+      Aim { notch: 0, power: 12 },
+    ],
   },
 ]
