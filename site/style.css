@@ -94,3 +94,51 @@ dialog h2 { color: #ffe2b0; font: 1.6rem/1.2 var(--font-heading) }
 .help { width: 34rem }
 .help ol { display: grid; gap: 0.6rem; padding-inline-start: 1.25rem; color: var(--muted-foreground) }
 .help b { color: var(--foreground) }
+
+.victory { display: flex; align-items: center; justify-content: center; gap: 1rem; height: 2.75rem }
+.victory b { color: #ffe2b0; font: 1.3rem var(--font-heading); font-variant-numeric: lining-nums }
+.victory .stars { font-size: 1.6rem }
+
+.stars { display: inline-flex; gap: 0.1em; color: #59616e }
+.stars span { display: flex }
+.stars svg { width: 1em; height: 1em }
+.stars .earned { color: #ffb858 }
+.stars .earned svg { fill: currentColor }
+
+.picker { width: 58rem; max-width: calc(100vw - 1.5rem) }
+.picker .row > * { margin-block: 0 }
+
+.picker ul {
+  display: grid;
+  grid-template-columns: repeat(auto-fill, minmax(min(11rem, 45%), 1fr));
+  gap: 0.75rem;
+  padding: 0;
+  list-style: none;
+}
+
+.picker li { margin: 0 }
+
+.picker li button {
+  display: grid;
+  grid-template-columns: 1fr;
+  gap: 0.2rem;
+  width: 100%;
+  height: 100%;
+  padding: 0.6rem;
+  border: 1px solid var(--border);
+  border-radius: var(--radius);
+  background: var(--night);
+  text-align: start;
+}
+
+.picker li button:hover, .picker li button[aria-current="true"] { border-color: #ffb858 }
+.picker b { font: 1.05rem var(--font-heading) }
+.picker small { display: flex; align-items: center; justify-content: space-between; color: var(--muted-foreground) }
+
+.chart { width: 100%; height: auto; stroke: #66666e; stroke-width: 8 }
+.chart .water { fill: #0b3238 }
+.chart .boulder { fill: #24242a }
+.chart .lamp { fill: #ffb858; stroke: none }
+.chart .alcove { fill: var(--night) }
+.chart.lit .water { fill: #1c5950 }
+.chart.lit .alcove { fill: #ffd9a0; stroke: none }

@@ -3,6 +3,7 @@ import widgets/tooltips
 import ./help { Help }
 import ./keys
 import ./panel { Controls, Tally }
+import ./picker { Picker }
 import ./play
 import ./sound
 import ./stage { Stage }
@@ -21,9 +22,11 @@ view Page() {
 }
 
 view Menu() {
+  var shows_caves = false
   var shows_help = false
 
   <div class="menu" on.keydown={keys.keep_space(event)}>
+    <button class="ghost" on.click={@shows_caves = true}><Icon name={icons.map}/>"Caves"</button>
     <button
       class="ghost icon"
       aria-label="Mute"
@@ -42,5 +45,6 @@ view Menu() {
       <Icon name={icons.circle_question_mark}/>
     </button>
   </div>
+  if @shows_caves { <Picker on.close={@shows_caves = false}/> }
   if @shows_help { <Help on.close={@shows_help = false}/> }
 }

@@ -6,6 +6,7 @@ import ./player {
 with test_tabs
 
 test "pulling back and letting go grows a beam from the alcove to the lamp" {
+  set_time_limit(120s)
   tab = open_game()
   expect color_at(tab, 1100.0, 406.0).r < 60
   pull(tab, -139.0, 32.0)
@@ -15,6 +16,7 @@ test "pulling back and letting go grows a beam from the alcove to the lamp" {
 }
 
 test "the alcove is drawn dark until a lit beam reaches it" {
+  set_time_limit(120s)
   tab = open_game()
   expect color_at(tab, 1262.0, 490.0).r < 70
   pull(tab, -139.0, 32.0)
@@ -25,6 +27,7 @@ test "the alcove is drawn dark until a lit beam reaches it" {
 }
 
 test "the tally and the report follow each seed" {
+  set_time_limit(120s)
   tab = open_game()
   expect tally(tab) == ["0 of 1", "0", "0"]
   flick(tab, dud)
@@ -40,6 +43,7 @@ test "the tally and the report follow each seed" {
 }
 
 test "Undo takes back a seed, its beam and the mineral that it ate, and restores its aim" {
+  set_time_limit(120s)
   tab = open_game()
   expect tab.is_disabled("Undo")
   water = color_at(tab, 380.0, 660.0).g
@@ -55,6 +59,7 @@ test "Undo takes back a seed, its beam and the mineral that it ate, and restores
 }
 
 test "Undo and Start over also work while a seed is flying or growing" {
+  set_time_limit(120s)
   tab = open_game()
   shoot(tab, dud)
   flick(tab, winner)

@@ -1,4 +1,4 @@
-// The moments in a round that make a sound.
+// The moments in a round that the page reacts to, as with a sound.
 import ./light { shine }
 import ./round { Round }
 

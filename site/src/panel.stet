@@ -1,8 +1,13 @@
 // The figures above the cave, and the controls below it.
 import icons { Icon }
 import ./aim { Aim }
+import ./caves { levels }
 import ./keys
+import ./picker { Stars }
 import ./play
+import ./progress { stars }
+import ./stage
+import ./words
 
 pub view Tally() {
   <dl class="tally">
@@ -10,6 +15,7 @@ pub view Tally() {
       <dt>"Alcoves lit"</dt><dd>"{play.light.lit_count()} of {play.light.alcoves.size}"</dd>
     </div>
     <div><dt>"Seeds"</dt><dd>"{play.round.shots.size}"</dd></div>
+    <div><dt>"Par"</dt><dd class="par">"{play.level.par()}"</dd></div>
     <div><dt>"Years"</dt><dd>{play.round.years.with_commas()}</dd></div>
   </dl>
 }
@@ -25,8 +31,28 @@ pub view Controls() {
         <Icon name={icons.rotate_ccw}/>"Start over"
       </button>
     </div>
-    <Aiming/>
+    if play.round.is_won() { <Victory/> } else { <Aiming/> }
   </footer>
+}
+
+view Victory() {
+  live seeds = play.round.shots.size
+  live next = (play.level_index + 1) % levels.size
+
+  <div class="victory" on.keydown={keys.keep_space(event)}>
+    <Stars count={stars(@seeds, play.level.par())}/>
+    <b>{words.against_par(@seeds, play.level.par())}</b>
+    <button
+      class="primary"
+      on.click={
+        play.enter(@next)
+        stage.focus()
+      }
+    >
+      if @next == 0 { "Back to the first cave" } else { "Next cave" }
+      <Icon name={icons.arrow_right}/>
+    </button>
+  </div>
 }
 
 view Aiming() {

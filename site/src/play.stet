@@ -1,17 +1,24 @@
 // The state of play, and what the player can do to it.
+import storage
 import extra/undo
 import ./aim { Aim }
 import ./caves { levels }
 import ./cues { Counts, cues_between }
 import ./flight { fly }
 import ./light { shine }
+import ./progress { Progress }
 import ./round { Round }
 import ./sound
 import ./words
 
 const first_aim = Aim { notch: 60, power: 40 }
 
-pub live level = levels[0]
+live saved = storage.slot("crystal-cave.progress", Progress {})
+
+pub var level_index = levels.find_where(it => it.name == @saved.value.cave) else 0
+pub live level = levels[@level_index]
+pub live best = @saved.value.best
+
 pub var round = Round(@level.plan)
 pub var aim = first_aim
 var history = undo.History<Round>.new()
@@ -31,26 +38,67 @@ pub fn set_aim(new_aim: Aim) {
   @notice = none
 }
 
+task resume { regrow() }
+
+pub fn enter(index: Int) {
+  // A seed that's still in flight may be a winning one.
+  skip_ahead()
+  @level_index = index
+  regrow()
+  save()
+}
+
+// Plays again the shots that were saved for this cave.
+fn regrow() {
+  @round = Round(@level.plan)
+  @history.clear()
+  set_aim(first_aim)
+  for shot in @saved.value.shots.get(@level.name) else [] {
+    if not launch(shot) { break }
+    @round.finish()
+  }
+
+  if @round.is_won() { save() }
+}
+
+fn save() {
+  (cave, shots, is_won) = (copy @level.name, copy @round.shots, @round.is_won())
+  @saved.change(progress => {
+    progress.cave = cave
+    progress.shots[cave] = shots
+    if is_won { progress.record_win(cave, shots.size) }
+  })
+}
+
 pub fn flick() {
   if not @round.can_flick() { return }
-  before = copy @round
-  if not @round.flick(@aim) {
+  if not launch(@aim) {
     return say("A seed would have no room to grow there. Try another aim.")
   }
 
-  @history.record(before)
-  sound.wake()
   @notice = none
+  sound.wake()
+  save()
+}
+
+fn launch(shot: Aim) -> Bool {
+  before = copy @round
+  if not @round.flick(shot) { return false }
+  @history.record(before)
+  true
 }
 
 pub fn skip_ahead() {
   before = Counts(@round)
   @round.finish()
-  announce_since(before)
+  react_since(before)
 }
 
-fn announce_since(before: Counts) {
-  for cue in cues_between(before, Counts(@round)) { sound.play(cue) }
+fn react_since(before: Counts) {
+  for cue in cues_between(before, Counts(@round)) {
+    if cue == :victory { save() }
+    sound.play(cue)
+  }
 }
 
 // The sling goes back to the aim of the seed that's taken back, so that it can be adjusted.
@@ -58,6 +106,7 @@ pub fn undo_seed() {
   last_shot = @round.shots.last() else return
   @history.undo(edit @round)
   set_aim(last_shot)
+  save()
 }
 
 pub fn start_over() {
@@ -74,7 +123,7 @@ task pass_time {
 
     // A hidden tab gets no frames, so a long gap counts as a short one.
     @round.advance(min(now - last_frame, 250.0) / 1000.0)
-    announce_since(before)
+    react_since(before)
     last_frame = now
   }
 }

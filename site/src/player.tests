@@ -48,7 +48,7 @@ pub fn shoot(tab: BrowserTab, aim: (Str, Str)) {
 pub fn status(tab: BrowserTab) -> Text { tab.texts(css("footer [role=status]")).join("") }
 
 // The alcoves that are lit, the seeds and the years.
-pub fn tally(tab: BrowserTab) -> List<Text> { tab.texts(css(".tally dd")) }
+pub fn tally(tab: BrowserTab) -> List<Text> { tab.texts(css(".tally dd:not(.par)")) }
 
 // The angle and the power.
 pub fn aim_shown(tab: BrowserTab) -> List<Text> { tab.texts(css(".aiming b")) }

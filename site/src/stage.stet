@@ -23,7 +23,12 @@ pub view Stage() {
     on.pointerup={end_pull(event)}
     on.pointercancel={if @pull?.pointer == event.id { cancel_pull() }}
   >
-    <canvas role="img" aria-label="The cave" on.mount={await animate(element)}></canvas>
+    <canvas
+      key={play.level_index}
+      role="img"
+      aria-label="The cave"
+      on.mount={await animate(element)}
+    ></canvas>
   </div>
 }
 

@@ -18,6 +18,11 @@ pub fn report(round: Round, tip: Str) -> Text {
   if round.shots.is_empty() { tip } else { newest_beam(round) }
 }
 
+pub fn against_par(seeds: Int, par: Int) -> Text {
+  if seeds == par { return "On par" }
+  if seeds < par { "{par - seeds} under par" } else { "{seeds - par} over par" }
+}
+
 fn newest_beam(round: Round) -> Text {
   index = round.grove.beams.size - 1
   meters = (F64(round.grove.beams[index].length_cm()) / 100.0).to_fixed(1)

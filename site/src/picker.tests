@@ -1,0 +1,101 @@
+import test_tabs { BrowserTab, css, role, wait }
+import ./player { color_at, dud, flick, open_game, shoot, status, tally, winner }
+
+with test_tabs
+
+fn cave_name(tab: BrowserTab) -> Text { tab.texts(css("header h2")).join("") }
+
+fn go_to(tab: BrowserTab, name: Str) {
+  tab.click("Caves")
+  tab.click(css(".picker b", text: name))
+}
+
+// Each cave's par and best score.
+fn scores(tab: BrowserTab) -> List<Text> {
+  tab.click("Caves")
+  texts = tab.texts(css(".picker small"))
+  tab.click("Close")
+  texts
+}
+
+test "a win is scored against par, and leads on to the next cave" {
+  set_time_limit(120s)
+  tab = open_game()
+  shoot(tab, dud)
+  shoot(tab, winner)
+  expect tab.is_visible("1 over par") and tab.is_visible(role(:img, "2 of 3 stars"))
+  expect color_at(tab, 700.0, 450.0).r < 100
+  tab.click("Next cave")
+  expect cave_name(tab) == "The Two Chapels" and tab.texts(css(".par")) == ["2"]
+  expect tally(tab) == ["0 of 2", "0", "0"] and tab.is_disabled("Undo")
+
+  // This cave's lamp is drawn where the first had open water.
+  expect color_at(tab, 700.0, 450.0).r > 240
+}
+
+test "the list keeps the best score, whatever is played after it" {
+  set_time_limit(120s)
+  tab = open_game()
+  shoot(tab, winner)
+  expect tab.is_visible("On par")
+  tab.click("Start over")
+  shoot(tab, dud)
+  shoot(tab, winner)
+  tab.reload()
+  expect scores(tab)
+    == ["Par 1 · Best 1", "Par 2", "Par 2", "Par 2", "Par 3", "Par 3", "Par 4", "Par 6"]
+  tab.click("Caves")
+  expect tab.is_visible("3 of 24 stars")
+}
+
+test "each cave keeps its beams through a visit to another and a reload, and can still be undone" {
+  set_time_limit(120s)
+  tab = open_game()
+  shoot(tab, dud)
+  go_to(tab, "Bank Shot")
+  tab.reload()
+  expect cave_name(tab) == "Bank Shot" and tally(tab) == ["0 of 2", "0", "0"]
+  go_to(tab, "First Light")
+  tab.reload()
+  expect tally(tab) == ["0 of 1", "1", "600"] and status(tab).starts_with("The beam grew 1.7 m")
+  tab.click("Undo")
+  tab.reload()
+  expect tally(tab) == ["0 of 1", "0", "0"]
+}
+
+test "a winning seed counts even if the player leaves while it's in flight" {
+  tab = open_game()
+  flick(tab, winner)
+  if each(true, false) { tab.reload() } else { go_to(tab, "Bank Shot") }
+  expect scores(tab)[0] == "Par 1 · Best 1"
+}
+
+test "a seed that's undone in flight scores nothing" {
+  tab = open_game()
+  flick(tab, winner)
+  tab.click("Undo")
+  tab.reload()
+  expect scores(tab)[0] == "Par 1"
+}
+
+test "a save that's damaged, or names an unknown cave, opens the first cave" {
+  tab = open_game()
+  text = each(`{"cave":"Atlantis"}`, `{"shots":{"First Light":[{"notch":9999,"power":1}]}}`, "[")
+  tab.store(:local, "crystal-cave.progress", text)
+  tab.reload()
+  expect cave_name(tab) == "First Light" and tally(tab) == ["0 of 1", "0", "0"]
+}
+
+test "two tabs that play at once keep each other's scores" {
+  set_time_limit(120s)
+  (one, other) = (open_game(), open_game())
+  go_to(other, "The Two Chapels")
+  flick(one, winner)
+  shoot(other, ("304", "96"))
+  flick(other, ("0", "44"))
+  one.press("space")
+  other.press("space")
+  wait(250ms)
+  expect scores(one)[..2] == ["Par 1 · Best 1", "Par 2 · Best 2"]
+  expect cave_name(one) == "First Light"
+}
