@@ -82,6 +82,7 @@ footer [role="status"] {
 }
 
 .history { display: flex }
+.advice { justify-self: end }
 .aiming { display: flex; align-items: center; gap: 1.25rem; height: 2.75rem }
 .aiming label { width: 11rem; gap: 0 }
 .aiming span { display: flex; justify-content: space-between }

@@ -1,4 +1,4 @@
-import test_tabs { wait }
+import test_tabs { css, wait }
 import ./player {
   cave, color_at, dud, flick, open_game, pull, shoot, status, tally, winner, aim_shown,
 }
@@ -88,4 +88,20 @@ test "muting is remembered" {
   tab.click("Mute")
   tab.reload()
   expect tab.attribute("Mute", "aria-pressed") == "true"
+}
+
+test "hints aim each seed of a solution, and say how far back to go after a stray one" {
+  set_time_limit(120s)
+  tab = open_game()
+  tab.click("Caves")
+  tab.click(css(".picker b", text: "Bank Shot"))
+  tab.click("Hint")
+  expect aim_shown(tab) == ["108.0°", "76"] and tally(tab)[1] == "0"
+  tab.click("Flick")
+  tab.click(cave)
+  shoot(tab, dud)
+  tab.click("Hint")
+  expect status(tab) == "Hints follow one way through. Undo 1 seed to rejoin it."
+  for button in ["Undo", "Hint", "Flick", cave] { tab.click(button) }
+  expect tally(tab) == ["2 of 2", "2", "1,200"] and tab.is_disabled("Hint")
 }

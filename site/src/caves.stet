@@ -13,6 +13,22 @@ pub data Level {
 
 pub fn Level.par(self) -> Int { @solution.size }
 
+// The next shot of the solution, or else how many seeds have to be taken back to rejoin it.
+pub type Hint = shoot(Aim) | take_back(seeds: Int)
+
+pub fn Level.hint(self, shots: [Aim]) -> Hint {
+  var followed = 0
+  while followed < min(shots.size, @par() - 1) and shots[followed] == @solution[followed] {
+    followed += 1
+  }
+
+  if followed == shots.size {
+    :shoot(@solution[followed])
+  } else {
+    :take_back(shots.size - followed)
+  }
+}
+
 pub const levels: List<Level> = [
   Level {
     name: "First Light",

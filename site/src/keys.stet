@@ -3,7 +3,7 @@ import widgets/shortcuts { Command }
 import ./play
 import ./stage
 
-pub type Action = turn(notches: Int) | add_power(Int) | flick | undo | start_over | cancel
+pub type Action = turn(notches: Int) | add_power(Int) | flick | undo | start_over | hint | cancel
 
 pub const commands: List<Command<Action>> = [
   Command { id: :turn(4), label: "Turn left", keys: "left" },
@@ -17,6 +17,7 @@ pub const commands: List<Command<Action>> = [
   Command { id: :flick, label: "Flick, or skip ahead", keys: "space" },
   Command { id: :undo, label: "Undo", keys: "z" },
   Command { id: :start_over, label: "Start over", keys: "r" },
+  Command { id: :hint, label: "Hint", keys: "h" },
   Command { id: :cancel, label: "Call off a drag", keys: "escape" },
 ]
 
@@ -37,6 +38,7 @@ pub fn press(event: KeyEvent) {
     :flick => if play.round.is_busy() { play.skip_ahead() } else { play.flick() }
     :undo => play.undo_seed()
     :start_over => play.start_over()
+    :hint => play.hint()
     :cancel => return
   }
 }

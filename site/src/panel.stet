@@ -32,6 +32,11 @@ pub view Controls() {
       </button>
     </div>
     if play.round.is_won() { <Victory/> } else { <Aiming/> }
+    <div class="advice" on.keydown={keys.keep_space(event)}>
+      <button class="ghost" disabled={play.round.is_won()} on.click={play.hint()}>
+        <Icon name={icons.lightbulb}/>"Hint"
+      </button>
+    </div>
   </footer>
 }
 

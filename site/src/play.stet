@@ -88,6 +88,19 @@ fn launch(shot: Aim) -> Bool {
   true
 }
 
+pub fn hint() {
+  skip_ahead()
+  if @round.is_won() { return }
+  match @level.hint(@round.shots) {
+    :shoot(shot) => {
+      set_aim(shot)
+      say("The sling is aimed for you. Press Flick to try it.")
+    }
+    :take_back(seeds) =>
+      say("Hints follow one way through. Undo {seeds.with_noun("seed")} to rejoin it.")
+  }
+}
+
 pub fn skip_ahead() {
   before = Counts(@round)
   @round.finish()
