@@ -33,11 +33,6 @@ main {
 canvas {
   width: min(100cqw, 160cqh);
   aspect-ratio: 16 / 10;
-
-  /* Light that spills to the picture's edge fades into the page. */
-  mask:
-    linear-gradient(to right, transparent, #000 3% 97%, transparent) intersect,
-    linear-gradient(transparent, #000 4% 96%, transparent);
 }
 
 header {

@@ -52,6 +52,12 @@ pub fn Layer.copy_to(self, pen: Pen) {
   pen.draw_image(canvas, 0, 0, F64(canvas.width) / @scale, F64(canvas.height) / @scale)
 }
 
+pub fn Layer.blend_into(self, pen: Pen, blend: GlobalCompositeOperation) {
+  pen.global_composite_operation = blend
+  @copy_to(pen)
+  pen.global_composite_operation = :source_over
+}
+
 // Adds a line through the places to the pen's path.
 pub fn add_line(pen: Pen, places: [Vector]) {
   for i, place in places {

@@ -3,7 +3,7 @@ import browser
 import ../beam { Beam }
 import ../vector { Vector }
 import ./brush {
-  Color, Pen, amber, draw_glow, draw_line, fill, noise, stroke, trace_polygon, white,
+  Color, Pen, amber, draw_glow, draw_line, fill, ice, noise, stroke, trace_polygon, white,
 }
 
 data Palette { shadow: Color, shine: Color }
@@ -14,9 +14,11 @@ const cold = Palette {
 }
 
 const warm = Palette {
-  shadow: Color { r: 196.0, g: 150.0, b: 104.0 },
-  shine: Color { r: 255.0, g: 252.0, b: 236.0 },
+  shadow: Color { r: 244.0, g: 186.0, b: 112.0 },
+  shine: Color { r: 255.0, g: 255.0, b: 250.0 },
 }
+
+const lilac = Color { r: 226.0, g: 190.0, b: 255.0 }
 
 // The long faces from left to right: where each begins and ends across the beam, and how bright it
 // is.
@@ -44,6 +46,7 @@ pub fn draw_beam(pen: Pen, beam: Beam, index: Int, glow: F64) {
     )
   }
 
+  draw_shards(pen, beam, index, shadow)
   draw_flaws(pen, beam, index)
   draw_tip(pen, beam, shine)
   pen.restore()
@@ -53,11 +56,8 @@ pub fn draw_beam(pen: Pen, beam: Beam, index: Int, glow: F64) {
 
 // The light that a lit beam sheds into the water around it.
 pub fn draw_aura(pen: Pen, beam: Beam, glow: F64) {
-  if glow == 0.0 { return }
-  pen.global_composite_operation = :lighter
   trace_polygon(pen, beam.shape.corners.map(Vector.at))
-  for ring in 1..=8 { stroke(pen, amber.css(0.04 * glow), F64(ring * (ring + 3))) }
-  pen.global_composite_operation = :source_over
+  for ring in 1..=8 { stroke(pen, amber.css(0.055 * glow), F64(ring * (ring + 4))) }
 }
 
 pub fn draw_glints(pen: Pen, beam: Beam, index: Int, glow: F64, time: F64) {
@@ -95,6 +95,18 @@ fn draw_face(pen: Pen, beam: Beam, from: F64, to: F64, at_root: Color, at_tip: C
   trace_polygon(pen, corners.map(((along, across)) => place_in(beam, along, across)))
   pen.fill_style = shading
   pen.fill()
+}
+
+// Planes inside the crystal catch the light, or split it into a faint color.
+fn draw_shards(pen: Pen, beam: Beam, index: Int, shadow: Color) {
+  tints = [white, shadow, white, ice, lilac]
+  for i in 0..beam.length_cm() / flaw_spacing {
+    start = (F64(i) + noise(i, index + 40)) * F64(flaw_spacing)
+    (length, side) = (40.0 + 90.0 * noise(index + 50, i), F64(i % 2))
+    corners = [(start, side), (start + length, side), (start + 22.0, 1.0 - side)]
+    trace_polygon(pen, corners.map(((along, across)) => place_in(beam, along, across)))
+    fill(pen, tints[(i + index) % tints.size].css(0.14 + 0.2 * noise(i, index)))
+  }
 }
 
 // Gypsum has fine grooves along its length, and cleaves on a slant.

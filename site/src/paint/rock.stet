@@ -30,6 +30,22 @@ pub fn draw_rock(pen: Pen, cave: Cave) {
   pen.restore()
 }
 
+// Light that spills to the edge of the picture fades into the page.
+pub fn draw_margins(pen: Pen) {
+  (right, bottom) = (F64(plan.width), F64(plan.height))
+  corners = [Vector {}, Vector { x: right }, Vector { x: right, y: bottom }, Vector { y: bottom }]
+  for i, from in corners {
+    to = corners[(i + 1) % corners.size]
+    inward = (to - from).unit().turned() * 44.0
+    fade = pen.create_linear_gradient(from.x, from.y, from.x + inward.x, from.y + inward.y)
+    fade.add_color_stop(0, night.css())
+    fade.add_color_stop(1, night.css(0.0))
+    trace_polygon(pen, [from, to, to + inward, from + inward])
+    pen.fill_style = fade
+    pen.fill()
+  }
+}
+
 // Chips of old gypsum that are set in the rock beside a face.
 fn draw_crust(pen: Pen, face: Segment, face_key: Int) {
   (from, to) = (Vector.at(face.from), Vector.at(face.to))

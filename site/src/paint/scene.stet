@@ -5,6 +5,7 @@ import ../cave { Cave }
 import ../flight { Flight }
 import ../glow { Glow }
 import ../grove { Grove }
+import ../mineral { Mineral }
 import ../round { Round }
 import ../vector { Vector }
 import ./alcove { Relic, draw_alcove, draw_relic }
@@ -15,14 +16,17 @@ import ./rock
 import ./shot
 import ./water
 
-const firelight = Color { r: 210.0, g: 122.0, b: 70.0 }
+const firelight = Color { r: 186.0, g: 128.0, b: 66.0 }
 
 pub type Scene {
   pen: Pen,
   depths: Layer,
-  haze: Layer,
+  haze: water.Haze,
+  // The depths with the haze over them, and the mineral that it shows.
+  backdrop: Layer,
+  mineral_shown: Mineral? = none,
   rock: Layer,
-  // How much light falls on each part of the water and the rock.
+  // Soft light is drawn here first, where it's blurred by being coarse.
   lighting: Layer,
 }
 
@@ -31,7 +35,8 @@ pub fn Scene.new(canvas: HTMLCanvasElement, scale: F64, cave: Cave) -> Scene {
   scene = Scene {
     pen: fit(canvas, scale),
     depths: Layer(0.5),
-    haze: water.haze_layer(),
+    haze: water.Haze(),
+    backdrop: Layer(0.5),
     rock: Layer(scale),
     lighting: Layer(0.125),
   }
@@ -43,10 +48,11 @@ pub fn Scene.new(canvas: HTMLCanvasElement, scale: F64, cave: Cave) -> Scene {
 }
 
 // `time` is in seconds, and moves only what's decoration.
-pub fn Scene.draw(self, round: Round, glow: Glow, time: F64) {
+pub fn Scene.draw(edit self, round: Round, glow: Glow, time: F64) {
   grove = round.grove
-  @depths.copy_to(@pen)
-  water.draw_mineral(@pen, @haze, grove.mineral, time)
+  @update_backdrop(grove.mineral)
+  @backdrop.copy_to(@pen)
+  water.draw_specks(@pen, grove.mineral, time)
   water.draw_bubbles(@pen, time)
   @rock.copy_to(@pen)
   @draw_lighting(grove, glow)
@@ -55,12 +61,26 @@ pub fn Scene.draw(self, round: Round, glow: Glow, time: F64) {
     draw_relic(@pen, Vector.at(center), relic_in(grove.cave, i), glow.alcoves[i])
   }
 
-  for i, beam in grove.beams { crystal.draw_aura(@pen, beam, glow.beams[i]) }
+  @draw_auras(grove, glow)
   for i, beam in grove.beams { crystal.draw_beam(@pen, beam, i, glow.beams[i]) }
   for i, beam in grove.beams { crystal.draw_glints(@pen, beam, i, glow.beams[i], time) }
+  rock.draw_margins(@pen)
   lamp.draw_lamp(@pen, grove.cave, time)
   shot.draw_ring(@pen, grove.cave)
   if round.phase is :flying(flight, step) { shot.draw_flight(@pen, flight, step) }
+}
+
+fn Scene.update_backdrop(edit self, mineral: Mineral) {
+  if @mineral_shown == mineral { return }
+  @mineral_shown = mineral
+  @depths.copy_to(@backdrop.pen)
+  @haze.draw(@backdrop.pen, mineral)
+}
+
+fn Scene.draw_auras(self, grove: Grove, glow: Glow) {
+  @lighting.clear()
+  for i, beam in grove.beams { crystal.draw_aura(@lighting.pen, beam, glow.beams[i]) }
+  @lighting.blend_into(@pen, :lighter)
 }
 
 // The relics take turns, and each cave starts at a different one.
@@ -84,9 +104,7 @@ fn Scene.draw_lighting(self, grove: Grove, glow: Glow) {
     draw_glow(@lighting.pen, Vector.at(center), 260.0, color, glow.alcoves[i])
   }
 
-  @pen.global_composite_operation = :color_dodge
-  @lighting.copy_to(@pen)
-  @pen.global_composite_operation = :source_over
+  @lighting.blend_into(@pen, :color_dodge)
 }
 
 pub fn Scene.draw_aim(self, round: Round, aim: Aim, preview: Flight, time: F64) {

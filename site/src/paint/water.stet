@@ -1,5 +1,6 @@
 // The dissolved mineral, as a green haze with specks adrift in it, and the bubbles of hot water.
 import browser
+import math { tau }
 import ../cave { pocket_spacing }
 import ../mineral { Mineral }
 import ../plan
@@ -10,28 +11,45 @@ const green = Color { r: 4.0, g: 42.0, b: 38.0 }
 const richest = 170.0
 const units_per_speck = 60.0
 
-// It has one pixel for each pocket.
-pub fn haze_layer() -> Layer { Layer(1.0 / F64(pocket_spacing)) }
+// `coarse` has a pixel for each pocket, and `smooth` is the same with its steps smeared out.
+pub type Haze { coarse: Layer, smooth: Layer }
 
-pub fn draw_mineral(pen: Pen, haze: Layer, mineral: Mineral, time: F64) {
-  // The first pass spills over, to fill the slivers of water that lie between a pocket and the
-  // rock.
+pub fn Haze.new() -> Haze {
+  Haze { coarse: Layer(1.0 / F64(pocket_spacing)), smooth: Layer(0.125) }
+}
+
+pub fn Haze.draw(self, pen: Pen, mineral: Mineral) {
+  draw_pockets(@coarse.pen, mineral)
+  @smear()
+  @smooth.blend_into(pen, :lighter)
+}
+
+// The first pass spills over, to fill the slivers of water that lie between a pocket and the rock.
+fn draw_pockets(pen: Pen, mineral: Mineral) {
   for side in [3.0 * F64(pocket_spacing), F64(pocket_spacing)] {
     for pocket in mineral.pockets {
       center = Vector.at(pocket.at)
-      haze.pen.fill_style = (green * min(F64(pocket.units) / richest, 1.0)).css()
-      haze.pen.fill_rect(center.x - side / 2.0, center.y - side / 2.0, side, side)
+      pen.fill_style = (green * min(F64(pocket.units) / richest, 1.0)).css()
+      pen.fill_rect(center.x - side / 2.0, center.y - side / 2.0, side, side)
     }
   }
+}
 
-  pen.global_composite_operation = :lighter
-  haze.copy_to(pen)
-  pen.global_composite_operation = :source_over
-  draw_specks(pen, mineral, time)
+// Averages six copies, each shifted a different way.
+fn Haze.smear(self) {
+  @smooth.clear()
+  for i in 0..6 {
+    shift = Vector.toward(tau * F64(i) / 6.0) * 22.0
+    @smooth.pen.save()
+    @smooth.pen.translate(shift.x, shift.y)
+    @smooth.pen.global_alpha = 1.0 / F64(i + 1)
+    @coarse.copy_to(@smooth.pen)
+    @smooth.pen.restore()
+  }
 }
 
 // A pocket's last speck shrinks away as its units are spent.
-fn draw_specks(pen: Pen, mineral: Mineral, time: F64) {
+pub fn draw_specks(pen: Pen, mineral: Mineral, time: F64) {
   pen.begin_path()
   for i, pocket in mineral.pockets {
     specks = F64(pocket.units) / units_per_speck
