@@ -21,7 +21,8 @@ main {
 .stage {
   container-type: size;
   display: grid;
-  place-items: center;
+  place-content: center;
+  justify-items: center;
   outline: none;
   cursor: grab;
   touch-action: none;
@@ -30,10 +31,21 @@ main {
 
 .stage.pulling { cursor: grabbing }
 
-canvas {
-  width: min(100cqw, 160cqh);
-  aspect-ratio: 16 / 10;
+.picture { position: relative; width: min(100cqw, 160cqh) }
+canvas { display: block; width: 100%; aspect-ratio: 16 / 10 }
+
+.caption {
+  position: absolute;
+  translate: -50% 0;
+  padding: 0.15em 0.7em;
+  border-radius: 1em;
+  background: rgb(8 10 15 / 0.7);
+  font: italic clamp(0.75rem, 1.3cqw, 1.05rem) var(--font-heading);
+  white-space: nowrap;
 }
+
+.pulling .caption { opacity: 0.3 }
+.turn-phone { display: none; color: var(--muted-foreground) }
 
 header {
   display: grid;
@@ -50,7 +62,7 @@ h1, .tally dt, .aiming label {
   text-transform: uppercase;
 }
 
-header h2 {
+hgroup h2 {
   margin: 0;
   color: #ffe2b0;
   font: 1.6rem/1.2 var(--font-heading);
@@ -102,7 +114,7 @@ dialog h2 { color: #ffe2b0; font: 1.6rem/1.2 var(--font-heading) }
 .stars .earned svg { fill: currentColor }
 
 .picker { width: 58rem; max-width: calc(100vw - 1.5rem) }
-.picker .row > * { margin-block: 0 }
+dialog .row > * { margin-block: 0 }
 
 .picker ul {
   display: grid;
@@ -138,3 +150,43 @@ dialog h2 { color: #ffe2b0; font: 1.6rem/1.2 var(--font-heading) }
 .chart .alcove { fill: var(--night) }
 .chart.lit .water { fill: #1c5950 }
 .chart.lit .alcove { fill: #ffd9a0; stroke: none }
+
+/* In a narrow window, the tally and the sliders each get a row. */
+@media (width < 56rem) {
+  header, footer { grid-template-columns: 1fr auto; padding-inline: 0.75rem }
+  .tally { grid-area: 2 / 1 / auto / -1; justify-content: space-around; gap: 0 }
+  .tally div { min-width: 0 }
+  .aiming, .victory { grid-area: 2 / 1 / auto / -1; gap: 0.75rem }
+  .aiming label { flex: 1; width: auto }
+  footer [role="status"] { display: grid; align-items: end; min-height: 3.9em; font-size: 1.05rem }
+}
+
+@media (width < 30rem) {
+  h1 { font-size: 0.6rem; letter-spacing: 0.05em }
+  hgroup h2 { font-size: 1.35rem }
+  .menu { gap: 0 }
+  .victory .stars { font-size: 1.2rem }
+  .victory b { font-size: 1.1rem }
+}
+
+@media (width < 30rem) and (orientation: portrait) {
+  .turn-phone { display: block }
+}
+
+/* On a phone that's held sideways, everything else moves into a column beside the cave. */
+@media (height < 30rem) and (orientation: landscape) {
+  main { grid-template: auto minmax(0, 1fr) / minmax(0, 1fr) 17rem }
+  .stage { grid-area: 1 / 1 / 3 }
+  header, footer { grid-column: 2; grid-template-columns: 1fr auto; gap: 0.25rem 0; padding: 0.5rem 0.5rem 0.25rem 0 }
+  footer { grid-template-rows: 1fr }
+  hgroup, .menu { grid-column: 1 / -1; text-align: center; justify-content: center }
+  hgroup h2 { font-size: 1.2rem }
+  .tally { grid-area: 2 / 1 / auto / -1; justify-content: space-around; gap: 0 }
+  .tally div { min-width: 0 }
+  .tally dd { font-size: 1.1rem }
+  footer [role="status"] { min-height: 0; font-size: 0.9rem }
+  footer button.ghost { padding-inline: 0.4rem }
+  .aiming, .victory { grid-area: 2 / 1 / auto / -1; gap: 0.5rem }
+  .aiming label { flex: 1; width: auto; letter-spacing: 0 }
+  .victory .stars, .victory b { font-size: 0.9rem }
+}

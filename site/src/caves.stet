@@ -32,7 +32,7 @@ pub fn Level.hint(self, shots: [Aim]) -> Hint {
 pub const levels: List<Level> = [
   Level {
     name: "First Light",
-    tip: "A beam grows back along the line that its seed came in on. Join the alcove to the lamp.",
+    tip: "A beam grows back the way its seed came in. Land one in the alcove, pointing at the lamp.",
     plan: Plan {
       wall: [
         :corner(110, 420), :corner(190, 250), :corner(370, 150), :corner(560, 130),

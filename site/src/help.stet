@@ -1,3 +1,4 @@
+import icons { Icon }
 import widgets/dialog
 import widgets/shortcuts
 import ./keys
@@ -5,7 +6,12 @@ import ./round { seeds_in_pouch }
 
 pub view Help(on.close) {
   <dialog.Dialog class="help" aria-label="How to play" on.close={on.close()}>
-    <h2>"How to play"</h2>
+    <div class="row">
+      <h2>"How to play"</h2>
+      <button class="ghost icon end" aria-label="Close" on.click={on.close()}>
+        <Icon name={icons.x}/>
+      </button>
+    </div>
     <p>"Light every alcove with as few of your {seeds_in_pouch} seeds as you can."</p>
     <ol>
       <li>
@@ -14,7 +20,8 @@ pub view Help(on.close) {
       </li>
       <li>
         <b>"Centuries pass. "</b>
-        "Its beam grows back along the line that it came in on, until it meets something solid."
+        "Its beam grows back along the line that it came in on, until it meets something solid. "
+        "Tap the cave to skip ahead."
       </li>
       <li>
         <b>"Beams eat the green mineral. "</b>
@@ -33,6 +40,5 @@ pub view Help(on.close) {
       <summary>"Keys"</summary>
       <shortcuts.Sheet commands={keys.commands}/>
     </details>
-    <button class="primary" autofocus on.click={on.close()}>"Back to the cave"</button>
   </dialog.Dialog>
 }

@@ -54,7 +54,7 @@ view Victory() {
         stage.focus()
       }
     >
-      if @next == 0 { "Back to the first cave" } else { "Next cave" }
+      if @next == 0 { "First cave" } else { "Next cave" }
       <Icon name={icons.arrow_right}/>
     </button>
   </div>

@@ -1,10 +1,12 @@
 // The canvas, and the drag that works the sling.
 import browser
 import ./aim { Aim }
+import ./cave { Cave }
 import ./glow { Glow }
 import ./paint/scene { Scene }
 import ./plan
 import ./play
+import ./point { Point }
 import ./vector { Vector }
 
 // A drag that's under way. Only the pointer that began it can move it or end it.
@@ -23,13 +25,36 @@ pub view Stage() {
     on.pointerup={end_pull(event)}
     on.pointercancel={if @pull?.pointer == event.id { cancel_pull() }}
   >
-    <canvas
-      key={play.level_index}
-      role="img"
-      aria-label="The cave"
-      on.mount={await animate(element)}
-    ></canvas>
+    <div class="picture">
+      <canvas
+        key={play.level_index}
+        role="img"
+        aria-label="The cave, with {play.round.grove.beams.size.with_noun("beam")}"
+        on.mount={await animate(element)}
+      ></canvas>
+      if play.level_index == 0 and play.round.shots.is_empty() {
+        <Captions cave={play.round.grove.cave}/>
+      }
+    </div>
+    <small class="turn-phone">"Turn sideways for a larger cave."</small>
   </div>
+}
+
+// These name the parts of the first cave, until the first seed is shot.
+view Captions(cave: Cave) {
+  <Caption at={cave.sling}>"Drag back anywhere, and let go"</Caption>
+  <Caption at={cave.lamp_center}>"Lamp"</Caption>
+  for i, alcove in cave.alcoves key i { <Caption at={alcove}>"Alcove"</Caption> }
+}
+
+view Caption(at: Point, children: view()) {
+  <span
+    class="caption"
+    style.left="{100.0 * Vector.at(at).x / F64(plan.width)}%"
+    style.top="{100.0 * (Vector.at(at).y + 72.0) / F64(plan.height)}%"
+  >
+    children()
+  </span>
 }
 
 pub fn focus() { Window.focus("stage") }
@@ -86,11 +111,14 @@ fn place_of(event: PointerEvent) -> Vector { Vector { x: event.client_x, y: even
 fn animate(canvas: HTMLCanvasElement) {
   var scale = sharp_scale(canvas)
   var scene = Scene(canvas, scale, play.round.grove.cave)
-  var glow = Glow {}, last_time = 0.0
+  var glow = Glow {}, last_frame = 0.0
   loop {
-    time = (await Window.next_frame()) / 1000.0
-    glow = glow.after(play.light, min(time - last_time, 0.25))
-    last_time = time
+    now = (await Window.next_frame()) / 1000.0
+    glow = glow.after(play.light, min(now - last_frame, 0.25))
+    last_frame = now
+
+    // For someone who has asked for less motion, nothing drifts or twinkles.
+    time = if Window.matches_media("(prefers-reduced-motion: reduce)") { 0.0 } else { now }
     if sharp_scale(canvas) != scale {
       scale = sharp_scale(canvas)
       scene = Scene(canvas, scale, play.round.grove.cave)

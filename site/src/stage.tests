@@ -1,4 +1,4 @@
-import test_tabs { open_blank_tab }
+import test_tabs { css, open_blank_tab }
 import ./player { aim_shown, cave, dud, flick, open_game, pull, status, tally }
 
 with test_tabs
@@ -41,4 +41,23 @@ test "a second finger doesn't move the aim, and a canceled touch shoots nothing"
   expect aim_shown(tab) == ["0.0°", "50"] and tally(tab)[1] == "0"
   tab.cancel_touch()
   expect aim_shown(tab) == ["30.0°", "40"] and tally(tab)[1] == "0"
+}
+
+test "the first cave names its parts until a seed is shot" {
+  tab = open_game()
+  expect tab.texts(css(".caption")) == ["Drag back anywhere, and let go", "Lamp", "Alcove"]
+  flick(tab, dud)
+  expect tab.count(css(".caption")) == 0
+}
+
+test "the cave and the controls fit on a phone, held either way" {
+  (width, height) = each((360, 640), (740, 360))
+  tab = open_game()
+  tab.resize(width, height)
+  picture = tab.bounding_box(cave)
+  expect picture.width >= 360.0 and not tab.overflows_horizontally(css("html"))
+  for box in tab.bounding_boxes(css("button, input, footer p")) {
+    expect box.x + box.width <= F64(width) and box.y + box.height <= F64(height)
+    expect not box.overlaps(picture)
+  }
 }

@@ -12,7 +12,7 @@ import ./brush {
 const violet = Color { r: 196.0, g: 170.0, b: 255.0 }
 const red = Color { r: 255.0, g: 110.0, b: 110.0 }
 
-const dot_spacing = 15.0
+const dot_spacing = 17.0
 const ghost_length = 300.0
 const trail_steps = 26
 
@@ -43,7 +43,7 @@ fn draw_seed(pen: Pen, center: Vector, heading: Vector) {
 pub fn draw_preview(pen: Pen, flight: Flight, time: F64) {
   pen.set_line_dash([0.1, dot_spacing])
   pen.line_dash_offset = -time * 24.0
-  draw_line(pen, flight.path, violet.css(0.8), 3.6)
+  draw_line(pen, flight.path, violet.mix(white, 0.35).css(), 4.6)
   pen.set_line_dash(List<F64>())
   for step in flight.rebounds {
     trace_circle(pen, flight.path[step], 6.0)
