@@ -105,3 +105,10 @@ test "hints aim each seed of a solution, and say how far back to go after a stra
   for button in ["Undo", "Hint", "Flick", cave] { tab.click(button) }
   expect tally(tab) == ["2 of 2", "2", "1,200"] and tab.is_disabled("Hint")
 }
+
+test "clicking and reloading at random never breaks the page" {
+  set_time_limit(180s)
+  tab = open_game()
+  tab.set_frame_rate(1)
+  tab.run_random_steps(40)
+}

@@ -1,4 +1,8 @@
 import ./cave { Cave }
+import ./flight { Flight, fly }
+import ./grove { Grove }
+import ./light { shine }
+import ./model
 import ./plan
 import ./round { Round }
 
@@ -32,4 +36,75 @@ test "each cave's solution lights it, with its last seed and no sooner" {
   }
 
   expect round.is_won() and round.shots.size == level.par()
+}
+
+// Random shots seldom light an alcove, so a game may begin with some of the solution.
+fn check_game(level: Level, solved: Int, aims: [Aim]) {
+  var round = Round(level.plan)
+  dissolved = model.units_in_water(round.grove)
+  for aim in level.solution[..min(solved, level.par() - 1)] + aims {
+    before = copy round.grove
+    if not round.flick(aim) { continue }
+    check_flight(before, fly(before, aim))
+    round.finish()
+    check_solids(round.grove)
+    check_light(before, round.grove)
+
+    // Each seed brings four units of its own.
+    expect model.units_in_water(round.grove) + model.units_in_beams(round.grove)
+      == dissolved + 4 * round.shots.size
+  }
+}
+
+fn check_flight(grove: Grove, flight: Flight) {
+  for step in 0..flight.path.size by 7 {
+    point = flight.path[step].to_point()
+    is_at_a_wall = flight.rebounds.has(step) or step == flight.path.size - 1
+    expect is_at_a_wall or model.is_wet(grove, point)
+    expect is_at_a_wall or not grove.beams.any(beam => model.surrounds(beam.shape.corners, point))
+  }
+}
+
+fn check_solids(grove: Grove) {
+  for i, beam in grove.beams {
+    corners = beam.shape.corners
+    expect corners.all(corner => model.is_wet(grove, corner))
+    expect not grove.cave.outlines.any(outline => model.cross(corners, outline))
+    for j, other in grove.beams {
+      if i == j { continue }
+      expect not model.cross(corners, other.shape.corners)
+      expect not model.surrounds(other.shape.corners, beam.tip)
+    }
+
+    // A beam that's said to have met something does touch it.
+    match grove.blocker(i, :lengthen) {
+      some(:beam) => expect grove.beams.count(other => beam.shape.touches(other.shape)) > 1
+      some(:lamp) => expect beam.shape.touches(grove.cave.lamp)
+      some(:rock) => expect grove.cave.rock_faces.any(face => beam.shape.touches(face))
+      else => {}
+    }
+  }
+}
+
+// The code rounds a length down to a whole grain, so the two may differ right at a limit.
+fn check_light(before: Grove, grove: Grove) {
+  (surely, perhaps) = (model.lit_alcoves(grove, 0.995), model.lit_alcoves(grove, 1.0001))
+  for i, chain in shine(grove).alcoves {
+    expect if chain is none { not surely[i] } else { perhaps[i] }
+    expect chain is not none or shine(before).alcoves[i] is none
+  }
+}
+
+test "whole games keep the brief's rules, by a plain model of them" (
+  cave: u8,
+  solved: u8,
+  aims: [Aim; 4],
+) {
+  set_time_limit(120s)
+  check_game(levels[Int(cave) % levels.size], Int(solved) % 6, aims)
+}
+
+test "the model agrees that each solution lights its cave" {
+  level = levels[each(0..levels.size)]
+  check_game(level, level.par(), [level.solution[level.par() - 1]])
 }
