@@ -45,6 +45,7 @@ pub fn Mineral.spend(edit self, site: Segment, cost: Size) -> Bool {
 
   // Each unit comes from the richest pocket in reach, so the water thins out evenly.
   for paid in 0..cost {
+    // The water is down by just what has been paid so far.
     invariant @total() == (old self).total() - paid and @is_drawn_from(old self, site)
     invariant offers.size == @pockets.size and offers.sum() >= cost - paid
     invariant every i, pocket in @pockets {

@@ -18,7 +18,9 @@ fn turn(a: Place, b: Place, c: Place) -> F64 {
 pub fn cross(one: [Point], other: [Point]) -> Bool {
   others = sides(other)
   sides(one).any(((a, b)) => {
-    others.any(((c, d)) => turn(a, b, c) * turn(a, b, d) < 0.0 and turn(c, d, a) * turn(c, d, b) < 0.0)
+    others.any(
+      ((c, d)) => turn(a, b, c) * turn(a, b, d) < 0.0 and turn(c, d, a) * turn(c, d, b) < 0.0
+    )
   })
 }
 
@@ -51,7 +53,8 @@ fn distance(outline: [Point], point: Point) -> F64 {
 }
 
 fn are_within(one: [Point], other: [Point], cm: F64) -> Bool {
-  one.any(corner => distance(other, corner) <= cm) or other.any(corner => distance(one, corner) <= cm)
+  one.any(corner => distance(other, corner) <= cm)
+    or other.any(corner => distance(one, corner) <= cm)
 }
 
 // Which alcoves are lit, if every limit on distance is scaled by `slack`.
@@ -76,4 +79,6 @@ pub fn units_in_beams(grove: Grove) -> Int {
   grove.beams.sum(beam => beam.length_cm() * beam.width_cm() / 3)
 }
 
-pub fn units_in_water(grove: Grove) -> Int { grove.mineral.pockets.sum(pocket => Int(pocket.units)) }
+pub fn units_in_water(grove: Grove) -> Int {
+  grove.mineral.pockets.sum(pocket => Int(pocket.units))
+}

@@ -52,6 +52,8 @@ proof fn keeps_order(direction: Point, near: Shape, far: Shape, p: Blend, q: Ble
   claim blend_depth(direction, p) < blend_depth(direction, q)
 
   limit = max(depth(direction, p.a), max(depth(direction, p.b), depth(direction, p.c)))
+
+  // An average is no deeper than its deepest corner, and all of `far` is deeper than that.
   prove blend_depth(direction, p) <= total * limit
   prove blend_depth(direction, q) >= total * (limit + 1)
 }
