@@ -99,3 +99,13 @@ test "two tabs that play at once keep each other's scores" {
   expect scores(one)[..2] == ["Par 1 · Best 1", "Par 2 · Best 2"]
   expect cave_name(one) == "First Light"
 }
+
+test "each cave's stars are counted against its own par" {
+  tab = open_game()
+  best = `{"best":{"First Light":4,"Bank Shot":4,"Cave of Swords":4}}`
+  tab.store(:local, "crystal-cave.progress", best)
+  tab.click("Caves")
+  expect tab.is_visible("6 of 24 stars")
+  earned = [1, 2, 3, 7].map(place => tab.count(css(".picker li:nth-child({place}) .earned")))
+  expect earned == [1, 0, 2, 3]
+}

@@ -1,4 +1,6 @@
-import ./samples { room }
+import ./mineral { Mineral, Pocket }
+import ./point { Point }
+import ./samples { room, seed }
 
 // From (1000, 620) this sticks to the left wall, and its beam has a clear run across the room.
 const long_shot = Aim { notch: 360, power: 58 }
@@ -52,4 +54,11 @@ test "the same beams grow at any frame rate" {
 test "the pouch runs out after twelve seeds" {
   round = played(room(0), List.filled_by(14, i => Aim { notch: i * 50, power: 30 }))
   expect round.shots.size == 12 and round.grove.beams.size == 12 and not round.can_flick()
+}
+
+test "when there's mineral for only one of two beams, the older gets it" {
+  var grove = Grove(Cave(room()), Mineral([Pocket { at: Point.cm(140, 610), units: 3 }]))
+  expect grove.plant(seed(102, 600, 0)) and grove.plant(seed(102, 620, 0))
+  pass_season(edit grove, 1)
+  expect grove.beams.map(beam => beam.length_cm()) == [9, 6]
 }

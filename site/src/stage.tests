@@ -1,5 +1,7 @@
-import test_tabs { css, open_blank_tab }
-import ./player { aim_shown, cave, dud, flick, open_game, pull, status, tally }
+import test_tabs { css, open_blank_tab, wait }
+import ./player {
+  aim_shown, cave, color_at, dud, flick, open_game, pull, shoot, status, tally, winner,
+}
 
 with test_tabs
 
@@ -60,4 +62,39 @@ test "the cave and the controls fit on a phone, held either way" {
     expect box.x + box.width <= F64(width) and box.y + box.height <= F64(height)
     expect not box.overlaps(picture)
   }
+}
+
+test "the preview's ghost rises from where the seed will land, along the beam to come" {
+  tab = open_game()
+
+  // The first aim lands at (1127, 665), and its beam grows up to (1082, 219).
+  expect color_at(tab, 1112.0, 516.0).r > 70 and color_at(tab, 1142.0, 516.0).r < 45
+  shoot(tab, ("30", "40"))
+  tab.type("Angle", "180")
+  expect color_at(tab, 1092.0, 318.0).r > 70
+}
+
+test "a dark beam is drawn cold, and a lit one warm" {
+  set_time_limit(120s)
+  tab = open_game()
+  shoot(tab, dud)
+  shoot(tab, winner)
+  wait(1s)
+  (dark, lit) = (color_at(tab, 330.0, 680.0), color_at(tab, 1100.0, 406.0))
+  expect dark.b > dark.r + 20 and lit.r > lit.b and lit.r > 200
+}
+
+test "only the alcoves that are joined to the lamp are drawn lit" {
+  set_time_limit(120s)
+  tab = open_game()
+  shots = `[{"notch":80,"power":48},{"notch":192,"power":20},{"notch":404,"power":60}]`
+  saved = `{"cave":"Cave of Swords","shots":{"Cave of Swords":` + shots + "}}"
+  tab.store(:local, "crystal-cave.progress", saved)
+  tab.reload()
+  wait(3s)
+  expect tally(tab) == ["2 of 3", "3", "1,800"]
+
+  // These are beside the relics in the top left, top right and bottom alcoves.
+  colors = [(150.0, 200.0), (1270.0, 164.0), (640.0, 826.0)].map(((x, y)) => color_at(tab, x, y))
+  expect colors.map(color => color.r + color.g + color.b > 180) == [true, true, false]
 }

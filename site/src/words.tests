@@ -32,3 +32,7 @@ test "the report says when the pouch is empty" {
   aims = List.filled_by(12, i => Aim { notch: i * 50, power: 30 })
   expect report_after(room(0), aims) == "The pouch is empty. Undo a seed, or start over."
 }
+
+test "a score is told against par" {
+  expect [1, 3, 4].map(seeds => against_par(seeds, 3)) == ["2 under par", "On par", "1 over par"]
+}
