@@ -60,7 +60,10 @@ view Caption(at: Point, children: view()) {
 pub fn focus() { Window.focus("stage") }
 
 fn begin_pull(event: PointerEvent) {
-  if event.button != 0 or @pull is not none { return }
+  if event.button != 0 or (@pull is some(held) and held.pointer != event.id) { return }
+
+  // If this pointer already has a pull, its release was lost, as it can be to a context menu.
+  cancel_pull()
   was_busy = play.round.is_busy()
   play.skip_ahead()
   if play.round.can_flick() {

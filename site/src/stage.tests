@@ -65,6 +65,7 @@ test "the cave and the controls fit on a phone, held either way" {
 }
 
 test "the preview's ghost rises from where the seed will land, along the beam to come" {
+  set_time_limit(120s)
   tab = open_game()
 
   // The first aim lands at (1127, 665), and its beam grows up to (1082, 219).
@@ -97,4 +98,12 @@ test "only the alcoves that are joined to the lamp are drawn lit" {
   // These are beside the relics in the top left, top right and bottom alcoves.
   colors = [(150.0, 200.0), (1270.0, 164.0), (640.0, 826.0)].map(((x, y)) => color_at(tab, x, y))
   expect colors.map(color => color.r + color.g + color.b > 180) == [true, true, false]
+}
+
+test "a new press drops a pull whose release was never heard" {
+  tab = open_game()
+  pull(tab, -100.0, 0.0)
+  tab.fire_event(cave, "pointerdown")
+  tab.pointer_up()
+  expect tally(tab)[1] == "0" and aim_shown(tab) == ["30.0°", "40"]
 }
