@@ -109,3 +109,17 @@ test "each cave's stars are counted against its own par" {
   earned = [1, 2, 3, 7].map(place => tab.count(css(".picker li:nth-child({place}) .earned")))
   expect earned == [1, 0, 2, 3]
 }
+
+test "a damaged shot or score costs no other score, and a real win replaces a false one" {
+  set_time_limit(120s)
+  tab = open_game()
+  shots = `{"First Light":[{"notch":540,"power":20},{"notch":9999,"power":1}]}`
+  best = `{"First Light":-3,"Bank Shot":4}`
+  tab.store(:local, "crystal-cave.progress", "\{\"shots\":{shots},\"best\":{best}}")
+  tab.reload()
+  expect tally(tab) == ["0 of 1", "1", "600"]
+  expect scores(tab)[..3] == ["Par 1", "Par 2", "Par 2 · Best 4"]
+  shoot(tab, winner)
+  tab.reload()
+  expect scores(tab)[..3] == ["Par 1 · Best 2", "Par 2", "Par 2 · Best 4"]
+}

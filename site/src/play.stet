@@ -13,7 +13,7 @@ import ./words
 
 const first_aim = Aim { notch: 60, power: 40 }
 
-live saved = storage.slot("crystal-cave.progress", Progress {})
+live saved = storage.slot("crystal-cave.progress", Progress(), from_text: Progress.read)
 
 pub var level_index = levels.find_where(it => it.name == @saved.value.cave) else 0
 pub live level = levels[@level_index]

@@ -1,19 +1,58 @@
 // What's kept from one visit to the next. Each cave is known by its name.
 import json { Json }
 import ./aim { Aim }
+import ./round { seeds_in_pouch }
 
-pub data Progress {
+pub type Progress {
   // The cave that was open last.
-  cave: Text = "",
+  pub cave: Text = "",
   // The shots that stand in each cave. Playing them again grows the same beams.
-  shots: Map<Text, List<Aim>> = Map(),
+  pub shots: Map<Text, List<Aim>> = Map(),
   // The fewest seeds that each cave has been lit with.
-  best: Map<Text, Int> = Map(),
+  pub readonly best: Map<Text, Int> = Map(),
 }
+  // Every score is one that a round could earn.
+  claim every _, seeds in @best { 1 <= seeds <= 12 }
 
 pub Progress is Json
 
+pub fn Progress.new() -> Progress { Progress {} }
+
+// Reads a save. Whatever is damaged in it is left out, and the rest is kept.
+pub fn Progress.read(text: Str) -> Progress? {
+  json.decode_saved<Progress>(text) catch _ { return salvage(text) }
+}
+
+fn salvage(text: Str) -> Progress? {
+  save = json.parse(text) catch _ { return none }
+  var progress = Progress { cave: save.at("cave").as_text() else "" }
+  if save.at("shots").as_object() is some(caves) {
+    for cave in caves { progress.shots[cave.name] = read_shots(cave.value) }
+  }
+
+  if save.at("best").as_object() is some(caves) {
+    for cave in caves {
+      if cave.value.as_int() is some(seeds) and 1 <= seeds <= seeds_in_pouch {
+        progress.record_win(cave.name, seeds)
+      }
+    }
+  }
+
+  progress
+}
+
+// The shots after a damaged one go too, since they were aimed in a cave that had its beam.
+fn read_shots(saved: json.Node) -> List<Aim> {
+  var shots = List<Aim>()
+  for shot in saved.as_list() else return shots {
+    shots.push(shot.decode<Aim>() catch _ { break })
+  }
+
+  shots
+}
+
 pub fn Progress.record_win(edit self, cave: Str, seeds: Int) {
+  require 1 <= seeds <= seeds_in_pouch
   claim @best.get(cave) == min(seeds, (old @best).get(cave) else seeds)
 
   // No best score is ever lost, or made worse.
