@@ -11,7 +11,12 @@ pub type Chain = List<Int>
 pub data Light { beams: List<Chain?>, alcoves: List<Chain?> }
 
 pub fn Light.lit_count(self) -> Int { @alcoves.count(chain => chain is not none) }
-pub fn Light.is_complete(self) -> Bool { @lit_count() == @alcoves.size }
+
+pub fn Light.is_complete(self) -> Bool {
+  claim result == every chain in @alcoves { chain is not none }
+
+  @lit_count() == @alcoves.size
+}
 
 // The first beam touches the lamp, each touches the next, and the last one is `end`.
 spec fn is_chain_to(grove: Grove, chain: [Int], end: Int) -> Bool {
@@ -30,6 +35,10 @@ spec fn joins_alcove(grove: Grove, chain: [Int], alcove: Int) -> Bool {
     and grove.beams[chain[chain.size - 1]].shape.is_near(grove.cave.alcoves[alcove], alcove_radius)
 }
 
+pub spec fn is_lit(grove: Grove, alcove: Int) -> Bool {
+  0 <= alcove < grove.cave.alcoves.size and any chain: Chain { joins_alcove(grove, chain, alcove) }
+}
+
 pub fn shine(grove: Grove) -> Light {
   // An alcove lights exactly when a chain of touching beams joins it to the lamp.
   claim result.alcoves.size == grove.cave.alcoves.size
@@ -39,6 +48,8 @@ pub fn shine(grove: Grove) -> Light {
       none => every chain: Chain { not joins_alcove(grove, chain, alcove) }
     }
   }
+
+  claim every alcove, found in result.alcoves { (found is not none) == is_lit(grove, alcove) }
 
   // The same goes for a beam.
   claim result.beams.size == grove.beams.size and are_right(grove, result.beams)

@@ -55,6 +55,9 @@ pub fn Progress.record_win(edit self, cave: Str, seeds: Int) {
   require 1 <= seeds <= seeds_in_pouch
   claim @best.get(cave) == min(seeds, (old @best).get(cave) else seeds)
 
+  // A win in one cave does nothing for another.
+  claim every name: Text { name == cave or @best.get(name) == (old @best).get(name) }
+
   // No best score is ever lost, or made worse.
   claim every name, before in old @best { @best.get(name) is some(now) and now <= before }
 
@@ -64,5 +67,8 @@ pub fn Progress.record_win(edit self, cave: Str, seeds: Int) {
 pub const most_stars = 3
 
 pub fn stars(seeds: Int, par: Int) -> Int {
+  claim 1 <= result <= most_stars
+  claim (result == 3) == (seeds <= par) and (result == 1) == (seeds > par + 2)
+
   if seeds <= par { 3 } else if seeds <= par + 2 { 2 } else { 1 }
 }

@@ -3,7 +3,7 @@ import ./aim { Aim }
 import ./cave { Cave }
 import ./flight { Flight, fly, steps_per_second }
 import ./grove { Grove, Obstacle }
-import ./light { shine }
+import ./light { is_lit, shine }
 import ./plan { Plan }
 
 pub const seeds_in_pouch = 12
@@ -36,14 +36,28 @@ pub fn Round.new(plan: Plan) -> Round {
 }
 
 pub fn Round.is_busy(self) -> Bool { @phase is not :aiming }
-pub fn Round.is_won(self) -> Bool { not @is_busy() and shine(@grove).is_complete() }
+
+pub fn Round.is_won(self) -> Bool {
+  // A cave is won when the centuries have ended, and a chain joins every alcove to the lamp.
+  claim result
+    == (@phase is :aiming
+      and every alcove in 0..@grove.cave.alcoves.size { is_lit(@grove, alcove) })
+
+  not @is_busy() and shine(@grove).is_complete()
+}
 
 pub fn Round.can_flick(self) -> Bool {
+  claim result
+    == (@phase is :aiming
+      and @shots.size < 12
+      and any alcove in 0..@grove.cave.alcoves.size { not is_lit(@grove, alcove) })
+
   not @is_busy() and not @is_won() and @shots.size < seeds_in_pouch
 }
 
 // Returns false, and keeps the seed, if it can't be flicked now or would find no room to grow.
 pub fn Round.flick(edit self, aim: Aim) -> Bool {
+  claim result == ((old self).can_flick() and fly(old @grove, aim).landing is not none)
   claim if result { @shots == old @shots + [aim] } else { identical(self, old self) }
 
   if not @can_flick() { return false }
