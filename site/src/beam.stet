@@ -78,6 +78,9 @@ pub fn Beam.cost(self, step: Step) -> Size {
 
 // Where a step draws its mineral from: around the tip for length, and all along for thickness.
 pub fn Beam.site(self, step: Step) -> Segment {
+  claim result.to == @tip
+  claim result.from == if step is :lengthen { @tip } else { @stance.root }
+
   Segment { from: if step == :lengthen { @tip } else { @stance.root }, to: @tip }
 }
 

@@ -39,6 +39,15 @@ fn Grove.obstacle(self, shape: Shape, index: Int) -> Obstacle? {
       and every i, other in @beams { i == index or are_apart(shape, other.shape) }
   }
 
+  // What it names is what's in the way.
+  claim match result {
+    some(:beam) => any i, other in @beams { i != index and not shape.is_clear_of(other.shape) }
+    some(:rock) => any face in @cave.rock_faces { not shape.is_clear_of(face) }
+    some(:lamp) => not shape.is_clear_of(@cave.lamp)
+    some(:ring) => not shape.is_clear_of(@cave.ring)
+    none => true
+  }
+
   for i, other in @beams {
     if i != index and not shape.is_clear_of(other.shape) { return :beam }
   }

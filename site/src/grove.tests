@@ -1,3 +1,5 @@
+import ./mineral { Pocket }
+import ./point { Point }
 import ./samples { room, seed, sown, stretched }
 
 fn units_in_water(grove: Grove) -> Int { grove.mineral.pockets.sum(pocket => Int(pocket.units)) }
@@ -57,4 +59,31 @@ test "a seed can't be planted in rock, across its face or inside a beam" {
     each(seed(640, 200, 0), seed(50, 50, 0), seed(102, 700, 180), seed(500, 600, 0))
   )
   expect grove.beams.size == 1
+}
+
+// A beam from (300, 600) to (600, 600), in water that has one rich pocket at (x, y).
+fn beam_by_pocket(x: Int, y: Int) -> Grove {
+  var beam = Beam(seed(300, 600, 0))
+  while beam.length_cm() < 300 { beam = beam.after(:lengthen) }
+  mineral = Mineral([Pocket { at: Point.cm(x, y), units: 100 }])
+  Grove { cave: Cave(room()), beams: [beam], mineral, supplied: 100 + 200 }
+}
+
+test "length is paid for within 80 cm of the tip, and thickness within 80 cm of the middle line" {
+  (x, y, feeds_length, feeds_thickness) = each(
+    (219, 600, false, false),
+    (220, 600, false, true),
+    (450, 519, false, false),
+    (450, 680, false, true),
+    (519, 600, false, true),
+    (520, 600, true, true),
+    (648, 664, true, true),
+    (680, 600, true, true),
+    (681, 600, false, false),
+  )
+  step = each(Step.lengthen, Step.thicken_left, Step.thicken_right)
+  var grove = beam_by_pocket(x, y)
+  is_fed = if step == :lengthen { feeds_length } else { feeds_thickness }
+  expect grove.is_starved(0, step) == not is_fed
+  expect grove.grow(0, step) == is_fed
 }

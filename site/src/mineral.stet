@@ -23,14 +23,21 @@ fn Mineral.offers(self, site: Segment) -> List<Int> {
 }
 
 // The units that are within reach of `site`.
-pub fn Mineral.supply(self, site: Segment) -> Int { @offers(site).sum() }
+pub fn Mineral.supply(self, site: Segment) -> Int {
+  claim result
+    == @pockets.sum(pocket => if is_in_reach(pocket.at, site) { Int(pocket.units) } else { 0 })
+
+  @offers(site).sum()
+}
+
+spec fn is_in_reach(place: Point, site: Segment) -> Bool { site.is_near(place, 80 * grains_per_cm) }
 
 // No pocket has moved or gained, and those that are out of reach of `site` have lost nothing.
 pub spec fn Mineral.is_drawn_from(self, before: Mineral, site: Segment) -> Bool {
   @pockets.size == before.pockets.size and every i, was in before.pockets {
     @pockets[i].at == was.at
       and @pockets[i].units <= was.units
-      and (site.is_near(was.at, reach) or @pockets[i].units == was.units)
+      and (is_in_reach(was.at, site) or @pockets[i].units == was.units)
   }
 }
 

@@ -5,6 +5,7 @@ import ./flight { Flight, fly, steps_per_second }
 import ./grove { Grove, Obstacle }
 import ./light { is_lit, shine }
 import ./plan { Plan }
+import ./point { Segment }
 
 pub const seeds_in_pouch = 12
 
@@ -119,6 +120,20 @@ fn pass_season(edit grove: Grove, season: Int) {
 }
 
 pub fn Round.fate(self, index: Int) -> Fate {
+  require 0 <= index < @grove.beams.size
+  spec beam = @grove.beams[index]
+  spec at_tip = @grove.mineral.supply(Segment { from: beam.tip, to: beam.tip })
+
+  // A beam that has room has starved if the water at its tip can't pay for one more segment.
+  claim result == match @grove.blocker(index, :lengthen) {
+    some(obstacle) => Fate.met(obstacle)
+    none => if at_tip < beam.build.left + beam.build.right {
+      Fate.starved
+    } else {
+      Fate.still_growing
+    }
+  }
+
   if @grove.blocker(index, :lengthen) is some(obstacle) { return :met(obstacle) }
   if @grove.is_starved(index, :lengthen) { :starved } else { :still_growing }
 }

@@ -62,3 +62,15 @@ test "when there's mineral for only one of two beams, the older gets it" {
   pass_season(edit grove, 1)
   expect grove.beams.map(beam => beam.length_cm()) == [9, 6]
 }
+
+test "a beam's fate goes by the water at its tip, whatever it has along its sides" {
+  // The first has 3 units left, for a segment that costs 2 or a layer that costs 4. The second has
+  // plenty left, but its tip is now 81 cm away.
+  (units, steps, fate) = each((7, 2, Fate.still_growing), (999, 25, Fate.starved))
+  var grove = Grove(Cave(room()), Mineral([Pocket { at: Point.cm(102, 600), units }]))
+  expect grove.plant(seed(102, 600, 0))
+  for _ in 0..steps { expect grove.grow(0, :lengthen) }
+  expect Round { grove, shots: [long_shot], years: 600 }.fate(0) == fate
+  expect grove.is_starved(0, :thicken_left) == (fate == :still_growing)
+  expect grove.grow(0, :lengthen) == (fate == :still_growing)
+}
