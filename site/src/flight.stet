@@ -36,6 +36,8 @@ data Wall { from: Vector, along: Vector }
 data Hit { fraction: F64, wall: Wall }
 
 pub fn fly(grove: Grove, aim: Aim) -> Flight {
+  claim if result.landing is some(stance) { grove.has_room_for_seed(stance) }
+
   walls = walls_of(grove)
   var position = Vector.at(grove.cave.sling)
   var velocity = aim.direction() * (F64(aim.power) * speed_per_power)

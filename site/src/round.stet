@@ -1,5 +1,6 @@
 // One try at a cave. Each seed flies, and then six centuries pass.
 import ./aim { Aim }
+import ./beam { Beam }
 import ./cave { Cave }
 import ./flight { Flight, fly, steps_per_second }
 import ./grove { Grove, Obstacle }
@@ -30,6 +31,18 @@ pub type Round {
   spare_seconds: F64 = 0.0,
 }
   claim @shots.size <= seeds_in_pouch
+  // Each shot plants one beam, and is given 600 years.
+  claim match @phase {
+    :aiming => @grove.beams.size == @shots.size and @years == 600 * @shots.size
+    :flying(_, _) => @grove.beams.size == @shots.size - 1 and @years == 600 * (@shots.size - 1)
+    :growing(season) => @grove.beams.size == @shots.size
+      and season < seasons_per_seed
+      and @years == 600 * (@shots.size - 1) + 3 * season
+  }
+  // A seed that's in flight will land, and will find room.
+  claim if @phase is :flying(flight, _) {
+    flight.landing is some(stance) and @grove.has_room_for_seed(stance)
+  }
 
 pub fn Round.new(plan: Plan) -> Round {
   cave = Cave(plan)
@@ -71,6 +84,8 @@ pub fn Round.flick(edit self, aim: Aim) -> Bool {
 
 // Time passes in whole steps and seasons, so the frame rate makes no difference to what grows.
 pub fn Round.advance(edit self, seconds: F64) {
+  claim @shots == old @shots
+
   @spare_seconds += seconds
   while @is_busy() and @spare_seconds >= @tick_seconds() {
     @spare_seconds -= @tick_seconds()
@@ -82,8 +97,24 @@ pub fn Round.advance(edit self, seconds: F64) {
 
 // Skips to the end of the flight and the centuries.
 pub fn Round.finish(edit self) {
-  while @is_busy() { @tick() }
+  claim terminates
+  claim @phase is :aiming and @shots == old @shots
+
+  while @is_busy() {
+    decreases @ticks_left()
+
+    @tick()
+  }
+
   @spare_seconds = 0.0
+}
+
+spec fn Round.ticks_left(self) -> Int {
+  match @phase {
+    :aiming => 0
+    :flying(flight, step) => max(flight.path.size - step, 1) + seasons_per_seed
+    :growing(season) => seasons_per_seed - season
+  }
 }
 
 fn Round.tick_seconds(self) -> F64 {
@@ -91,6 +122,26 @@ fn Round.tick_seconds(self) -> F64 {
 }
 
 fn Round.tick(edit self) {
+  // Neither panic below can happen. What's let off is a count that overflows, or a beam that's
+  // 650 m from the corner of the cave.
+  claim never panics except [
+    grove.Grove.plant,
+    beam.Beam.cost,
+    beam.Beam.after,
+    prelude.Slice.sum,
+    point.Point.times,
+    point.Point.plus,
+    point.Point.minus,
+  ]
+  claim @shots == old @shots
+
+  claim @ticks_left() == max((old self).ticks_left() - 1, 0)
+
+  // The beam is planted where the seed comes to rest.
+  claim if old @phase is :flying(flight, _) and @phase is :growing(_) {
+    flight.landing is some(stance) and @grove.beams == old @grove.beams + [Beam(stance)]
+  }
+
   match edit @phase {
     :aiming => return
     :flying(flight, step) if step + 1 < flight.path.size => step += 1
@@ -110,6 +161,8 @@ fn Round.tick(edit self) {
 
 // The beams take turns at the mineral, oldest first.
 fn pass_season(edit grove: Grove, season: Int) {
+  claim grove.beams.size == old grove.beams.size
+
   for index in 0..grove.beams.size {
     _ = grove.grow(index, :lengthen)
     if season % seasons_per_layer == 0 {
