@@ -55,6 +55,16 @@ pub type Beam {
   pub readonly tip: Point,
   pub readonly shape: Shape,
 }
+  // The tip is 3 cm from the root for each segment that has been paid for.
+  claim @tip.x == @stance.root.x + 3 * @build.segments * @stance.heading.x
+  claim @tip.y == @stance.root.y + 3 * @build.segments * @stance.heading.y
+
+pub spec fn Beam.has_grown_from(self, was: Beam) -> Bool {
+  @stance == was.stance
+    and @build.segments >= was.build.segments
+    and @build.left >= was.build.left
+    and @build.right >= was.build.right
+}
 
 // The seed itself, which is as small as a beam can be.
 pub fn Beam.new(stance: Stance) -> Beam { built(stance, Build { segments: 2, left: 1, right: 1 }) }

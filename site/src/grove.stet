@@ -2,6 +2,7 @@
 import ./beam { Beam, Stance, Step }
 import ./cave { Cave }
 import ./mineral { Mineral }
+import ./point { Segment }
 import ./shape { Shape, are_apart }
 
 // What a shape has run into.
@@ -21,6 +22,25 @@ pub type Grove {
   }
   // Every unit of mineral is either in the water or in a beam.
   claim @supplied == @mineral.total() + @beams.sum(beam => beam.units())
+  claim every method { @is_later_than(old self) }
+
+// All that time can do to a grove. No beam goes, moves or shrinks, and one that has starved at its
+// tip stays starved, and never gets any longer.
+pub spec fn Grove.is_later_than(self, before: Grove) -> Bool {
+  identical(@cave, before.cave)
+    and @beams.size >= before.beams.size
+    and every i, was in before.beams {
+      @beams[i].has_grown_from(was)
+        and if before.has_starved(was) {
+          @has_starved(@beams[i]) and @beams[i].build.segments == was.build.segments
+        }
+    }
+}
+
+// A segment costs a unit for each layer.
+pub spec fn Grove.has_starved(self, beam: Beam) -> Bool {
+  @mineral.units_near(Segment { from: beam.tip, to: beam.tip }) < beam.build.left + beam.build.right
+}
 
 spec fn is_in_the_open(cave: Cave, shape: Shape) -> Bool {
   (every face in cave.rock_faces { are_apart(shape, face) })

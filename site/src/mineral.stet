@@ -24,10 +24,13 @@ fn Mineral.offers(self, site: Segment) -> List<Int> {
 
 // The units that are within reach of `site`.
 pub fn Mineral.supply(self, site: Segment) -> Int {
-  claim result
-    == @pockets.sum(pocket => if is_in_reach(pocket.at, site) { Int(pocket.units) } else { 0 })
+  claim result == @units_near(site)
 
   @offers(site).sum()
+}
+
+pub spec fn Mineral.units_near(self, site: Segment) -> Int {
+  @pockets.sum(pocket => if is_in_reach(pocket.at, site) { Int(pocket.units) } else { 0 })
 }
 
 spec fn is_in_reach(place: Point, site: Segment) -> Bool { site.is_near(place, 80 * grains_per_cm) }
@@ -46,6 +49,7 @@ pub fn Mineral.spend(edit self, site: Segment, cost: Size) -> Bool {
   claim result == (cost <= (old self).supply(site))
   claim if result { @total() == (old self).total() - cost } else { identical(self, old self) }
   claim @is_drawn_from(old self, site)
+  claim every other: Segment { @units_near(other) <= (old self).units_near(other) }
 
   var offers = @offers(site)
   if offers.sum() < cost { return false }

@@ -6,7 +6,6 @@ import ./flight { Flight, fly, steps_per_second }
 import ./grove { Grove, Obstacle }
 import ./light { is_lit, shine }
 import ./plan { Plan }
-import ./point { Segment }
 
 pub const seeds_in_pouch = 12
 
@@ -39,6 +38,7 @@ pub type Round {
       and season < seasons_per_seed
       and @years == 600 * (@shots.size - 1) + 3 * season
   }
+  claim every method { @grove.is_later_than(old @grove) }
   // A seed that's in flight will land, and will find room.
   claim if @phase is :flying(flight, _) {
     flight.landing is some(stance) and @grove.has_room_for_seed(stance)
@@ -161,7 +161,7 @@ fn Round.tick(edit self) {
 
 // The beams take turns at the mineral, oldest first.
 fn pass_season(edit grove: Grove, season: Int) {
-  claim grove.beams.size == old grove.beams.size
+  claim grove.beams.size == old grove.beams.size and grove.is_later_than(old grove)
 
   for index in 0..grove.beams.size {
     _ = grove.grow(index, :lengthen)
@@ -174,17 +174,11 @@ fn pass_season(edit grove: Grove, season: Int) {
 
 pub fn Round.fate(self, index: Int) -> Fate {
   require 0 <= index < @grove.beams.size
-  spec beam = @grove.beams[index]
-  spec at_tip = @grove.mineral.supply(Segment { from: beam.tip, to: beam.tip })
 
   // A beam that has room has starved if the water at its tip can't pay for one more segment.
   claim result == match @grove.blocker(index, :lengthen) {
     some(obstacle) => Fate.met(obstacle)
-    none => if at_tip < beam.build.left + beam.build.right {
-      Fate.starved
-    } else {
-      Fate.still_growing
-    }
+    none => if @grove.has_starved(@grove.beams[index]) { Fate.starved } else { Fate.still_growing }
   }
 
   if @grove.blocker(index, :lengthen) is some(obstacle) { return :met(obstacle) }
