@@ -1,6 +1,6 @@
 // Convex shapes, and the two questions that the rules ask of them: are they apart, and do they
 // touch?
-import ./point { Grains, Point, Segment, grains_per_cm }
+import ./point { Distance, Point, Segment, grains_per_cm }
 
 part proofs/shape
 
@@ -106,7 +106,7 @@ fn Shape.extent(self, direction: Point) -> (Int, Int) {
 }
 
 // Whether the shape's outline comes within `reach` grains of the point.
-pub fn Shape.is_near(self, point: Point, reach: Grains) -> Bool {
+pub fn Shape.is_near(self, point: Point, reach: Distance) -> Bool {
   @corners.size.any_below(index => @edge(index).is_near(point, reach))
 }
 

@@ -1,0 +1,46 @@
+// Exact places between the grains, for saying what "near" and "inside" mean. Only claims use them.
+
+// The place at (x / scale, y / scale).
+pub spec data Spot { x: Int, y: Int, scale: Int }
+
+pub spec data Weights { first: Int, second: Int }
+
+// The weighted average of two spots.
+pub spec fn mix(a: Spot, of_a: Int, b: Spot, of_b: Int) -> Spot {
+  Spot {
+    x: of_a * a.x + of_b * b.x,
+    y: of_a * a.y + of_b * b.y,
+    scale: of_a * a.scale + of_b * b.scale,
+  }
+}
+
+pub spec fn Spot.is_mix(self, a: Spot, b: Spot, weights: Weights) -> Bool {
+  weights.first >= 0
+    and weights.second >= 0
+    and @scale > 0
+    and self == mix(a, weights.first, b, weights.second)
+}
+
+// It's on the straight line from `a` to `b`, and not past either.
+pub spec fn Spot.is_between(self, a: Spot, b: Spot) -> Bool {
+  any weights: Weights { @is_mix(a, b, weights) }
+}
+
+// This is Pythagoras's rule, with both sides multiplied by the two scales.
+pub spec fn are_within(a: Spot, b: Spot, reach: Int) -> Bool {
+  (x, y) = (b.x * a.scale - a.x * b.scale, b.y * a.scale - a.y * b.scale)
+  limit = reach * a.scale * b.scale
+  x * x + y * y <= limit * limit
+}
+
+// Some spot between `a` and `b` is within reach of `target`.
+pub spec fn passes_near(a: Spot, b: Spot, target: Spot, reach: Int) -> Bool {
+  any spot: Spot { spot.is_between(a, b) and are_within(spot, target, reach) }
+}
+
+pub proof fn is_square(n: Int) { claim n * n >= 0 }
+
+pub proof fn cancels(a: Int, b: Int, factor: Int) {
+  require factor > 0 and a * factor <= b * factor
+  claim a <= b
+}
