@@ -1,8 +1,11 @@
 // One gypsum beam. It's some segments long and some layers thick, and holds one unit of mineral for
 // each layer of each segment.
-import ./point { Point, Segment }
+import ./point { Point, Segment, grains_per_cm }
 import ./shape { Shape }
+import ./spot { Spot, after, are_convex, cancels, turn }
 import ./vector { Vector }
+
+part proofs/beam
 
 pub const cm_per_segment = 3
 
@@ -18,24 +21,65 @@ const left_bevel = 1
 const right_bevel = 3
 
 // A seed that lands at a shallow angle stands on a slant, up to this many centimeters a layer.
-const steepest_footing = 3.0
+const steepest_footing = 3
 
 pub type Step = lengthen | thicken_left | thicken_right
 
 pub data Build { segments: Size, left: Size, right: Size }
-  where segments > 0 and left > 0 and right > 0
+  where segments >= 2 and is_in_proportion(left, segments) and is_in_proportion(right, segments)
+
+fn is_in_proportion(layers: Size, segments: Size) -> Bool {
+  layers == 1 or (1 < layers <= most_layers and layers * segments_per_layer <= segments)
+}
 
 // Where a beam stands. `heading` is one centimeter along it, and `footing` is one layer to the
 // right along the surface that it stands on.
 pub data Stance { root: Point, heading: Point, footing: Point }
+  where is_a_centimeter(heading) and is_a_layer(heading, footing) and is_gentle(heading, footing)
+
+// It's within a grain of that.
+fn is_a_centimeter(heading: Point) -> Bool { 255 * 255 <= heading.dot(heading) <= 257 * 257 }
+
+// A foot is at most 2% wider than the shoulders, and is never narrower. If it were, a side would
+// draw in as the beam lengthened, and could let go of something that it had touched.
+fn is_a_layer(heading: Point, footing: Point) -> Bool {
+  (layer, across) = (heading.dot(heading), footing.dot(heading.turned()))
+  layer <= across and across * 50 <= layer * 51
+}
+
+// On a steeper slant, a seed's foot would stick out past the line of its bevel.
+fn is_gentle(heading: Point, footing: Point) -> Bool {
+  footing.dot(heading).abs() + 3 * footing.dot(heading.turned()) <= 6 * heading.dot(heading)
+}
 
 // `heading` and `surface` are directions, at any length.
 pub fn Stance.new(root: Vector, heading: Vector, surface: Vector) -> Stance {
   along = heading.unit()
   across = surface.dot(along.turned())
   slant = if across == 0.0 { 0.0 } else { surface.dot(along) / across }
-  footing = along.turned() + along * slant.clamp(-steepest_footing, steepest_footing)
-  Stance { root: root.to_point(), heading: along.to_point(), footing: footing.to_point() }
+  footing = along.turned() + along * slant.clamp(-F64(steepest_footing), F64(steepest_footing))
+  Stance {
+    root: root.to_point(),
+    heading: along.to_point(),
+    footing: trued(along.to_point(), footing.to_point()),
+  }
+}
+
+// Rounding can leave a footing a few grains too narrow or too steep.
+fn trued(heading: Point, rounded: Point) -> Point {
+  right = heading.turned()
+  grain = if right.x.abs() > right.y.abs() {
+    Point { x: right.x.clamp(-1, 1), y: 0 }
+  } else {
+    Point { x: 0, y: right.y.clamp(-1, 1) }
+  }
+
+  var footing = rounded
+  while footing.dot(right) < right.dot(right) { footing = footing.plus(grain) }
+  if is_gentle(heading, footing) { return footing }
+  right.plus(
+    heading.times(if footing.dot(heading) > 0 { steepest_footing } else { -steepest_footing })
+  )
 }
 
 // The corners are the left foot, the left shoulder, the tip, the right shoulder and the right foot.
@@ -55,9 +99,30 @@ pub type Beam {
   pub readonly tip: Point,
   pub readonly shape: Shape,
 }
-  // The tip is 3 cm from the root for each segment that has been paid for.
-  claim @tip.x == @stance.root.x + 3 * @build.segments * @stance.heading.x
-  claim @tip.y == @stance.root.y + 3 * @build.segments * @stance.heading.y
+  // Its outline is as long and as thick as it has paid for.
+  claim @shape.spots() == corners_of(@stance, @build) and @tip == @shape.corners[2]
+  claim @shape.is_convex()
+
+spec fn corners_of(stance: Stance, build: Build) -> [Spot] {
+  (length, left, right) = (3 * build.segments, build.left, build.right)
+  [
+    stance.spot(0, 0, -left),
+    stance.spot(length - left, -left, 0),
+    stance.spot(length, 0, 0),
+    stance.spot(length - 3 * right, right, 0),
+    stance.spot(0, 0, right),
+  ]
+}
+
+// The place that's some centimeters ahead of the root, some to its right, and some layers along the
+// surface.
+spec fn Stance.spot(self, ahead: Int, aside: Int, layers: Int) -> Spot {
+  Spot {
+    x: @root.x + ahead * @heading.x - aside * @heading.y + layers * @footing.x,
+    y: @root.y + ahead * @heading.y + aside * @heading.x + layers * @footing.y,
+    scale: 1,
+  }
+}
 
 pub spec fn Beam.has_grown_from(self, was: Beam) -> Bool {
   @stance == was.stance
@@ -71,6 +136,7 @@ pub fn Beam.new(stance: Stance) -> Beam { built(stance, Build { segments: 2, lef
 
 fn built(stance: Stance, build: Build) -> Beam {
   tip = stance.root.plus(stance.heading.times(build.segments * cm_per_segment))
+  proof is_convex(stance, build)
   Beam { stance, build, tip, shape: stance.outline(build, tip) }
 }
 
@@ -105,6 +171,7 @@ pub fn Beam.is_ready_for(self, step: Step) -> Bool {
 }
 
 pub fn Beam.after(self, step: Step) -> Beam {
+  require @is_ready_for(step)
   claim result.units() == @units() + @cost(step)
   claim result.stance == @stance
 

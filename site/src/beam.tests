@@ -33,6 +33,37 @@ test "a short beam stays slender, and a long one stops thickening at 36 cm" {
   expect grown(Stance(Vector {}, east, upright), steps).width_cm() == width
 }
 
+fn is_convex_by_edges(shape: Shape) -> Bool {
+  shape.edges().all(edge => {
+    inward = edge.to.minus(edge.from).turned()
+    shape.corners.all(corner => inward.dot(corner.minus(edge.from)) >= 0)
+  })
+}
+
+test "a seed on the steepest slant is convex, though its footing rounds to more than that" {
+  // Rounding gives this one a footing of (-361, -725), which came up in The Queen's Eye.
+  stance = Stance(Vector {}, Vector.toward(225.1.to_radians()), Vector.toward(50.0.to_radians()))
+  expect (stance.heading, stance.footing)
+    == (Point { x: -181, y: -181 }, Point { x: -362, y: -724 })
+  expect is_convex_by_edges(Beam(stance).shape)
+}
+
+// Stance's `where` is checked as each one is made, so this also shows that no landing panics.
+test "at every angle, a footing is within half a millimeter of the slant that it stands on" {
+  for tenth in 0..3600 {
+    along = Vector.toward((F64(tenth) / 10.0).to_radians())
+    for slant in [
+      -50.0, -3.0, -2.99, -2.98, -2.97, -2.9, -1.0, 0.0, 0.3, 2.0, 2.96, 2.98, 3.0, 9.0,
+    ] {
+      stance = Stance(Vector {}, along * 300.0, along.turned() + along * slant)
+      expect (Vector.at(stance.heading) - along).length() < 0.003
+      expect (Vector.at(stance.footing) - along.turned() - along * slant.clamp(-3.0, 3.0)).length()
+        < 0.05
+      expect is_convex_by_edges(Beam(stance).shape)
+    }
+  }
+}
+
 test "a step keeps a beam convex, and moves no corner as far as the touching gap" (
   heading: u8,
   surface: u8,

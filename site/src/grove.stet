@@ -101,7 +101,7 @@ pub fn Grove.plant(edit self, stance: Stance) -> Bool {
 
 // What's in the way of a beam's next step.
 pub fn Grove.blocker(self, index: Int, step: Step) -> Obstacle? {
-  require 0 <= index < @beams.size
+  require 0 <= index < @beams.size and @beams[index].is_ready_for(step)
 
   @obstacle(@beams[index].after(step).shape, index)
 }

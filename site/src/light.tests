@@ -1,4 +1,6 @@
+import ./beam { Stance }
 import ./samples { room, seed, sown, stretched }
+import ./vector { Vector }
 
 const dark: Chain? = none
 
@@ -41,4 +43,19 @@ test "rock doesn't carry the glow" {
 test "an alcove doesn't pass the glow to another beam that's in it" {
   light = shine(stretched(sown(room(), [seed(736, 450, 0), seed(1290, 480, 135)])))
   expect light == Light { beams: [chain([0]), dark], alcoves: [chain([0])] }
+}
+
+test "a beam that passes the lamp at just 4 cm stays lit as it lengthens" {
+  // Its footing rounds to less than a layer. Left like that, its side would draw back from the
+  // lamp.
+  root = Vector { x: 738.65234375, y: 440.0 }
+  stance = Stance(root, Vector.toward(88.0.to_radians()), Vector.toward((-45.0).to_radians()))
+  var grove = sown(room(), [stance]), was_lit = false
+  while grove.grow(0, :lengthen) {
+    is_lit_now = shine(grove).beams[0] is not none
+    expect is_lit_now or not was_lit
+    was_lit = is_lit_now
+  }
+
+  expect was_lit
 }

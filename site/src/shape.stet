@@ -1,6 +1,7 @@
 // Convex shapes, and the two questions that the rules ask of them: are they apart, and do they
 // touch?
 import ./point { Distance, Point, Segment, grains_per_cm }
+import ./spot { Spot, are_convex }
 
 part proofs/shape
 
@@ -30,6 +31,9 @@ pub fn Shape.new(take corners: List<Point>) -> Shape {
 
   Shape { corners, low, high }
 }
+
+pub spec fn Shape.spots(self) -> [Spot] { @corners.map(corner => corner.spot()) }
+pub spec fn Shape.is_convex(self) -> Bool { are_convex(@spots()) }
 
 pub fn Shape.edge(self, index: Int) -> Segment {
   Segment { from: @corners[index], to: @corners[(index + 1) % @corners.size] }

@@ -38,6 +38,27 @@ pub spec fn passes_near(a: Spot, b: Spot, target: Spot, reach: Int) -> Bool {
   any spot: Spot { spot.is_between(a, b) and are_within(spot, target, reach) }
 }
 
+// It's positive if going from `a` by `b` to `c` turns clockwise, and zero if they're in line. For
+// whole grains, it's twice the area of their triangle.
+pub spec fn turn(a: Spot, b: Spot, c: Spot) -> Int {
+  a.scale * (b.x * c.y - b.y * c.x)
+    + b.scale * (c.x * a.y - c.y * a.x)
+    + c.scale * (a.x * b.y - a.y * b.x)
+}
+
+pub spec fn after(corners: [Spot], index: Int) -> Spot {
+  require 0 <= index < corners.size
+
+  corners[if index + 1 == corners.size { 0 } else { index + 1 }]
+}
+
+// No corner is outside any edge.
+pub spec fn are_convex(corners: [Spot]) -> Bool {
+  every i, from in corners {
+    every corner in corners { turn(from, after(corners, i), corner) >= 0 }
+  }
+}
+
 pub proof fn is_square(n: Int) { claim n * n >= 0 }
 
 pub proof fn cancels(a: Int, b: Int, factor: Int) {
