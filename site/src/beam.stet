@@ -2,7 +2,7 @@
 // each layer of each segment.
 import ./point { Point, Segment, grains_per_cm }
 import ./shape { Shape }
-import ./spot { Spot, after, are_convex, cancels, turn }
+import ./spot { Line, Spot, after, are_convex, cancels, turn }
 import ./vector { Vector }
 
 part proofs/beam
@@ -101,7 +101,7 @@ pub type Beam {
 }
   // Its outline is as long and as thick as it has paid for.
   claim @shape.spots() == corners_of(@stance, @build) and @tip == @shape.corners[2]
-  claim @shape.is_convex()
+  claim @shape.is_convex() and @shape.holds(@stance.root.spot())
 
 spec fn corners_of(stance: Stance, build: Build) -> [Spot] {
   (length, left, right) = (3 * build.segments, build.left, build.right)
@@ -137,6 +137,7 @@ pub fn Beam.new(stance: Stance) -> Beam { built(stance, Build { segments: 2, lef
 fn built(stance: Stance, build: Build) -> Beam {
   tip = stance.root.plus(stance.heading.times(build.segments * cm_per_segment))
   proof is_convex(stance, build)
+  proof holds_its_root(stance, build)
   Beam { stance, build, tip, shape: stance.outline(build, tip) }
 }
 
@@ -173,7 +174,10 @@ pub fn Beam.is_ready_for(self, step: Step) -> Bool {
 pub fn Beam.after(self, step: Step) -> Beam {
   require @is_ready_for(step)
   claim result.units() == @units() + @cost(step)
-  claim result.stance == @stance
+  claim result.has_grown_from(self)
+  claim if step != :lengthen {
+    result.build.segments == @build.segments and result.tip == @tip
+  }
 
   built(@stance, match step {
     :lengthen => Build { ..@build, segments: @build.segments + 1 }

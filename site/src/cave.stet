@@ -3,8 +3,10 @@ import math { tau }
 import ./mineral { Mineral, Pocket }
 import ./plan { Patch, Plan, Turn }
 import ./point { Point, Segment, grains_per_cm }
-import ./shape { Shape }
+import ./shape { Shape, are_apart, comes_before, depth, holds_before }
 import ./vector { Vector }
+
+part proofs/cave
 
 pub const lamp_radius = 34.0
 pub const sling_radius = 30.0
@@ -15,23 +17,35 @@ pub const alcove_radius = 46 * grains_per_cm
 
 const niche_radius = 60.0
 
-pub data Cave {
+pub type Cave {
   // The first outline has the water inside it, and the rest are boulders.
-  outlines: List<List<Point>>,
+  pub readonly outlines: List<List<Point>>,
   // Each straight piece of each outline, as a shape with two corners.
-  rock_faces: List<Shape>,
-  lamp_center: Point,
-  lamp: Shape,
-  sling: Point,
+  pub readonly rock_faces: List<Shape>,
+  pub readonly lamp_center: Point,
+  pub readonly lamp: Shape,
+  pub readonly sling: Point,
   // Beams stop at the ring around the sling, so that it's never buried. Seeds pass through.
-  ring: Shape,
-  alcoves: List<Point>,
+  pub readonly ring: Shape,
+  pub readonly alcoves: List<Point>,
+}
+  // The faces go all the way around each outline, and leave no gap.
+  claim @rock_faces.size == all_sides(@outlines).size
+  claim every i, side in all_sides(@outlines) { @rock_faces[i].corners == [side.from, side.to] }
+
+spec fn all_sides(outlines: [List<Point>]) -> [Segment] {
+  outlines.flat_map(outline => sides(outline))
+}
+
+spec fn sides(outline: [Point]) -> [Segment] {
+  range_list(0, outline.size)
+    .map(i => Segment { from: outline[i], to: outline[(i + 1) % outline.size] })
 }
 
 pub fn Cave.new(plan: Plan) -> Cave {
   outlines = [carve(plan.wall)] + plan.boulders.map(corners => corners.map(point_at))
   Cave {
-    rock_faces: outlines.flat_map(outline => faces(outline)),
+    rock_faces: faces(outlines),
     outlines,
     lamp_center: point_at(plan.lamp),
     lamp: polygon(point_at(plan.lamp), lamp_radius, 6),
@@ -57,8 +71,21 @@ fn around(center: Point, radius: F64, angle: F64) -> Point {
   center.plus((Vector.toward(angle) * radius).to_point())
 }
 
-fn faces(outline: [Point]) -> List<Shape> {
-  List.filled_by(outline.size, i => Shape([outline[i], outline[(i + 1) % outline.size]]))
+fn faces(outlines: [List<Point>]) -> List<Shape> {
+  claim result.size == all_sides(outlines).size
+  claim every i, side in all_sides(outlines) { result[i].corners == [side.from, side.to] }
+
+  var edges = List<Segment>()
+  for at, outline in outlines {
+    invariant edges == all_sides(outlines[..at])
+
+    edges.append(List.filled_by(outline.size, i => Segment {
+      from: outline[i],
+      to: outline[(i + 1) % outline.size],
+    }))
+  }
+
+  edges.map(edge => Shape([edge.from, edge.to]))
 }
 
 fn carve(wall: [Turn]) -> List<Point> {
@@ -83,11 +110,31 @@ fn niche(before: Point, center: Point, after: Point) -> List<Point> {
 }
 
 // A line that's drawn leftward from the water crosses an odd number of rock faces.
+pub spec fn Cave.has_water_at(self, point: Point) -> Bool {
+  all_sides(@outlines).count(side => is_crossed(side, point)) % 2 == 1
+}
+
+// A face that's level with the point at one end counts only if that's its top.
+spec fn is_crossed(face: Segment, point: Point) -> Bool {
+  (face.from.y <= point.y < face.to.y and bearing(face, point) < 0)
+    or (face.to.y <= point.y < face.from.y and bearing(face, point) > 0)
+}
+
+// It's positive for a point on the right hand of someone who walks along the face.
+spec fn bearing(face: Segment, point: Point) -> Int {
+  (face.to.x - face.from.x) * (point.y - face.from.y)
+    - (face.to.y - face.from.y) * (point.x - face.from.x)
+}
+
 pub fn Cave.is_water(self, point: Point) -> Bool {
+  claim result == @has_water_at(point)
+
   @rock_faces.count(face => passes_left_of(face.edge(0), point)) % 2 == 1
 }
 
 fn passes_left_of(face: Segment, point: Point) -> Bool {
+  claim result == is_crossed(face, point)
+
   (top, bottom) = if face.from.y < face.to.y { (face.from, face.to) } else { (face.to, face.from) }
   top.y <= point.y < bottom.y and bottom.minus(top).turned().dot(point.minus(top)) < 0
 }

@@ -1,8 +1,8 @@
 // The beams in a cave, and the mineral that they compete for. Only this file can add or grow one.
 import ./beam { Beam, Stance, Step }
-import ./cave { Cave }
+import ./cave { Cave, is_all_water }
 import ./mineral { Mineral }
-import ./point { Segment }
+import ./point { Point, Segment }
 import ./shape { Shape, are_apart }
 
 // What a shape has run into.
@@ -17,6 +17,7 @@ pub type Grove {
 }
   // Beams never grow through rock, or through each other.
   claim every beam in @beams { is_in_the_open(@cave, beam.shape) }
+  claim every beam in @beams { @cave.has_water_at(beam.stance.root) }
   claim every i, one in @beams {
     every j, other in @beams { i == j or are_apart(one.shape, other.shape) }
   }
@@ -46,6 +47,14 @@ spec fn is_in_the_open(cave: Cave, shape: Shape) -> Bool {
   (every face in cave.rock_faces { are_apart(shape, face) })
     and are_apart(shape, cave.lamp)
     and are_apart(shape, cave.ring)
+}
+
+// A beam that's wholly inside the rock would be apart from every face too. There's no such beam.
+pub proof fn no_beam_is_in_rock(grove: Grove, beam: Beam, point: Point) {
+  require grove.beams.has(beam) and beam.shape.holds(point.spot())
+  claim grove.cave.has_water_at(point)
+
+  is_all_water(grove.cave, beam.shape, beam.stance.root, point)
 }
 
 pub fn Grove.new(take cave: Cave, take mineral: Mineral) -> Grove {
@@ -121,7 +130,7 @@ pub fn Grove.grow(edit self, index: Int, step: Step) -> Bool {
   claim result
     == (beam.is_ready_for(step)
       and before.blocker(index, step) is none
-      and beam.cost(step) <= before.mineral.supply(beam.site(step)))
+      and beam.cost(step) <= before.mineral.units_near(beam.site(step)))
   claim if not result { identical(self, before) }
 
   // Only this beam changes, and it's paid for by the water that's near it.
@@ -136,5 +145,14 @@ pub fn Grove.grow(edit self, index: Int, step: Step) -> Bool {
   if not @beams[index].is_ready_for(step) or @blocker(index, step) is not none { return false }
   if not @mineral.spend(@beams[index].site(step), @beams[index].cost(step)) { return false }
   @beams[index] = @beams[index].after(step)
+
+  // The water only gets thinner, and a segment only gets dearer.
+  prove every was in before.beams {
+    if before.has_starved(was) { @has_starved(was) }
+  }
+
+  prove if step == :lengthen { beam.site(step) == Segment { from: beam.tip, to: beam.tip } }
+  prove if before.has_starved(beam) { step != :lengthen and @beams[index].tip == beam.tip }
+  prove if before.has_starved(beam) { @has_starved(@beams[index]) }
   true
 }

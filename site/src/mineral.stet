@@ -30,6 +30,8 @@ pub fn Mineral.supply(self, site: Segment) -> Int {
 }
 
 pub spec fn Mineral.units_near(self, site: Segment) -> Int {
+  opaque
+
   @pockets.sum(pocket => if is_in_reach(pocket.at, site) { Int(pocket.units) } else { 0 })
 }
 
@@ -46,7 +48,7 @@ pub spec fn Mineral.is_drawn_from(self, before: Mineral, site: Segment) -> Bool 
 
 // Takes `cost` units from around `site`, if there are that many, and otherwise takes none.
 pub fn Mineral.spend(edit self, site: Segment, cost: Size) -> Bool {
-  claim result == (cost <= (old self).supply(site))
+  claim result == (cost <= (old self).units_near(site))
   claim if result { @total() == (old self).total() - cost } else { identical(self, old self) }
   claim @is_drawn_from(old self, site)
   claim every other: Segment { @units_near(other) <= (old self).units_near(other) }

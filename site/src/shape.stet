@@ -1,7 +1,7 @@
 // Convex shapes, and the two questions that the rules ask of them: are they apart, and do they
 // touch?
 import ./point { Distance, Point, Segment, grains_per_cm }
-import ./spot { Spot, are_convex }
+import ./spot { Line, Spot, are_convex }
 
 part proofs/shape
 
@@ -33,6 +33,7 @@ pub fn Shape.new(take corners: List<Point>) -> Shape {
 }
 
 pub spec fn Shape.spots(self) -> [Spot] { @corners.map(corner => corner.spot()) }
+pub spec fn Shape.holds(self, spot: Spot) -> Bool { spot.is_among(@spots()) }
 pub spec fn Shape.is_convex(self) -> Bool { are_convex(@spots()) }
 
 pub fn Shape.edge(self, index: Int) -> Segment {
@@ -41,12 +42,12 @@ pub fn Shape.edge(self, index: Int) -> Segment {
 
 pub fn Shape.edges(self) -> List<Segment> { List.filled_by(@corners.size, index => @edge(index)) }
 
-spec fn depth(direction: Point, point: Point) -> Int {
+pub spec fn depth(direction: Point, point: Point) -> Int {
   direction.x * point.x + direction.y * point.y
 }
 
 // Going in this direction, you pass all of `near` before you come to any of `far`.
-spec fn comes_before(direction: Point, near: Shape, far: Shape) -> Bool {
+pub spec fn comes_before(direction: Point, near: Shape, far: Shape) -> Bool {
   every a in near.corners {
     every b in far.corners { depth(direction, a) < depth(direction, b) }
   }

@@ -59,6 +59,25 @@ pub spec fn are_convex(corners: [Spot]) -> Bool {
   }
 }
 
+// A straight line, with a front and a back.
+pub spec data Line { per_x: Int, per_y: Int, offset: Int }
+
+// It's positive in front of the line, and zero on it.
+pub spec fn Line.side(self, spot: Spot) -> Int {
+  @per_x * spot.x + @per_y * spot.y + @offset * spot.scale
+}
+
+pub spec fn Line.faces(self, corners: [Spot]) -> Bool {
+  every corner in corners { @side(corner) >= 0 }
+}
+
+// It's inside the corners or on their outline: no line can be drawn between it and them.
+pub spec fn Spot.is_among(self, corners: [Spot]) -> Bool {
+  @scale > 0 and every line: Line {
+    if line.faces(corners) { line.side(self) >= 0 }
+  }
+}
+
 pub proof fn is_square(n: Int) { claim n * n >= 0 }
 
 pub proof fn cancels(a: Int, b: Int, factor: Int) {

@@ -115,3 +115,17 @@ proof fn side_is_sized(layer: Int, along: Int, across: Int, length: Int, layers:
   spec twice_area = layers * (length * layer + (length - bevel * layers) * across + layers * along)
   claim 12 * layers * length * 256 * 256 <= 8 * twice_area <= 18 * layers * length * 256 * 256
 }
+
+// The root is between the two feet.
+proof fn holds_its_root(stance: Stance, build: Build) {
+  spec c = corners_of(stance, build)
+  claim stance.root.spot().is_among(c)
+
+  prove every line: Line {
+    if line.faces(c) { line.side(stance.root.spot()) >= 0 }
+  } by {
+    prove line.side(c[0]) >= 0 and line.side(c[4]) >= 0
+    prove (build.left + build.right) * line.side(stance.root.spot())
+      == build.right * line.side(c[0]) + build.left * line.side(c[4])
+  }
+}

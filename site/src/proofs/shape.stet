@@ -57,3 +57,35 @@ proof fn keeps_order(direction: Point, near: Shape, far: Shape, p: Blend, q: Ble
   prove blend_depth(direction, p) <= total * limit
   prove blend_depth(direction, q) >= total * (limit + 1)
 }
+
+// What's true of each corner in a direction is true of every point of the shape.
+pub proof fn holds_before(direction: Point, near: Shape, far: Shape, point: Point) {
+  require comes_before(direction, near, far)
+  claim if near.holds(point.spot()) {
+    every corner in far.corners { depth(direction, point) < depth(direction, corner) }
+  }
+
+  claim if far.holds(point.spot()) {
+    every corner in near.corners { depth(direction, corner) < depth(direction, point) }
+  }
+
+  prove every corner in far.corners {
+    if near.holds(point.spot()) { depth(direction, point) < depth(direction, corner) }
+  } by {
+    prove Line {
+      per_x: -direction.x,
+      per_y: -direction.y,
+      offset: depth(direction, corner) - 1,
+    }.faces(near.spots())
+  }
+
+  prove every corner in near.corners {
+    if far.holds(point.spot()) { depth(direction, corner) < depth(direction, point) }
+  } by {
+    prove Line {
+      per_x: direction.x,
+      per_y: direction.y,
+      offset: -depth(direction, corner) - 1,
+    }.faces(far.spots())
+  }
+}
