@@ -1,9 +1,14 @@
 // Convex shapes, and the two questions that the rules ask of them: are they apart, and do they
 // touch?
 import ./point { Distance, Point, Segment, grains_per_cm }
-import ./spot { Line, Spot, are_convex }
+import ./spot {
+  Line, Spot, Weights, a_corner_is_as_far, after, are_convex, are_whole, are_within,
+  is_outline_near, mix, mix_is_among, outline_is_among, outline_is_as_near, passes_near, is_square,
+  cancels, turn,
+}
 
 part proofs/shape
+part proofs/touching
 
 // A beam grows in small steps, so it stops a little short of whatever is in its way. This is wider
 // than any such gap.
@@ -112,11 +117,39 @@ fn Shape.extent(self, direction: Point) -> (Int, Int) {
 
 // Whether the shape's outline comes within `reach` grains of the point.
 pub fn Shape.is_near(self, point: Point, reach: Distance) -> Bool {
+  claim result == is_outline_near(@spots(), point.spot(), reach)
+
+  proof is_near_by_edges(self, point, reach)
   @corners.size.any_below(index => @edge(index).is_near(point, reach))
+}
+
+// Some spot on the outline of one is within 4 cm of some spot on the outline of the other.
+pub spec fn are_touching(one: Shape, other: Shape) -> Bool {
+  opaque
+
+  any a: Spot {
+    any b: Spot {
+      a.is_on(one.spots()) and b.is_on(other.spots()) and are_within(a, b, 4 * grains_per_cm)
+    }
+  }
+}
+
+pub proof fn touching_goes_both_ways(one: Shape, other: Shape) {
+  claim are_touching(one, other) == are_touching(other, one)
+
+  prove every a: Spot {
+    every b: Spot {
+      are_within(a, b, touching_gap) == are_within(b, a, touching_gap)
+    }
+  }
 }
 
 // Solids never overlap, so where two come closest, one of them has a corner.
 pub fn Shape.touches(self, other: Shape) -> Bool {
+  claim if are_apart(self, other) { result == are_touching(self, other) }
+
+  proof touch_at_a_corner(self, other)
+  proof boxes_are_as_near(self, other)
   if boxes_are_clear(self, other, touching_gap) { return false }
   @corners.any(corner => other.is_near(corner, touching_gap))
     or other.corners.any(corner => @is_near(corner, touching_gap))

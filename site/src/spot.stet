@@ -1,4 +1,5 @@
 // Exact places between the grains, for saying what "near" and "inside" mean. Only claims use them.
+part proofs/spot
 
 // The place at (x / scale, y / scale).
 pub spec data Spot { x: Int, y: Int, scale: Int }
@@ -78,9 +79,10 @@ pub spec fn Spot.is_among(self, corners: [Spot]) -> Bool {
   }
 }
 
-pub proof fn is_square(n: Int) { claim n * n >= 0 }
+pub spec fn Spot.is_on(self, corners: [Spot]) -> Bool {
+  any i, from in corners { @is_between(from, after(corners, i)) }
+}
 
-pub proof fn cancels(a: Int, b: Int, factor: Int) {
-  require factor > 0 and a * factor <= b * factor
-  claim a <= b
+pub spec fn is_outline_near(corners: [Spot], target: Spot, reach: Int) -> Bool {
+  any spot: Spot { spot.is_on(corners) and are_within(spot, target, reach) }
 }
