@@ -2,10 +2,14 @@
 // each layer of each segment.
 import ./point { Point, Segment, grains_per_cm }
 import ./shape { Shape }
-import ./spot { Line, Spot, after, are_convex, cancels, turn }
+import ./spot {
+  Line, Spot, Weights, are_convex, are_within, cancels, finds_way_out, is_outline_near,
+  outline_is_among, outline_is_as_near, side_of_mix, turn,
+}
 import ./vector { Vector }
 
 part proofs/beam
+part proofs/ring
 
 pub const cm_per_segment = 3
 
@@ -139,6 +143,15 @@ fn built(stance: Stance, build: Build) -> Beam {
   proof is_convex(stance, build)
   proof holds_its_root(stance, build)
   Beam { stance, build, tip, shape: stance.outline(build, tip) }
+}
+
+// Some spot of the beam is in the ring around an alcove's middle, which has a radius of 46 cm.
+pub spec fn Beam.enters_ring(self, middle: Point) -> Bool {
+  opaque
+
+  any spot: Spot {
+    @shape.holds(spot) and are_within(spot, middle.spot(), 46 * grains_per_cm)
+  }
 }
 
 pub fn Beam.length_cm(self) -> Int { @build.segments * cm_per_segment }

@@ -1,6 +1,8 @@
 // Which beams and alcoves the lamp's glow reaches.
+import ./beam { enters_by_its_outline }
 import ./cave { alcove_radius }
 import ./grove { Grove }
+import ./shape { are_touching }
 
 part proofs/light
 
@@ -23,16 +25,16 @@ spec fn is_chain_to(grove: Grove, chain: [Int], end: Int) -> Bool {
   chain.size > 0
     and chain[chain.size - 1] == end
     and (every link in chain { 0 <= link < grove.beams.size })
-    and grove.beams[chain[0]].shape.touches(grove.cave.lamp)
+    and are_touching(grove.beams[chain[0]].shape, grove.cave.lamp)
     and every k in 1..chain.size {
-      grove.beams[chain[k - 1]].shape.touches(grove.beams[chain[k]].shape)
+      are_touching(grove.beams[chain[k - 1]].shape, grove.beams[chain[k]].shape)
     }
 }
 
 spec fn joins_alcove(grove: Grove, chain: [Int], alcove: Int) -> Bool {
   chain.size > 0
     and is_chain_to(grove, chain, chain[chain.size - 1])
-    and grove.beams[chain[chain.size - 1]].shape.is_near(grove.cave.alcoves[alcove], alcove_radius)
+    and grove.beams[chain[chain.size - 1]].enters_ring(grove.cave.alcoves[alcove])
 }
 
 pub spec fn is_lit(grove: Grove, alcove: Int) -> Bool {
@@ -110,7 +112,15 @@ fn next_link(grove: Grove, chains: [Chain?]) -> (Int, Int)? {
 }
 
 fn light_alcove(grove: Grove, chains: [Chain?], alcove: Int) -> Chain? {
+  require chains.size == grove.beams.size and 0 <= alcove < grove.cave.alcoves.size
+  spec middle = grove.cave.alcoves[alcove]
+  claim match result {
+    some(_) => any i, beam in grove.beams { chains[i] == result and beam.enters_ring(middle) }
+    none => every i, beam in grove.beams { chains[i] is none or not beam.enters_ring(middle) }
+  }
+
   for i, beam in grove.beams {
+    proof enters_by_its_outline(beam, middle)
     if chains[i] is not none and beam.shape.is_near(grove.cave.alcoves[alcove], alcove_radius) {
       return chains[i]
     }

@@ -9,7 +9,7 @@ spec fn are_real(grove: Grove, chains: [Chain?]) -> Bool {
 
 spec fn cover_the_lamp(grove: Grove, chains: [Chain?]) -> Bool {
   every i, beam in grove.beams {
-    if beam.shape.touches(grove.cave.lamp) { chains.get(i) is some(some(_)) }
+    if are_touching(beam.shape, grove.cave.lamp) { chains.get(i) is some(some(_)) }
   }
 }
 
@@ -18,7 +18,7 @@ spec fn is_link(grove: Grove, chains: [Chain?], lit: Int, dark: Int) -> Bool {
 
   chains[lit] is not none
     and chains[dark] is none
-    and grove.beams[lit].shape.touches(grove.beams[dark].shape)
+    and are_touching(grove.beams[lit].shape, grove.beams[dark].shape)
 }
 
 spec fn is_settled(grove: Grove, chains: [Chain?]) -> Bool {
@@ -31,7 +31,7 @@ spec fn is_settled(grove: Grove, chains: [Chain?]) -> Bool {
 
 proof fn extends(grove: Grove, chain: [Int], end: Int, next: Int) {
   require is_chain_to(grove, chain, end) and 0 <= next < grove.beams.size
-  require grove.beams[end].shape.touches(grove.beams[next].shape)
+  require are_touching(grove.beams[end].shape, grove.beams[next].shape)
   claim is_chain_to(grove, chain + [next], next)
 }
 
