@@ -130,6 +130,7 @@ spec fn Stance.spot(self, ahead: Int, aside: Int, layers: Int) -> Spot {
 
 pub spec fn Beam.has_grown_from(self, was: Beam) -> Bool {
   @stance == was.stance
+    and @shape.covers(was.shape)
     and @build.segments >= was.build.segments
     and @build.left >= was.build.left
     and @build.right >= was.build.right
@@ -192,9 +193,12 @@ pub fn Beam.after(self, step: Step) -> Beam {
     result.build.segments == @build.segments and result.tip == @tip
   }
 
-  built(@stance, match step {
+  grown = built(@stance, match step {
     :lengthen => Build { ..@build, segments: @build.segments + 1 }
     :thicken_left => Build { ..@build, left: @build.left + 1 }
     :thicken_right => Build { ..@build, right: @build.right + 1 }
   })
+
+  proof gives_up_no_ground(self, grown)
+  grown
 }

@@ -2,7 +2,10 @@
 import ./beam { enters_by_its_outline }
 import ./cave { alcove_radius }
 import ./grove { Grove }
-import ./shape { are_touching }
+import ./shape {
+  are_touching, keeps_touching, share_no_spot, touches_itself, touching_goes_both_ways,
+}
+import ./spot { Spot }
 
 part proofs/light
 
@@ -60,6 +63,37 @@ pub fn shine(grove: Grove) -> Light {
   Light {
     alcoves: List.filled_by(grove.cave.alcoves.size, i => light_alcove(grove, beams, i)),
     beams,
+  }
+}
+
+// What's lit stays lit. Every change to a Grove or a Round makes a later grove.
+pub proof fn stays_lit(before: Grove, now: Grove) {
+  require now.is_later_than(before)
+  claim every alcove: Int {
+    if is_lit(before, alcove) { is_lit(now, alcove) }
+  }
+
+  claim every chain: Chain {
+    every end: Int {
+      if is_chain_to(before, chain, end) { is_chain_to(now, chain, end) }
+    }
+  }
+
+  prove every chain: Chain {
+    every end: Int {
+      if is_chain_to(before, chain, end) { is_chain_to(now, chain, end) }
+    }
+  } by {
+    chain_holds(before, now, chain, end)
+  }
+
+  prove every alcove in 0..before.cave.alcoves.size {
+    every chain: Chain {
+      if joins_alcove(before, chain, alcove) { joins_alcove(now, chain, alcove) }
+    }
+  } by {
+    chain_holds(before, now, chain, chain[chain.size - 1])
+    prove now.beams[chain[chain.size - 1]].shape.covers(before.beams[chain[chain.size - 1]].shape)
   }
 }
 

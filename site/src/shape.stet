@@ -41,6 +41,12 @@ pub spec fn Shape.spots(self) -> [Spot] { @corners.map(corner => corner.spot()) 
 pub spec fn Shape.holds(self, spot: Spot) -> Bool { spot.is_among(@spots()) }
 pub spec fn Shape.is_convex(self) -> Bool { are_convex(@spots()) }
 
+pub spec fn Shape.covers(self, other: Shape) -> Bool {
+  every spot: Spot {
+    if other.holds(spot) { @holds(spot) }
+  }
+}
+
 pub fn Shape.edge(self, index: Int) -> Segment {
   Segment { from: @corners[index], to: @corners[(index + 1) % @corners.size] }
 }

@@ -129,3 +129,156 @@ proof fn holds_its_root(stance: Stance, build: Build) {
       == build.right * line.side(c[0]) + build.left * line.side(c[4])
   }
 }
+
+// A line that has all of the beam in front of it after a step had it there before.
+proof fn gives_up_no_ground(was: Beam, now: Beam) {
+  spec build = was.build
+
+  require now.stance == was.stance
+  require now.build.segments >= build.segments
+    and now.build.left >= build.left
+    and now.build.right >= build.right
+  require now.build.segments + now.build.left + now.build.right
+    == build.segments + build.left + build.right + 1
+
+  claim now.shape.covers(was.shape)
+
+  prove every line: Line {
+    if line.faces(now.shape.spots()) { line.faces(was.shape.spots()) }
+  } by {
+    faces_old_corners(line, was.stance, build, now.build)
+  }
+}
+
+proof fn faces_old_corners(line: Line, stance: Stance, was: Build, now: Build) {
+  require now.segments >= was.segments and now.left >= was.left and now.right >= was.right
+  require now.segments + now.left + now.right == was.segments + was.left + was.right + 1
+  require line.faces(corners_of(stance, now))
+  claim line.faces(corners_of(stance, was))
+
+  is_sound(stance)
+  holds_its_root(stance, now)
+  root = line.side(stance.root.spot())
+  ahead = line.per_x * stance.heading.x + line.per_y * stance.heading.y
+  aside = line.per_y * stance.heading.x - line.per_x * stance.heading.y
+  foot = line.per_x * stance.footing.x + line.per_y * stance.footing.y
+  prove root >= 0
+  prove foot * stance.layer() == ahead * stance.along() + aside * stance.across()
+  faces_by_halves(line, stance, now, root, ahead, aside, foot)
+  faces_by_halves(line, stance, was, root, ahead, aside, foot)
+  (layer, along, across) = (stance.layer(), stance.along(), stance.across())
+  half_grows(
+    root,
+    ahead,
+    -aside,
+    -foot,
+    1,
+    3 * was.segments,
+    was.left,
+    3 * now.segments,
+    now.left,
+    layer,
+    -along,
+    across,
+  )
+  half_grows(
+    root,
+    ahead,
+    aside,
+    foot,
+    3,
+    3 * was.segments,
+    was.right,
+    3 * now.segments,
+    now.right,
+    layer,
+    along,
+    across,
+  )
+}
+
+// The foot, the shoulder and the tip on one side are in front of a line. The first four numbers
+// say how far in front the root is, and what's added by a centimeter ahead, by one aside, and by a
+// layer along the surface.
+spec fn faces_half(
+  root: Int,
+  ahead: Int,
+  aside: Int,
+  foot: Int,
+  bevel: Int,
+  length: Int,
+  layers: Int,
+) -> Bool {
+  root + layers * foot >= 0
+    and root + (length - bevel * layers) * ahead + layers * aside >= 0
+    and root + length * ahead >= 0
+}
+
+proof fn faces_by_halves(
+  line: Line,
+  stance: Stance,
+  build: Build,
+  root: Int,
+  ahead: Int,
+  aside: Int,
+  foot: Int,
+) {
+  require root == line.side(stance.root.spot())
+  require ahead == line.per_x * stance.heading.x + line.per_y * stance.heading.y
+  require aside == line.per_y * stance.heading.x - line.per_x * stance.heading.y
+  require foot == line.per_x * stance.footing.x + line.per_y * stance.footing.y
+  claim line.faces(corners_of(stance, build))
+    == (faces_half(root, ahead, -aside, -foot, 1, 3 * build.segments, build.left)
+      and faces_half(root, ahead, aside, foot, 3, 3 * build.segments, build.right))
+
+  c = corners_of(stance, build)
+  prove line.faces(c)
+    == (line.side(c[0]) >= 0
+      and line.side(c[1]) >= 0
+      and line.side(c[2]) >= 0
+      and line.side(c[3]) >= 0
+      and line.side(c[4]) >= 0)
+}
+
+proof fn half_grows(
+  root: Int,
+  ahead: Int,
+  aside: Int,
+  foot: Int,
+  bevel: Int,
+  length: Int,
+  layers: Int,
+  new_length: Int,
+  new_layers: Int,
+  layer: Int,
+  along: Int,
+  across: Int,
+) {
+  require root >= 0 and faces_half(root, ahead, aside, foot, bevel, new_length, new_layers)
+  require (new_layers == layers and new_length >= length)
+    or (new_layers == layers + 1 and new_length == length)
+  require 1 <= bevel <= 3 and layers > 0 and length >= 6 * layers
+  require 0 < layer <= across
+    and along.abs() <= 3 * across
+    and foot * layer == ahead * along + aside * across
+  claim faces_half(root, ahead, aside, foot, bevel, length, layers)
+
+  if new_layers > layers {
+    // The old foot is on the way to the new one, and so is the old shoulder.
+    if foot >= 0 { mul_nonnegative(layers, foot) }
+    if aside - bevel * ahead >= 0 { mul_nonnegative(layers, aside - bevel * ahead) }
+  } else if ahead <= 0 {
+    mul_nonnegative(new_length - length, -ahead)
+  } else {
+    // The old shoulder is straight ahead of a spot on the foot, since the foot is at least as wide.
+    mul_nonnegative(length, ahead)
+    mul_nonnegative(layer, root + layers * foot)
+    mul_nonnegative(across - layer, root)
+    mul_monotonic(3 * layers, length - bevel * layers, across)
+    mul_monotonic(along, 3 * across, layers)
+    mul_nonnegative(ahead, (length - bevel * layers) * across - layers * along)
+    mul_monotonic(ahead * along + aside * across, foot * layer, layers)
+    mul_monotonic(foot * layer, ahead * along + aside * across, layers)
+    cancels(0, root + (length - bevel * layers) * ahead + layers * aside, across)
+  }
+}

@@ -57,3 +57,40 @@ proof fn are_all_found(grove: Grove, chains: [Chain?]) {
     lights_its_end(grove, chains, chain, end)
   }
 }
+
+proof fn chain_holds(before: Grove, now: Grove, chain: [Int], end: Int) {
+  require now.is_later_than(before) and is_chain_to(before, chain, end)
+  claim is_chain_to(now, chain, end)
+
+  first = now.beams[chain[0]].shape
+  prove every spot: Spot { not (first.holds(spot) and now.cave.lamp.holds(spot)) } by {
+    share_no_spot(first, now.cave.lamp, spot)
+  }
+
+  keeps_touching(before.beams[chain[0]].shape, first, now.cave.lamp)
+  prove every k in 1..chain.size {
+    are_touching(now.beams[chain[k - 1]].shape, now.beams[chain[k]].shape)
+  } by {
+    link_holds(before, now, chain[k - 1], chain[k])
+  }
+}
+
+// It's as if one beam grew first, and then the other.
+proof fn link_holds(before: Grove, now: Grove, i: Int, j: Int) {
+  require now.is_later_than(before) and 0 <= i < before.beams.size and 0 <= j < before.beams.size
+  require are_touching(before.beams[i].shape, before.beams[j].shape)
+  claim are_touching(now.beams[i].shape, now.beams[j].shape)
+
+  (one, other) = (now.beams[i].shape, now.beams[j].shape)
+  touches_itself(one)
+  if i == j { return }
+  prove every spot: Spot { not (one.holds(spot) and other.holds(spot)) } by {
+    share_no_spot(one, other, spot)
+  }
+
+  prove one.covers(before.beams[i].shape) and other.covers(before.beams[j].shape)
+  keeps_touching(before.beams[i].shape, one, before.beams[j].shape)
+  touching_goes_both_ways(one, before.beams[j].shape)
+  keeps_touching(before.beams[j].shape, other, one)
+  touching_goes_both_ways(one, other)
+}

@@ -89,3 +89,41 @@ pub proof fn holds_before(direction: Point, near: Shape, far: Shape, point: Poin
     }.faces(far.spots())
   }
 }
+
+// Shapes that are apart have no spot in common, even between the grains.
+pub proof fn share_no_spot(one: Shape, other: Shape, spot: Spot) {
+  require are_apart(one, other)
+  claim not (one.holds(spot) and other.holds(spot))
+
+  prove every direction: Point {
+    if comes_before(direction, one, other) { not (one.holds(spot) and other.holds(spot)) }
+  } by {
+    is_not_in_both(direction, one, other, spot)
+  }
+
+  prove every direction: Point {
+    if comes_before(direction, other, one) { not (one.holds(spot) and other.holds(spot)) }
+  } by {
+    is_not_in_both(direction, other, one, spot)
+  }
+}
+
+proof fn is_not_in_both(direction: Point, near: Shape, far: Shape, spot: Spot) {
+  require comes_before(direction, near, far)
+  claim not (near.holds(spot) and far.holds(spot))
+
+  if not near.holds(spot) { return }
+  level = direction.x * spot.x + direction.y * spot.y
+  ahead = Line { per_x: direction.x * spot.scale, per_y: direction.y * spot.scale, offset: -level }
+  a_corner_is_as_far(near.spots(), spot, ahead)
+  if near.spots().find_where(corner => ahead.side(corner) >= 0) is some(i) {
+    beyond = Line {
+      per_x: direction.x,
+      per_y: direction.y,
+      offset: -depth(direction, near.corners[i]) - 1,
+    }
+
+    prove beyond.faces(far.spots())
+    prove beyond.side(spot) < 0
+  }
+}

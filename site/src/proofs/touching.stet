@@ -269,3 +269,33 @@ proof fn are_near_along(
   mul_monotonic(low * b_scale, bx, a_scale)
   cancels(low, high + touching_gap, a_scale * b_scale)
 }
+
+// A convex shape that grows goes on touching whatever it touched, as long as it stays out of it.
+pub proof fn keeps_touching(was: Shape, now: Shape, other: Shape) {
+  require now.is_convex() and now.covers(was) and are_touching(was, other)
+  require every spot: Spot { not (now.holds(spot) and other.holds(spot)) }
+  claim are_touching(now, other)
+
+  prove every a: Spot {
+    every b: Spot {
+      if a.is_on(was.spots()) and b.is_on(other.spots()) and are_within(a, b, touching_gap) {
+        are_touching(now, other)
+      }
+    }
+  } by {
+    outline_is_among(was.spots(), a)
+    outline_is_among(other.spots(), b)
+    prove was.holds(a) and other.holds(b) and now.holds(a)
+    outline_is_as_near(now.spots(), a, b, touching_gap)
+    prove is_outline_near(now.spots(), b, touching_gap)
+  }
+}
+
+pub proof fn touches_itself(shape: Shape) {
+  claim are_touching(shape, shape)
+
+  (from, to) = (shape.spots()[0], after(shape.spots(), 0))
+  prove from.is_mix(from, to, Weights { first: 1, second: 0 })
+  prove from.is_between(from, to)
+  prove from.is_on(shape.spots()) and are_within(from, from, touching_gap)
+}
