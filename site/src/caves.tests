@@ -86,9 +86,9 @@ fn check_solids(grove: Grove) {
   }
 }
 
-// The code rounds a length down to a whole grain, so the two may differ right at a limit.
+// The model's floats round, so the two may differ right at a limit.
 fn check_light(before: Grove, grove: Grove) {
-  (surely, perhaps) = (model.lit_alcoves(grove, 0.995), model.lit_alcoves(grove, 1.0001))
+  (surely, perhaps) = (model.lit_alcoves(grove, 0.999999), model.lit_alcoves(grove, 1.000001))
   for i, chain in shine(grove).alcoves {
     expect if chain is none { not surely[i] } else { perhaps[i] }
     expect chain is not none or shine(before).alcoves[i] is none

@@ -25,11 +25,12 @@ pub type Grove {
   claim @supplied == @mineral.total() + @beams.sum(beam => beam.units())
   claim every method { @is_later_than(old self) }
 
-// All that time can do to a grove. No beam goes, moves or shrinks, and one that has starved at its
-// tip stays starved, and never gets any longer.
+// All that time can do to a grove. The only new mineral is the four units in each seed. No beam
+// goes, moves or shrinks, and one whose tip has starved stays starved, and never gets any longer.
 pub spec fn Grove.is_later_than(self, before: Grove) -> Bool {
   identical(@cave, before.cave)
     and @beams.size >= before.beams.size
+    and @supplied == before.supplied + 4 * (@beams.size - before.beams.size)
     and every i, was in before.beams {
       @beams[i].has_grown_from(was)
         and if before.has_starved(was) {
@@ -58,6 +59,8 @@ pub proof fn no_beam_is_in_rock(grove: Grove, beam: Beam, point: Point) {
 }
 
 pub fn Grove.new(take cave: Cave, take mineral: Mineral) -> Grove {
+  claim identical(result.cave, cave) and identical(result.mineral, mineral) and result.beams == []
+
   Grove { cave, beams: [], supplied: mineral.pockets.sum(pocket => Int(pocket.units)), mineral }
 }
 

@@ -126,8 +126,6 @@ fn Round.tick(edit self) {
   // 650 m from the corner of the cave.
   claim never panics except [
     grove.Grove.plant,
-    beam.Beam.cost,
-    beam.Beam.after,
     prelude.Slice.sum,
     point.Point.times,
     point.Point.plus,
