@@ -108,3 +108,24 @@ test "the model agrees that each solution lights its cave" {
   level = levels[each(0..levels.size)]
   check_game(level, level.par(), [level.solution[level.par() - 1]])
 }
+
+// These are what earlier versions grew. A change to them changes the caves that people have saved.
+test "saved shots still grow the same beams" {
+  (index, sizes) = each(
+    (0, "390x16"),
+    (1, "600x28 552x24"),
+    (2, "408x32 486x23"),
+    (3, "633x33 516x26"),
+    (4, "486x36 498x22 606x26"),
+    (5, "681x27 567x32 363x19"),
+    (6, "1257x22 51x6 504x36 342x22"),
+    (7, "954x25 273x23 435x34 585x33 666x33 132x16"),
+  )
+  var round = Round(levels[index].plan)
+  for aim in levels[index].solution {
+    expect round.flick(aim)
+    round.finish()
+  }
+
+  expect round.grove.beams.map(beam => "{beam.length_cm()}x{beam.width_cm()}").join(" ") == sizes
+}

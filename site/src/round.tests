@@ -1,6 +1,7 @@
+import ./beam { Build }
 import ./mineral { Mineral, Pocket }
 import ./point { Point }
-import ./samples { room, seed }
+import ./samples { room, seed, sown }
 
 // From (1000, 620) this sticks to the left wall, and its beam has a clear run across the room.
 const long_shot = Aim { notch: 360, power: 58 }
@@ -73,4 +74,25 @@ test "a beam's fate goes by the water at its tip, whatever it has along its side
   expect Round { grove, shots: [long_shot], years: 600 }.fate(0) == fate
   expect grove.is_starved(0, :thicken_left) == (fate == :still_growing)
   expect grove.grow(0, :lengthen) == (fate == :still_growing)
+}
+
+test "each season adds a segment to every beam, and every sixteenth adds a layer on each side" {
+  var grove = sown(room(), List.filled_by(5, i => seed(102, 520 + 50 * i, 0)))
+  for season in 1..=100 {
+    pass_season(edit grove, season)
+    layers = 1 + season / 16
+    expect grove.beams.all(
+      beam => beam.build == Build { segments: 2 + season, left: layers, right: layers }
+    )
+  }
+}
+
+test "a beam spends on its length first, then on its left side, and then on its right" {
+  // Eight segments cost 2 each, and so does the ninth. A layer then costs 11.
+  (spare, left, right) = each((10, 1, 1), (11, 2, 1), (22, 2, 2))
+  var grove = Grove(Cave(room()), Mineral([Pocket { at: Point.cm(102, 600), units: 18 + spare }]))
+  expect grove.plant(seed(102, 600, 0))
+  for _ in 0..8 { expect grove.grow(0, :lengthen) }
+  pass_season(edit grove, 16)
+  expect grove.beams[0].build == Build { segments: 11, left, right }
 }
