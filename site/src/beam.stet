@@ -4,7 +4,7 @@ import ./point { Point, Segment, grains_per_cm }
 import ./shape { Shape }
 import ./spot {
   Line, Spot, Weights, are_convex, are_within, cancels, finds_way_out, is_outline_near,
-  outline_is_among, outline_is_as_near, side_of_mix, turn,
+  outline_is_among, outline_is_as_near, turn,
 }
 import ./vector { Vector }
 

@@ -92,7 +92,6 @@ pub proof fn stays_lit(before: Grove, now: Grove) {
       if joins_alcove(before, chain, alcove) { joins_alcove(now, chain, alcove) }
     }
   } by {
-    chain_holds(before, now, chain, chain[chain.size - 1])
     prove now.beams[chain[chain.size - 1]].shape.covers(before.beams[chain[chain.size - 1]].shape)
   }
 }
@@ -115,6 +114,8 @@ fn light_beams(grove: Grove) -> List<Chain?> {
 
   while next_link(grove, chains) is some((lit, dark)) {
     invariant chains.size == grove.beams.size
+
+    // Each chain so far is a real one, and each beam that touches the lamp has one.
     invariant are_real(grove, chains) and cover_the_lamp(grove, chains)
 
     chain = chains[lit] else panic("a link starts at a lit beam")

@@ -53,9 +53,6 @@ fn is_at_most_root(amount: Size, square: Size, factor: Distance) -> Bool {
   // An i128 is slow in a browser, so it only settles what the rounded root can't.
   root = square.isqrt()
   proof squares_keep_order(amount, root * factor)
-  proof squares_keep_order(amount, (root + 1) * factor)
-  proof mul_monotonic(root * root, square, factor * factor)
-  proof mul_monotonic(square, (root + 1) * (root + 1), factor * factor)
   if amount <= root * factor { return true }
   if amount > (root + 1) * factor { return false }
   i128(amount) * amount <= i128(square) * factor * factor

@@ -142,12 +142,6 @@ pub spec fn are_touching(one: Shape, other: Shape) -> Bool {
 
 pub proof fn touching_goes_both_ways(one: Shape, other: Shape) {
   claim are_touching(one, other) == are_touching(other, one)
-
-  prove every a: Spot {
-    every b: Spot {
-      are_within(a, b, touching_gap) == are_within(b, a, touching_gap)
-    }
-  }
 }
 
 // Solids never overlap, so where two come closest, one of them has a corner.

@@ -102,9 +102,7 @@ pub proof fn is_the_size_it_paid_for(beam: Beam) {
     side_is_sized(layer, -along, across, length, right, 3)
   } else {
     mul_monotonic(layer, across, length - 2)
-    mul_monotonic(across * 50, layer * 51, length - 2)
     mul_monotonic(255 * 255, layer, length - 1)
-    mul_monotonic(layer, 257 * 257, length)
   }
 }
 
@@ -124,7 +122,6 @@ proof fn holds_its_root(stance: Stance, build: Build) {
   prove every line: Line {
     if line.faces(c) { line.side(stance.root.spot()) >= 0 }
   } by {
-    prove line.side(c[0]) >= 0 and line.side(c[4]) >= 0
     prove (build.left + build.right) * line.side(stance.root.spot())
       == build.right * line.side(c[0]) + build.left * line.side(c[4])
   }
@@ -156,14 +153,11 @@ proof fn faces_old_corners(line: Line, stance: Stance, was: Build, now: Build) {
   require line.faces(corners_of(stance, now))
   claim line.faces(corners_of(stance, was))
 
-  is_sound(stance)
   holds_its_root(stance, now)
   root = line.side(stance.root.spot())
   ahead = line.per_x * stance.heading.x + line.per_y * stance.heading.y
   aside = line.per_y * stance.heading.x - line.per_x * stance.heading.y
   foot = line.per_x * stance.footing.x + line.per_y * stance.footing.y
-  prove root >= 0
-  prove foot * stance.layer() == ahead * stance.along() + aside * stance.across()
   faces_by_halves(line, stance, now, root, ahead, aside, foot)
   faces_by_halves(line, stance, was, root, ahead, aside, foot)
   (layer, along, across) = (stance.layer(), stance.along(), stance.across())
@@ -266,19 +260,12 @@ proof fn half_grows(
   if new_layers > layers {
     // The old foot is on the way to the new one, and so is the old shoulder.
     if foot >= 0 { mul_nonnegative(layers, foot) }
-    if aside - bevel * ahead >= 0 { mul_nonnegative(layers, aside - bevel * ahead) }
-  } else if ahead <= 0 {
-    mul_nonnegative(new_length - length, -ahead)
-  } else {
+  } else if ahead > 0 {
     // The old shoulder is straight ahead of a spot on the foot, since the foot is at least as wide.
     mul_nonnegative(length, ahead)
     mul_nonnegative(layer, root + layers * foot)
     mul_nonnegative(across - layer, root)
-    mul_monotonic(3 * layers, length - bevel * layers, across)
-    mul_monotonic(along, 3 * across, layers)
     mul_nonnegative(ahead, (length - bevel * layers) * across - layers * along)
     mul_monotonic(ahead * along + aside * across, foot * layer, layers)
-    mul_monotonic(foot * layer, ahead * along + aside * across, layers)
-    cancels(0, root + (length - bevel * layers) * ahead + layers * aside, across)
   }
 }

@@ -75,7 +75,6 @@ proof fn chain_holds(before: Grove, now: Grove, chain: [Int], end: Int) {
   }
 }
 
-// It's as if one beam grew first, and then the other.
 proof fn link_holds(before: Grove, now: Grove, i: Int, j: Int) {
   require now.is_later_than(before) and 0 <= i < before.beams.size and 0 <= j < before.beams.size
   require are_touching(before.beams[i].shape, before.beams[j].shape)
@@ -89,8 +88,11 @@ proof fn link_holds(before: Grove, now: Grove, i: Int, j: Int) {
   }
 
   prove one.covers(before.beams[i].shape) and other.covers(before.beams[j].shape)
+
+  // It's as if one beam grew first,
   keeps_touching(before.beams[i].shape, one, before.beams[j].shape)
   touching_goes_both_ways(one, before.beams[j].shape)
+
+  // and then the other.
   keeps_touching(before.beams[j].shape, other, one)
-  touching_goes_both_ways(one, other)
 }

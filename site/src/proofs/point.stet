@@ -25,6 +25,7 @@ proof fn no_spot_is_nearer(ax: Int, ay: Int, x: Int, y: Int, reach: Int, share: 
 
   (progress, aside, length_squared) = (x * ax + y * ay, y * ax - x * ay, ax * ax + ay * ay)
   if progress <= 0 {
+    // The point is behind the start.
     start_is_nearest(ax, ay, x, y, reach, share, whole)
   } else if progress >= length_squared {
     start_is_nearest(-ax, -ay, x - ax, y - ay, reach, whole - share, whole)
@@ -37,11 +38,6 @@ proof fn start_is_nearest(ax: Int, ay: Int, x: Int, y: Int, reach: Int, share: I
   require 0 <= share and whole > 0 and is_near_at(ax, ay, x, y, reach, share, whole)
   require x * ax + y * ay <= 0
   claim x * x + y * y <= reach * reach
-
-  mul_nonnegative(whole * share, -(x * ax + y * ay))
-  is_square(ax * share)
-  is_square(ay * share)
-  cancels(x * x + y * y, reach * reach, whole * whole)
 }
 
 proof fn foot_is_nearest(ax: Int, ay: Int, x: Int, y: Int, reach: Int, share: Int, whole: Int) {
@@ -53,7 +49,6 @@ proof fn foot_is_nearest(ax: Int, ay: Int, x: Int, y: Int, reach: Int, share: In
   (dx, dy) = (x * whole - ax * share, y * whole - ay * share)
   mul_monotonic(dx * dx + dy * dy, reach * reach * whole * whole, length_squared)
   is_square(dx * ax + dy * ay)
-  cancels(aside * aside, length_squared * reach * reach, whole * whole)
 }
 
 proof fn foot_is_near(ax: Int, ay: Int, x: Int, y: Int, reach: Int) {
@@ -96,7 +91,6 @@ proof fn is_near_there(a: Point, b: Point, point: Point, reach: Int, share: Int,
 
   spot = mix(a.spot(), whole - share, b.spot(), share)
   prove spot.is_mix(a.spot(), b.spot(), Weights { first: whole - share, second: share })
-  prove spot.is_between(a.spot(), b.spot()) and are_within(spot, point.spot(), reach)
 }
 
 proof fn squares_keep_order(a: Int, b: Int) {

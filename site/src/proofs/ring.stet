@@ -27,7 +27,6 @@ proof fn is_too_thin_to_cover(beam: Beam, middle: Point) {
   claim if beam.shape.holds(middle.spot()) { is_outline_near(corners, middle.spot(), radius) }
 
   if not beam.shape.holds(middle.spot()) { return }
-  is_sound(beam.stance)
   rightward = Spot { x: -beam.stance.heading.y, y: beam.stance.heading.x, scale: 0 }
   finds_way_out(corners, middle.spot(), rightward)
   prove every exit: Spot {
@@ -38,6 +37,8 @@ proof fn is_too_thin_to_cover(beam: Beam, middle: Point) {
     }
   } by {
     outline_is_among(corners, exit)
+
+    // Neither the alcove's middle nor the way out is far from the beam's middle line.
     is_slender(beam, middle.spot())
     is_slender(beam, exit)
     side_is_near(beam.stance, middle, exit, weights)
@@ -85,9 +86,6 @@ proof fn side_is_near(stance: Stance, middle: Point, exit: Spot, weights: Weight
 
   is_sound(stance)
   (scale, cm, layer) = (weights.first, weights.second, stance.layer())
-  prove stance.aside(exit) == scale * stance.aside(middle.spot()) + cm * layer
-  mul_monotonic(-19 * layer, stance.aside(middle.spot()), scale)
   cancels(cm, 38 * scale, layer)
   prove cm * cm <= 38 * 38 * scale * scale
-  mul_monotonic(layer, 257 * 257, cm * cm)
 }

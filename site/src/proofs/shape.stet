@@ -124,6 +124,5 @@ proof fn is_not_in_both(direction: Point, near: Shape, far: Shape, spot: Spot) {
     }
 
     prove beyond.faces(far.spots())
-    prove beyond.side(spot) < 0
   }
 }

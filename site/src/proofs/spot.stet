@@ -31,25 +31,16 @@ pub proof fn mix_is_among(
   } by {
     side_of_mix(line, spot, factor, spot, 0)
     side_of_mix(line, a, of_a, b, of_b)
-    mul_nonnegative(of_a, line.side(a))
-    mul_nonnegative(of_b, line.side(b))
-    cancels(0, line.side(spot), factor)
   }
 }
 
-pub proof fn side_of_mix(line: Line, a: Spot, of_a: Int, b: Spot, of_b: Int) {
+proof fn side_of_mix(line: Line, a: Spot, of_a: Int, b: Spot, of_b: Int) {
   claim line.side(mix(a, of_a, b, of_b)) == of_a * line.side(a) + of_b * line.side(b)
 }
 
-pub proof fn between_is_among(corners: [Spot], a: Spot, b: Spot, spot: Spot) {
+proof fn between_is_among(corners: [Spot], a: Spot, b: Spot, spot: Spot) {
   require a.is_among(corners) and b.is_among(corners) and spot.is_between(a, b)
   claim spot.is_among(corners)
-
-  prove every weights: Weights {
-    if spot.is_mix(a, b, weights) { spot.is_among(corners) }
-  } by {
-    mix_is_among(corners, a, weights.first, b, weights.second, spot, 1)
-  }
 }
 
 pub proof fn outline_is_among(corners: [Spot], spot: Spot) {
@@ -106,10 +97,7 @@ proof fn meets_crossing_edge(start: Spot, way: Spot, a: Spot, b: Spot) {
   on_edge = Weights { first: turn(b, start, way), second: -turn(a, start, way) }
   on_ray = Weights { first: -turn(a, b, way), second: turn(a, b, start) }
   exit = mix(a, on_edge.first, b, on_edge.second)
-  prove exit == mix(start, on_ray.first, way, on_ray.second)
-  cancels(0, on_ray.first, start.scale)
   prove exit.is_mix(a, b, on_edge) and exit.is_mix(start, way, on_ray)
-  prove exit.is_between(a, b) and exit.is_between(start, way)
 }
 
 // The line through `start` that's square to `way`, and faces that way.
@@ -129,12 +117,7 @@ proof fn meets_corner_ahead(start: Spot, way: Spot, a: Spot, b: Spot) {
   on_ray = Weights { first: way.x * way.x + way.y * way.y, second: square_to(start, way).side(a) }
   on_edge = Weights { first: on_ray.first * start.scale, second: 0 }
   exit = mix(start, on_ray.first, way, on_ray.second)
-  prove on_ray.first > 0
-  prove on_edge.first > 0
-  prove exit.x == on_edge.first * a.x + way.y * turn(a, start, way)
-  prove exit.y == on_edge.first * a.y - way.x * turn(a, start, way)
   prove exit.is_mix(a, b, on_edge) and exit.is_mix(start, way, on_ray)
-  prove exit.is_between(a, b) and exit.is_between(start, way)
 }
 
 pub spec fn has_way_out(corners: [Spot], start: Spot, way: Spot) -> Bool {
@@ -155,7 +138,6 @@ pub proof fn finds_way_out(corners: [Spot], start: Spot, way: Spot) {
   }
 
   flipped = Line { per_x: -line.per_x, per_y: -line.per_y, offset: -line.offset }
-  prove every corner in corners { line.side(corner) == turn(corner, start, way) }
   a_corner_is_as_far(corners, start, line)
   a_corner_is_as_far(corners, start, flipped)
   prove every i, from in corners { turn(from, after(corners, i), start) >= 0 } by {
@@ -166,9 +148,7 @@ pub proof fn finds_way_out(corners: [Spot], start: Spot, way: Spot) {
       offset: from.x * to.y - from.y * to.x,
     }
 
-    prove every corner in corners { edge.side(corner) == turn(from, to, corner) }
     prove edge.faces(corners)
-    prove edge.side(start) == turn(from, to, start)
   }
 
   prove every i, from in corners {
@@ -209,7 +189,6 @@ proof fn comes_nearer(start: Spot, of_start: Int, target: Spot, of_target: Int, 
   )
   limit = reach * start.scale * target.scale
   extra = reach * of_target * target.scale * target.scale
-  prove limit >= 0 and extra >= 0
   spot = mix(start, of_start, target, of_target)
   scales_up(
     x,
@@ -236,10 +215,6 @@ proof fn scales_up(
   require x * x + y * y <= limit * limit and limit >= 0 and factor >= 0 and extra >= 0
   require new_x == factor * x and new_y == factor * y and new_limit == factor * limit + extra
   claim new_x * new_x + new_y * new_y <= new_limit * new_limit
-
-  mul_monotonic(x * x + y * y, limit * limit, factor * factor)
-  mul_nonnegative(factor, limit)
-  mul_nonnegative(extra, 2 * factor * limit + extra)
 }
 
 // On the way from inside a convex shape to a target that's outside it, you cross its outline.
@@ -280,6 +255,8 @@ proof fn exit_is_as_near(
 
   (of_start, of_target) =
     (weights.first - weights.second * target.scale, weights.second * start.scale)
+
+  // The way out is on the line from the start through the target.
   prove exit == mix(start, of_start, target, of_target)
   if of_start >= 0 {
     comes_nearer(start, of_start, target, of_target, reach)

@@ -20,6 +20,8 @@ proof fn touch_at_a_corner(one: Shape, other: Shape) {
   }
 
   touching_goes_both_ways(one, other)
+
+  // A corner is a spot on its own outline.
   a_near_corner_touches(one, other)
   a_near_corner_touches(other, one)
   prove every direction: Point {
@@ -30,6 +32,7 @@ proof fn touch_at_a_corner(one: Shape, other: Shape) {
     finds_near_corner(direction, one, other)
   }
 
+  // The line between them may face the other way.
   prove every direction: Point {
     if comes_before(direction, other, one) and are_touching(other, one) {
       has_corner_near(one, other) or has_corner_near(other, one)
@@ -45,7 +48,6 @@ proof fn a_near_corner_touches(one: Shape, other: Shape) {
   prove every i, corner in other.corners { corner.spot().is_on(other.spots()) } by {
     (from, to) = (other.spots()[i], after(other.spots(), i))
     prove from.is_mix(from, to, Weights { first: 1, second: 0 })
-    prove from.is_between(from, to)
   }
 }
 
@@ -147,7 +149,6 @@ proof fn finds_near_end(
   prove Line { per_x: direction.x, per_y: direction.y, offset: -1 }.faces(corners)
   prove not origin().is_among(corners)
   outline_is_as_near(corners, between, origin(), touching_gap)
-  prove any i, from in corners { passes_near(from, after(corners, i), origin(), touching_gap) }
   is_an_edge(ac, ad, a, c, d)
   is_an_edge(bc, bd, b, c, d)
   is_an_edge(ac, bc, c, a, b)
@@ -159,7 +160,6 @@ proof fn is_parallelogram(c: [Spot]) {
   require c[3] == Spot { x: c[0].x + c[2].x - c[1].x, y: c[0].y + c[2].y - c[1].y, scale: 1 }
   claim are_convex(c)
 
-  prove c[0].scale == 1 and c[1].scale == 1 and c[2].scale == 1
   prove turn(c[0], c[1], c[3]) >= 0 and turn(c[0], c[2], c[3]) >= 0 and turn(c[1], c[2], c[3]) >= 0
 }
 
@@ -202,7 +202,6 @@ proof fn passes_at(gap: Spot, corner: Point, from: Point, to: Point, weights: We
   (x, y) = (corner.x * spot.scale - spot.x, corner.y * spot.scale - spot.y)
   prove gap.scale == spot.scale and ((gap.x == x and gap.y == y) or (gap.x == -x and gap.y == -y))
   prove x * x + y * y == gap.x * gap.x + gap.y * gap.y
-  prove spot.is_mix(from.spot(), to.spot(), weights)
   prove spot.is_between(from.spot(), to.spot()) and are_within(spot, corner.spot(), touching_gap)
 }
 
@@ -266,8 +265,6 @@ proof fn are_near_along(
   is_square(y)
   prove x <= limit
   mul_monotonic(ax, high * a_scale, b_scale)
-  mul_monotonic(low * b_scale, bx, a_scale)
-  cancels(low, high + touching_gap, a_scale * b_scale)
 }
 
 // A convex shape that grows goes on touching whatever it touched, as long as it stays out of it.
@@ -285,9 +282,7 @@ pub proof fn keeps_touching(was: Shape, now: Shape, other: Shape) {
   } by {
     outline_is_among(was.spots(), a)
     outline_is_among(other.spots(), b)
-    prove was.holds(a) and other.holds(b) and now.holds(a)
     outline_is_as_near(now.spots(), a, b, touching_gap)
-    prove is_outline_near(now.spots(), b, touching_gap)
   }
 }
 
@@ -296,6 +291,4 @@ pub proof fn touches_itself(shape: Shape) {
 
   (from, to) = (shape.spots()[0], after(shape.spots(), 0))
   prove from.is_mix(from, to, Weights { first: 1, second: 0 })
-  prove from.is_between(from, to)
-  prove from.is_on(shape.spots()) and are_within(from, from, touching_gap)
 }
