@@ -72,6 +72,10 @@ pub fn Round.can_flick(self) -> Bool {
 // Returns false, and keeps the seed, if it can't be flicked now or would find no room to grow.
 pub fn Round.flick(edit self, aim: Aim) -> Bool {
   claim result == ((old self).can_flick() and fly(old @grove, aim).landing is not none)
+  claim if result {
+    @phase is :flying(flight, 0) and flight.landing == fly(old @grove, aim).landing
+  }
+
   claim if result { @shots == old @shots + [aim] } else { identical(self, old self) }
 
   if not @can_flick() { return false }
@@ -135,7 +139,11 @@ fn Round.tick(edit self) {
 
   claim @ticks_left() == max((old self).ticks_left() - 1, 0)
 
-  // The beam is planted where the seed comes to rest.
+  // A seed keeps to its flight, and its beam is planted where that ends.
+  claim if old @phase is :flying(flight, _) and @phase is :flying(later, _) {
+    later.landing == flight.landing
+  }
+
   claim if old @phase is :flying(flight, _) and @phase is :growing(_) {
     flight.landing is some(stance) and @grove.beams == old @grove.beams + [Beam(stance)]
   }
