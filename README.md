@@ -20,35 +20,52 @@ It's written in Stet, whose pages are experimental. It has only been tried in Ch
 
 ## The rules, and what's proved
 
-The proofs cover every call that returns. They don't say that the code never panics.
+The proofs cover every call that returns. All of them that speak of a beam rely on one thing that's
+checked at run time, as each seed lands: that rounding has left its heading a centimeter long and
+its foot a layer wide and not too steep, to within a few grains. A grain is 1/256 cm. A test tries
+that at 3,600 angles.
 
 **Beams never grow through rock or each other.** A beam is an exact shape with whole-number corners,
 and each step of growth is checked before it's taken. It's proved that no beam ever shares a point
-with another beam, a rock face, the lamp or the sling's ring. It's only tested that the faces trace
-the cave's outline, that seeds start on the water's side of them, and that the check lets a beam
-come right up to what it meets.
+with another beam, a rock face, the lamp or the sling's ring, that the faces go all the way around
+the cave's outlines, and that every grain of every beam is on the water's side of them. It's only
+tested that the outlines follow the cave's plan, and that the check lets a beam come right up to
+what it meets.
 
-**Growth uses up whole units of nearby mineral.** A beam holds a unit for each 3 cm of length by
-1 cm of width. It's proved that a step takes just the units that it adds to the beam, that water out
-of reach loses none, and that no unit is made or lost, apart from those that seeds bring. It's only
-tested that the reach is 80 cm, from the tip for length and from the whole beam for thickness, and
-that a beam's outline is the size that it has paid for.
+**Growth uses up whole units of nearby mineral.** A beam holds a unit for each 3 cm of length by 1
+cm of width. It's proved that a step takes just the units that it adds to the beam, and only from
+within 80 cm: of the tip for length, and of the line from root to tip for thickness. No unit is made
+or lost, apart from the four that each seed brings. It's also proved that a beam's outline is
+convex, is as long and as thick as it has paid for, and covers from 3/4 to 9/8 of 3 cm² a unit,
+since its ends are slanted. Which pocket in reach gives first, and how the water is filled, are only
+tested.
 
 **A starved beam stops growing.** It's proved that a step changes nothing if there's less mineral in
-reach than it costs, and that it's taken if there's enough, nothing is in the way and the beam stays
-in proportion. When each step is tried is only tested.
+reach than it costs, and that it's taken if there's enough, the check finds nothing in the way and
+the beam stays in proportion. A beam whose tip has starved never gets any longer. The reason that's
+found for a beam's stopping is proved to be what the check met, or else whether its tip has starved.
+When each step is tried, and the words for each reason, are only tested.
 
 **An alcove lights exactly when a chain of touching beams joins it to the lamp.** It's proved that
-every lit alcove has such a chain, and that no dark one has. Measuring what touches is only tested.
-Two solids touch within 4 cm, and a beam touches an alcove by entering its ring.
+every lit alcove has such a chain, and that no dark one has. The measuring is proved too: two solids
+touch exactly when their outlines come within 4 cm, which goes both ways, and a beam touches an
+alcove exactly when some of it is within 46 cm of the middle. And what's lit stays lit, however the
+beams grow. Only taking a seed back can darken it.
 
-It's also proved that a round never uses more than 12 seeds, and that recording a win never loses or
-worsens a best score.
+**A round.** It's proved that each shot plants one beam, where its flight ends, and is given 600
+years, and that there are at most 12. No beam goes, moves or shrinks. A cave is won exactly when the
+centuries have ended and every alcove is lit. Skipping ahead always comes to an end, and a step of
+time can't panic, unless a count overflows or a beam gets 650 m from the cave's corner. The rest of
+the code isn't proved free of panics.
 
-Everything else is only tested: the flight, the passing of time, saving, the controls, the words and
-the drawing, which tests read back by the pixel. Random games are compared with a plain model of the
-rules that has its own geometry, and each cave's solution is played. Which sound is due is tested,
-but nobody has listened to them.
+**Scores.** It's proved that every best score is from 1 to 12, that recording a win never loses or
+worsens one or changes another cave's, and how many stars a score earns. It's only tested that the
+page records each win, and that a damaged save keeps what's sound in it.
+
+Everything else is only tested: the flight, the pace of time, Undo, hints, the controls, the words
+and the drawing, which tests read back by the pixel. Random games are compared with a plain model of
+the rules that has its own geometry. Each cave's solution is played, and has to grow beams of the
+sizes that it always has. Which sound is due is tested, but nobody has listened to them.
 
 ## Where the brief was silent
 
@@ -60,6 +77,8 @@ but nobody has listened to them.
 - A shot that would wedge where there's no room to grow shows a red cross, and isn't taken.
 - A cave is scored when the centuries end. Par earns three stars, and up to two more seeds earn two.
   Hints don't cost any.
+- A damaged save loses only its bad scores, and in each cave the shots from the first bad one on.
+  One that isn't JSON at all is set aside, and the game starts afresh.
 - The first and fourth caves have one alcove each, since they each teach one thing.
 
 ## The code
@@ -69,7 +88,7 @@ flight or the growth may need new ones, and changes what people's saved shots gr
 
 | | |
 |-|-|
-| Exact geometry | point, shape |
+| Exact geometry | point, shape, and spot, which only claims use |
 | The rules | mineral, beam, grove, light, aim, flight, round, progress, and lemmas in proofs/ |
 | The caves | plan, cave, caves |
 | The state | play, with cues, sound, glow and words |
