@@ -1,4 +1,5 @@
 import ./aim { Aim }
+import ./caves { levels }
 import ./plan { Plan }
 import ./samples { room }
 
@@ -26,6 +27,18 @@ test "the report gives the newest beam's length, what stopped it and whether it'
     == "The beam grew 0.9 m and met the sling. It carries the lamp's glow."
   expect report_after(room(0), [drop])
     == "The beam grew 0.1 m and starved for want of mineral. No chain joins it to the lamp yet."
+}
+
+test "a beam that goes on thickening isn't said to have starved" {
+  // Its tip is in Thin Water's black patch, but its sides are still in the green.
+  var round = Round(levels[3].plan)
+  expect round.flick(Aim { notch: 21, power: 69 })
+  round.finish()
+  (said, width) = (report(round, ""), round.grove.beams[0].width_cm())
+  expect round.flick(Aim { notch: 0, power: 70 })
+  round.finish()
+  expect (width, round.grove.beams[0].width_cm()) == (26, 36)
+  expect not said.contains("starved")
 }
 
 test "the report says when the pouch is empty" {
