@@ -190,3 +190,10 @@ pub fn Round.fate(self, index: Int) -> Fate {
   if @grove.blocker(index, :lengthen) is some(obstacle) { return :met(obstacle) }
   if @grove.is_starved(index, :lengthen) { :starved } else { :still_growing }
 }
+
+// A beam that's said to have starved never grows again in any direction, whatever is shot later.
+pub proof fn starved_beams_stop(round: Round, index: Int, later: Grove) {
+  require 0 <= index < round.grove.beams.size and round.fate(index) == :starved
+  require later.is_later_than(round.grove)
+  claim later.beams[index].build == round.grove.beams[index].build
+}

@@ -1,4 +1,5 @@
 import ./aim { Aim }
+import ./beam { Build }
 import ./caves { levels }
 import ./plan { Plan }
 import ./samples { room }
@@ -39,6 +40,23 @@ test "a beam that goes on thickening isn't said to have starved" {
   round.finish()
   expect (width, round.grove.beams[0].width_cm()) == (26, 36)
   expect not said.contains("starved")
+}
+
+test "a beam that's said to have starved stays as it is, whatever is shot next" (
+  cave: u8,
+  aims: [Aim; 5],
+) {
+  set_time_limit(120s)
+  var round = Round(levels[Int(cave) % levels.size].plan), starved = Map<Int, Build>()
+  for aim in aims {
+    if not round.flick(aim) { continue }
+    round.finish()
+    beams = round.grove.beams
+    expect starved.all((index, build) => beams[index].build == build)
+    if report(round, "").contains("starved") {
+      starved[beams.size - 1] = beams[beams.size - 1].build
+    }
+  }
 }
 
 test "the report says when the pouch is empty" {
