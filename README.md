@@ -42,8 +42,9 @@ tested.
 
 **A starved beam stops growing.** It's proved that a step changes nothing if there's less mineral in
 reach than it costs, and that it's taken if there's enough, the check finds nothing in the way and
-the beam stays in proportion. A beam whose tip has starved never gets any longer. The reason that's
-found for a beam's stopping is proved to be what the check met, or else whether its tip has starved.
+the beam stays in proportion. A beam whose tip has starved never gets any longer, and one that's
+found to have starved altogether never grows again in any direction. The reason that's found for a
+beam's stopping is proved to be what the check met, or else whether it or just its tip has starved.
 When each step is tried, and the words for each reason, are only tested.
 
 **An alcove lights exactly when a chain of touching beams joins it to the lamp.** It's proved that
@@ -71,8 +72,9 @@ sizes that it always has. Which sound is due is tested, but nobody has listened 
 
 - Beams also stop at the lamp, and at the ring that keeps the sling from being buried.
 - Every beam grows in every seed's six centuries, and the oldest has first turn at the mineral.
-- Mineral doesn't drift or come back. A beam whose tip has starved may still thicken, if there's
-  enough along its sides. It's at most 36 cm thick, and a short one stays slender.
+- Mineral doesn't drift or come back. A beam has starved when it can't pay for any step that's left
+  to it. One that has run out only at its tip may still thicken, and the page says which it is.
+- A beam is at most 36 cm thick, and a short one stays slender.
 - Rock and alcoves don't pass the glow on.
 - A shot that would wedge where there's no room to grow shows a red cross, and isn't taken.
 - A cave is scored when the centuries end. Par earns three stars, and up to two more seeds earn two.

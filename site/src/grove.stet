@@ -26,22 +26,34 @@ pub type Grove {
   claim every method { @is_later_than(old self) }
 
 // All that time can do to a grove. The only new mineral is the four units in each seed. No beam
-// goes, moves or shrinks, and one whose tip has starved stays starved, and never gets any longer.
+// goes, moves or shrinks. Starving is for good: a starved tip gets no further, and a starved beam
+// doesn't grow at all.
 pub spec fn Grove.is_later_than(self, before: Grove) -> Bool {
   identical(@cave, before.cave)
     and @beams.size >= before.beams.size
     and @supplied == before.supplied + 4 * (@beams.size - before.beams.size)
     and every i, was in before.beams {
       @beams[i].has_grown_from(was)
-        and if before.has_starved(was) {
-          @has_starved(@beams[i]) and @beams[i].build.segments == was.build.segments
-        }
+        and (if before.has_starved_tip(was) {
+          @has_starved_tip(@beams[i]) and @beams[i].build.segments == was.build.segments
+        })
+        and (if before.has_starved(was) { @has_starved(was) and @beams[i] == was })
     }
 }
 
 // A segment costs a unit for each layer.
-pub spec fn Grove.has_starved(self, beam: Beam) -> Bool {
+pub spec fn Grove.has_starved_tip(self, beam: Beam) -> Bool {
   @mineral.units_near(Segment { from: beam.tip, to: beam.tip }) < beam.build.left + beam.build.right
+}
+
+// Its tip has starved, and it's either as thick as it can be or can't pay for a layer, which costs
+// a unit for each segment.
+pub spec fn Grove.has_starved(self, beam: Beam) -> Bool {
+  middle = Segment { from: beam.stance.root, to: beam.tip }
+  @has_starved_tip(beam)
+    and if beam.is_ready_for(:thicken_left) or beam.is_ready_for(:thicken_right) {
+      @mineral.units_near(middle) < beam.build.segments
+    }
 }
 
 spec fn is_in_the_open(cave: Cave, shape: Shape) -> Bool {
@@ -151,11 +163,12 @@ pub fn Grove.grow(edit self, index: Int, step: Step) -> Bool {
 
   // The water only gets thinner, and a segment only gets dearer.
   prove every was in before.beams {
-    if before.has_starved(was) { @has_starved(was) }
+    (if before.has_starved_tip(was) { @has_starved_tip(was) })
+      and (if before.has_starved(was) { @has_starved(was) })
   }
 
   prove if step == :lengthen { beam.site(step) == Segment { from: beam.tip, to: beam.tip } }
-  prove if before.has_starved(beam) { step != :lengthen and @beams[index].tip == beam.tip }
-  prove if before.has_starved(beam) { @has_starved(@beams[index]) }
+  prove if before.has_starved_tip(beam) { step != :lengthen and @beams[index].tip == beam.tip }
+  prove if before.has_starved_tip(beam) { @has_starved_tip(@beams[index]) }
   true
 }

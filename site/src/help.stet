@@ -25,7 +25,8 @@ pub view Help(on.close) {
       </li>
       <li>
         <b>"Beams eat the green mineral. "</b>
-        "They compete for it, and one that runs out stops growing."
+        "They compete for it. A tip that runs out gets no further, and a beam that runs out all "
+        "along its sides stops thickening too."
       </li>
       <li>
         <b>"Touching beams carry the glow. "</b>

@@ -1,6 +1,6 @@
 // One try at a cave. Each seed flies, and then six centuries pass.
 import ./aim { Aim }
-import ./beam { Beam }
+import ./beam { Beam, Step }
 import ./cave { Cave }
 import ./flight { Flight, fly, steps_per_second }
 import ./grove { Grove, Obstacle }
@@ -18,8 +18,8 @@ const seasons_per_second = 64.0
 // Each phase that takes time counts the steps or the seasons that have gone by.
 pub type Phase = aiming | flying(flight: Flight, step: Size) | growing(season: Size)
 
-// Why a beam isn't any longer than it is.
-pub type Fate = met(Obstacle) | starved | still_growing
+// Why a beam isn't any longer than it is. One that has starved only at its tip may still thicken.
+pub type Fate = met(Obstacle) | starved | starved_at_tip | still_growing
 
 pub type Round {
   pub readonly grove: Grove,
@@ -181,14 +181,21 @@ fn pass_season(edit grove: Grove, season: Int) {
 pub fn Round.fate(self, index: Int) -> Fate {
   require 0 <= index < @grove.beams.size
 
-  // A beam that has room has starved if the water at its tip can't pay for one more segment.
+  spec beam = @grove.beams[index]
   claim result == match @grove.blocker(index, :lengthen) {
     some(obstacle) => Fate.met(obstacle)
-    none => if @grove.has_starved(@grove.beams[index]) { Fate.starved } else { Fate.still_growing }
+    none if @grove.has_starved(beam) => Fate.starved
+    none if @grove.has_starved_tip(beam) => Fate.starved_at_tip
+    none => Fate.still_growing
   }
 
   if @grove.blocker(index, :lengthen) is some(obstacle) { return :met(obstacle) }
-  if @grove.is_starved(index, :lengthen) { :starved } else { :still_growing }
+  if not @grove.is_starved(index, :lengthen) { return :still_growing }
+  may_thicken = [Step.thicken_left, Step.thicken_right].any(step => {
+    @grove.beams[index].is_ready_for(step) and not @grove.is_starved(index, step)
+  })
+
+  if may_thicken { :starved_at_tip } else { :starved }
 }
 
 // A beam that's said to have starved never grows again in any direction, whatever is shot later.

@@ -64,15 +64,16 @@ test "when there's mineral for only one of two beams, the older gets it" {
   expect grove.beams.map(beam => beam.length_cm()) == [9, 6]
 }
 
-test "a beam's fate goes by the water at its tip, whatever it has along its sides" {
-  // The first has 3 units left, for a segment that costs 2 or a layer that costs 4. The second has
-  // plenty left, but its tip is now 81 cm away.
-  (units, steps, fate) = each((7, 2, Fate.still_growing), (999, 25, Fate.starved))
+test "a beam has starved only when neither its tip nor its sides can be fed" {
+  // The first has 3 units left, for a segment that costs 2 or a layer that costs 4. The others'
+  // tips are 81 cm from the pocket, which has 27 or 26 units left, for a layer that costs 27.
+  (units, steps, fate) =
+    each((7, 2, Fate.still_growing), (77, 25, Fate.starved_at_tip), (76, 25, Fate.starved))
   var grove = Grove(Cave(room()), Mineral([Pocket { at: Point.cm(102, 600), units }]))
   expect grove.plant(seed(102, 600, 0))
   for _ in 0..steps { expect grove.grow(0, :lengthen) }
   expect Round { grove, shots: [long_shot], years: 600 }.fate(0) == fate
-  expect grove.is_starved(0, :thicken_left) == (fate == :still_growing)
+  expect grove.is_starved(0, :thicken_left) == (fate != :starved_at_tip)
   expect grove.grow(0, :lengthen) == (fate == :still_growing)
 }
 

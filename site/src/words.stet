@@ -36,10 +36,11 @@ fn newest_beam(round: Round) -> Text {
 }
 
 table ending(fate: Fate) -> Str {
-  :met(:rock)    => "met the rock"
-  :met(:beam)    => "met another beam"
-  :met(:lamp)    => "met the lamp"
-  :met(:ring)    => "met the sling"
-  :starved       => "starved for want of mineral"
-  :still_growing => "will grow on after the next seed"
+  :met(:rock)     => "met the rock"
+  :met(:beam)     => "met another beam"
+  :met(:lamp)     => "met the lamp"
+  :met(:ring)     => "met the sling"
+  :starved        => "starved for want of mineral"
+  :starved_at_tip => "ran out of mineral at its tip"
+  :still_growing  => "may grow on after the next seed"
 }

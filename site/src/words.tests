@@ -39,7 +39,8 @@ test "a beam that goes on thickening isn't said to have starved" {
   expect round.flick(Aim { notch: 0, power: 70 })
   round.finish()
   expect (width, round.grove.beams[0].width_cm()) == (26, 36)
-  expect not said.contains("starved")
+  expect said
+    == "The beam grew 3.0 m and ran out of mineral at its tip. No chain joins it to the lamp yet."
 }
 
 test "a beam that's said to have starved stays as it is, whatever is shot next" (
@@ -57,6 +58,19 @@ test "a beam that's said to have starved stays as it is, whatever is shot next" 
       starved[beams.size - 1] = beams[beams.size - 1].build
     }
   }
+}
+
+test "a beam with room and mineral isn't promised more growth, since the next seed may stop it" {
+  var round = Round(levels[5].plan)
+  for (notch, power) in [(413, 81), (199, 67), (486, 85), (254, 57), (57, 19)] {
+    expect round.flick(Aim { notch, power })
+    round.finish()
+  }
+
+  (said, build) = (report(round, ""), round.grove.beams[4].build)
+  expect round.flick(Aim { notch: 123, power: 54 })
+  round.finish()
+  expect round.grove.beams[4].build == build and said.contains("may grow on after the next seed")
 }
 
 test "the report says when the pouch is empty" {
