@@ -123,3 +123,12 @@ test "a damaged shot or score costs no other score, and a real win replaces a fa
   tab.reload()
   expect scores(tab)[..3] == ["Par 1 · Best 2", "Par 2", "Par 2 · Best 4"]
 }
+
+test "a tab that was left open doesn't erase the beams that were grown in another" {
+  set_time_limit(120s)
+  (forgotten, tab) = (open_game(), open_game())
+  for angle in ["200", "250", "300"] { shoot(tab, (angle, "20")) }
+  shoot(forgotten, ("90", "20"))
+  tab.reload()
+  expect tally(tab) == ["0 of 1", "4", "2,400"]
+}
