@@ -1,5 +1,6 @@
+import random
 import test_tabs { BrowserTab, css, role, wait }
-import ./player { color_at, dud, flick, open_game, shoot, status, tally, winner }
+import ./player { cave, color_at, dud, flick, open_game, shoot, status, tally, winner }
 
 with test_tabs
 
@@ -131,4 +132,44 @@ test "a tab that was left open doesn't erase the beams that were grown in anothe
   shoot(forgotten, ("90", "20"))
   tab.reload()
   expect tally(tab) == ["0 of 1", "4", "2,400"]
+}
+
+type Move = shoot | flick | undo | start_over | change_cave | reload
+
+// The model is how many seeds stand in each cave, whichever tab shot them.
+test "tabs play one game between them, and only Undo and Start over take seeds away" {
+  set_time_limit(300s)
+  names: List<Text> = ["First Light", "The Two Chapels"]
+  tabs = [open_game(), open_game()]
+  var seeds = Map.of(names, name => (name, 0)), dice = random.new(1)
+  var moves = List.filled_by(36, i => Move.all[i % Move.all.size]) + List.filled(6, Move.shoot)
+  dice.shuffle(edit moves)
+  for move in moves {
+    tab = tabs[dice.below(2)]
+    name = cave_name(tab)
+    count = seeds.get(name) else panic("it's one of the two caves")
+    angle = "{90 + 25 * count}"
+
+    // An earlier seed may still be in flight.
+    tab.click(cave)
+    match move {
+      :shoot => shoot(tab, (angle[..], "20"))
+      :flick => flick(tab, (angle[..], "20"))
+      :undo => tab.press("z")
+      :start_over => tab.press("r")
+      :change_cave => go_to(tab, names[if name == names[0] { 1 } else { 0 }])
+      :reload => tab.reload()
+    }
+
+    seeds[name] = match move {
+      :shoot | :flick => count + 1
+      :undo => max(count - 1, 0)
+      :start_over => 0
+      :change_cave | :reload => count
+    }
+
+    for shown in tabs {
+      expect tally(shown)[1].to_int() == seeds.get(cave_name(shown))
+    }
+  }
 }
