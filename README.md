@@ -61,7 +61,8 @@ the code isn't proved free of panics.
 
 **Scores.** It's proved that every best score is from 1 to 12, that recording a win never loses or
 worsens one or changes another cave's, and how many stars a score earns. It's only tested that the
-page records each win, and that a damaged save keeps what's sound in it.
+page records each win, that two tabs keep each other's beams and scores, and that a damaged save
+keeps what's sound in it.
 
 Everything else is only tested: the flight, the pace of time, Undo, hints, the controls, the words
 and the drawing, which tests read back by the pixel. Random games are compared with a plain model of
@@ -79,6 +80,8 @@ sizes that it always has. Which sound is due is tested, but nobody has listened 
 - A shot that would wedge where there's no room to grow shows a red cross, and isn't taken.
 - A cave is scored when the centuries end. Par earns three stars, and up to two more seeds earn two.
   Hints don't cost any.
+- Tabs that are open at the same cave play one game. Each shows the other's seeds at once, fully
+  grown, and scores a win that it sees.
 - A damaged save loses only its bad scores, and in each cave the shots from the first bad one on.
   One that isn't JSON at all is set aside, and the game starts afresh.
 - The first and fourth caves have one alcove each, since they each teach one thing.

@@ -1,6 +1,6 @@
 import random
 import test_tabs { BrowserTab, css, role, wait }
-import ./player { cave, color_at, dud, flick, open_game, shoot, status, tally, winner }
+import ./player { aim_shown, cave, color_at, dud, flick, open_game, shoot, status, tally, winner }
 
 with test_tabs
 
@@ -172,4 +172,45 @@ test "tabs play one game between them, and only Undo and Start over take seeds a
       expect tally(shown)[1].to_int() == seeds.get(cave_name(shown))
     }
   }
+}
+
+test "another tab's seed leaves the aim alone, and its win counts if that tab is closed in flight" {
+  set_time_limit(120s)
+  (one, other) = (open_game(), open_game())
+  other.type("Angle", "123")
+  shoot(one, dud)
+  expect aim_shown(other) == ["123.0°", "40"]
+  flick(one, winner)
+  one.close()
+  other.click("Start over")
+  expect scores(other)[0] == "Par 1 · Best 2"
+}
+
+test "beams outlast a save that's damaged while they're on the screen" {
+  set_time_limit(120s)
+  tab = open_game()
+  shoot(tab, dud)
+  tab.store(:local, "crystal-cave.progress", "[")
+  shoot(tab, ("200", "20"))
+  tab.reload()
+  expect tally(tab)[1] == "2"
+}
+
+test "beams that couldn't be saved stay on the screen when another tab saves" {
+  set_time_limit(120s)
+  tab = open_game()
+  tab.set_storage_full(true)
+  shoot(tab, dud)
+  tab.store(:local, "crystal-cave.progress", `{"cave":"Bank Shot"}`)
+  expect tally(tab)[1] == "1" and tab.is_visible("Your changes couldn't be saved on this device.")
+}
+
+test "a tab that slept through another's save catches up when it's shown" {
+  set_time_limit(120s)
+  tab = open_game()
+  tab.hide()
+  saved = `{"shots":{"First Light":[{"notch":540,"power":20}]}}`
+  tab.store(:local, "crystal-cave.progress", saved, is_heard: false)
+  tab.show()
+  expect tally(tab) == ["0 of 1", "1", "600"]
 }

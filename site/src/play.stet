@@ -13,7 +13,12 @@ import ./words
 
 const first_aim = Aim { notch: 60, power: 40 }
 
-live saved = storage.slot("crystal-cave.progress", Progress(), from_text: Progress.read)
+live saved = storage.slot(
+  "crystal-cave.progress",
+  Progress(),
+  from_text: Progress.read,
+  on.outside_change: catch_up(),
+)
 
 pub var level_index = levels.find_where(it => it.name == @saved.value.cave) else 0
 pub live level = levels[@level_index]
@@ -45,29 +50,49 @@ pub fn enter(index: Int) {
   skip_ahead()
   @level_index = index
   regrow()
+  set_aim(first_aim)
   save()
 }
+
+// Each move saves this cave's shots whole, so it has to start from those that another tab saved.
+fn catch_up() {
+  if @saved.found is not none and saved_shots() != @round.shots { regrow() }
+}
+
+// A tab that the browser has put to sleep isn't told of another's saves.
+task catch_up_on_waking {
+  loop {
+    await Window.wait_for(["visibilitychange", "pageshow"])
+    @saved.read_again()
+  }
+}
+
+fn saved_shots() -> List<Aim> { @saved.value.shots.get(@level.name) else [] }
 
 // Plays again the shots that were saved for this cave.
 fn regrow() {
   @round = Round(@level.plan)
   @history.clear()
-  set_aim(first_aim)
-  for shot in @saved.value.shots.get(@level.name) else [] {
+  @notice = none
+  for shot in saved_shots() {
     if not launch(shot) { break }
     @round.finish()
   }
 
-  if @round.is_won() { save() }
+  if @round.is_won() { save_score() }
 }
 
 fn save() {
-  (cave, shots, is_won) = (copy @level.name, copy @round.shots, @round.is_won())
+  (cave, shots) = (copy @level.name, copy @round.shots)
   @saved.change(progress => {
     progress.cave = cave
     progress.shots[cave] = shots
-    if is_won { progress.record_win(cave, shots.size) }
   })
+}
+
+fn save_score() {
+  (cave, seeds) = (copy @level.name, @round.shots.size)
+  @saved.change(progress => progress.record_win(cave, seeds))
 }
 
 pub fn flick() {
@@ -109,7 +134,7 @@ pub fn skip_ahead() {
 
 fn react_since(before: Counts) {
   for cue in cues_between(before, Counts(@round)) {
-    if cue == :victory { save() }
+    if cue == :victory { save_score() }
     sound.play(cue)
   }
 }
