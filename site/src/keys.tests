@@ -1,5 +1,5 @@
 import test_tabs { role }
-import ./player { aim_shown, open_game, pull, shoot, tally }
+import ./player { aim_shown, dud, open_game, pull, shoot, tally }
 
 with test_tabs
 
@@ -55,4 +55,12 @@ test "keys don't play the game behind the help" {
   tab.press("space")
   expect not tab.is_visible(role(:dialog, "How to play"))
   expect tally(tab)[1] == "0" and aim_shown(tab) == ["30.0°", "40"]
+}
+
+test "Space flicks after Start over has emptied the cave" {
+  tab = open_game()
+  shoot(tab, dud)
+  tab.click("Start over")
+  tab.press("space")
+  expect tally(tab)[1] == "1"
 }
