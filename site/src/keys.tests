@@ -1,5 +1,5 @@
 import test_tabs { role }
-import ./player { aim_shown, dud, open_game, pull, shoot, tally }
+import ./player { aim_shown, dud, open_game, pull, shoot, tally, winner }
 
 with test_tabs
 
@@ -63,4 +63,22 @@ test "Space flicks after Start over has emptied the cave" {
   tab.click("Start over")
   tab.press("space")
   expect tally(tab)[1] == "1"
+}
+
+test "after any button is pressed, Space either belongs to it or plays on" {
+  set_time_limit(180s)
+  tab = open_game()
+  for (aim, button) in [
+    (dud, "Undo"), (dud, "Start over"), (dud, "Hint"), (dud, "Mute"), (dud, "Flick"),
+    (winner, "Undo"), (winner, "Start over"), (winner, "Next cave"),
+  ] {
+    tab.press("r")
+    shoot(tab, aim)
+    if button == "Flick" { tab.type("Angle", "200") }
+    tab.click(button)
+    if tab.is_visible(button) and tab.is_focused(button) { continue }
+    before = tally(tab)
+    tab.press("space")
+    expect (button, tally(tab)) != (button, before)
+  }
 }
