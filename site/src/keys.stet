@@ -43,9 +43,10 @@ pub fn press(event: KeyEvent) {
   }
 }
 
-// A button that has the focus keeps Space for itself.
+// A button that has the focus keeps Space for itself. This goes on the box around some buttons,
+// which gets the focus when one of them is disabled, and then has no use for Space.
 pub fn keep_space(event: KeyEvent) {
-  if event.key == " " { event.stop_propagation() }
+  if event.key == " " and not event.target_is_self { event.stop_propagation() }
 }
 
 // A slider that has the focus keeps the arrows.
