@@ -51,7 +51,8 @@ When each step is tried, and the words for each reason, are only tested.
 every lit alcove has such a chain, and that no dark one has. The measuring is proved too: two solids
 touch exactly when their outlines come within 4 cm, which goes both ways, and a beam touches an
 alcove exactly when some of it is within 46 cm of the middle. And what's lit stays lit, however the
-beams grow. Only taking a seed back can darken it.
+beams grow. Only taking a seed back can darken it. Working out the light is proved to come to an
+end.
 
 **A round.** It's proved that each shot plants one beam, where its flight ends, and is given 600
 years, and that there are at most 12. No beam goes, moves or shrinks. A cave is won exactly when the

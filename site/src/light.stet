@@ -45,6 +45,8 @@ pub spec fn is_lit(grove: Grove, alcove: Int) -> Bool {
 }
 
 pub fn shine(grove: Grove) -> Light {
+  claim terminates
+
   // An alcove lights exactly when a chain of touching beams joins it to the lamp.
   claim result.alcoves.size == grove.cave.alcoves.size
   claim every alcove, found in result.alcoves {
@@ -113,6 +115,7 @@ fn light_beams(grove: Grove) -> List<Chain?> {
   })
 
   while next_link(grove, chains) is some((lit, dark)) {
+    decreases chains.count(found => found is none)
     invariant chains.size == grove.beams.size
 
     // Each chain so far is a real one, and each beam that touches the lamp has one.
