@@ -76,7 +76,8 @@ sizes that it always has. Which sound is due is tested, but nobody has listened 
 - Every beam grows in every seed's six centuries, and the oldest has first turn at the mineral.
 - Mineral doesn't drift or come back. A beam has starved when it can't pay for any step that's left
   to it. One that has run out only at its tip may still thicken, and the page says which it is.
-- A beam is at most 36 cm thick, and a short one stays slender.
+- A beam stays in proportion. Each side has at most 18 layers of 1 cm, and only adds one if the beam
+  has 15 cm of length for each.
 - Rock and alcoves don't pass the glow on.
 - A shot that would wedge where there's no room to grow shows a red cross, and isn't taken.
 - A cave is scored when the centuries end. Par earns three stars, and up to two more seeds earn two.

@@ -177,6 +177,10 @@ pub fn Beam.site(self, step: Step) -> Segment {
 
 // Whether a step would keep the beam in proportion.
 pub fn Beam.is_ready_for(self, step: Step) -> Bool {
+  // A side can have up to 18 layers, and needs 15 cm of length for each.
+  spec layers = 1 + if step == :thicken_left { @build.left } else { @build.right }
+  claim result == (step == :lengthen or (layers <= 18 and 15 * layers <= @length_cm()))
+
   limit = min(@build.segments / segments_per_layer, most_layers)
   match step {
     :lengthen => true
