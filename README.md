@@ -54,11 +54,12 @@ alcove exactly when some of it is within 46 cm of the middle. And what's lit sta
 beams grow. Only taking a seed back can darken it. Working out the light is proved to come to an
 end.
 
-**A round.** It's proved that each shot plants one beam, where its flight ends, and is given 600
-years, and that there are at most 12. No beam goes, moves or shrinks. A cave is won exactly when the
-centuries have ended and every alcove is lit. Skipping ahead always comes to an end, and a step of
-time can't panic, unless a count overflows or a beam gets 650 m from the cave's corner. The rest of
-the code isn't proved free of panics.
+**A round.** It's proved that each shot plants one beam, at the landing that was worked out for it,
+and is given 600 years, and that there are at most 12. It's only tested that the landing is at the
+end of the seed's path, and points back along it. No beam goes, moves or shrinks. A cave is won
+exactly when the centuries have ended and every alcove is lit. Skipping ahead always comes to an
+end, and a step of time can't panic, unless a count overflows or a beam gets 650 m from the cave's
+corner. The rest of the code isn't proved free of panics.
 
 **Scores.** It's proved that every best score is from 1 to 12, that recording a win never loses or
 worsens one or changes another cave's, and how many stars a score earns. It's only tested that the

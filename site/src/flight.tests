@@ -50,3 +50,30 @@ test "a seed stays in the water, rebounds only while it's fast, and sticks when 
     }
   }
 }
+
+test "a seed stands where its path ends, facing back along it, unless it's wedged in a corner" {
+  set_time_limit(120s)
+  grove = stretched(sown(room(), [seed(102, 700, 350), seed(900, 102, 100)]))
+  solids = grove.cave.rock_faces + grove.beams.map(beam => beam.shape) + [grove.cave.ring]
+  for notch in 0..720 {
+    for power in 10..=100 by 30 {
+      flight = fly(grove, Aim { notch, power })
+      last = flight.path.size - 1
+      stance = flight.landing else {
+        // A seed is 6 cm long and stands 1.5 cm off its wall, so a second solid has to be that
+        // near.
+        expect solids.count(solid => solid.is_near(flight.path[last].to_point(), 8 * 256)) > 1
+        continue
+      }
+
+      expect (Vector.at(stance.root) - flight.path[last]).length().is_near(1.5, 0.01)
+
+      // The last step is cut short by the wall, so the direction is read from the one before it.
+      // In between, sinking adds 1.08 cm/s, and the heading is then rounded to a grain.
+      if flight.rebounds.has(last - 1) { continue }
+      came_from = (flight.path[last - 2] - flight.path[last - 1]).unit()
+      expect (Vector.at(stance.heading) - came_from).length()
+        < 1.2 / speed_before(flight, last) + 0.003
+    }
+  }
+}
