@@ -58,22 +58,21 @@ fn check_game(level: Level, solved: Int, aims: [Aim]) {
 
 fn check_flight(grove: Grove, flight: Flight) {
   for step in 0..flight.path.size by 7 {
-    point = flight.path[step].to_point()
-    is_at_a_wall = flight.rebounds.has(step) or step == flight.path.size - 1
-    expect is_at_a_wall or model.is_wet(grove, point)
-    expect is_at_a_wall or not grove.beams.any(beam => model.surrounds(beam.shape.corners, point))
+    place = (flight.path[step].x, flight.path[step].y)
+    expect model.is_wet(grove, place)
+    expect not grove.beams.any(beam => model.surrounds(beam.shape.corners, place))
   }
 }
 
 fn check_solids(grove: Grove) {
   for i, beam in grove.beams {
     corners = beam.shape.corners
-    expect corners.all(corner => model.is_wet(grove, corner))
+    expect corners.all(corner => model.is_wet(grove, model.place(corner)))
     expect not grove.cave.outlines.any(outline => model.cross(corners, outline))
     for j, other in grove.beams {
       if i == j { continue }
       expect not model.cross(corners, other.shape.corners)
-      expect not model.surrounds(other.shape.corners, beam.tip)
+      expect not model.surrounds(other.shape.corners, model.place(beam.tip))
     }
 
     // A beam that's said to have met something does touch it.
@@ -102,6 +101,11 @@ test "whole games keep the brief's rules, by a plain model of them" (
 ) {
   set_time_limit(120s)
   check_game(levels[Int(cave) % levels.size], Int(solved) % 6, aims)
+}
+
+test "a seed that passes within half a grain of a beam stays outside it" {
+  aims = [(0, 15), (5, 18), (5, 10), (4, 10)].map(((notch, power)) => Aim { notch, power })
+  check_game(levels[3], 0, aims)
 }
 
 test "the model agrees that each solution lights its cave" {

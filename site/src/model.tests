@@ -3,9 +3,9 @@
 import ./grove { Grove }
 import ./point { Point }
 
-type Place = (F64, F64)
+pub type Place = (F64, F64)
 
-fn place(point: Point) -> Place { (F64(point.x) / 256.0, F64(point.y) / 256.0) }
+pub fn place(point: Point) -> Place { (F64(point.x) / 256.0, F64(point.y) / 256.0) }
 
 fn sides(outline: [Point]) -> List<(Place, Place)> {
   List.filled_by(outline.size, i => (place(outline[i]), place(outline[(i + 1) % outline.size])))
@@ -25,8 +25,7 @@ pub fn cross(one: [Point], other: [Point]) -> Bool {
 }
 
 // Seen from inside, an outline goes once around.
-pub fn surrounds(outline: [Point], point: Point) -> Bool {
-  p = place(point)
+pub fn surrounds(outline: [Point], p: Place) -> Bool {
   var angle = 0.0
   for (a, b) in sides(outline) {
     angle += turn(p, a, b).atan2((a.0 - p.0) * (b.0 - p.0) + (a.1 - p.1) * (b.1 - p.1))
@@ -35,9 +34,9 @@ pub fn surrounds(outline: [Point], point: Point) -> Bool {
   angle.abs() > 3.0
 }
 
-pub fn is_wet(grove: Grove, point: Point) -> Bool {
-  surrounds(grove.cave.outlines[0], point)
-    and not grove.cave.outlines[1..].any(boulder => surrounds(boulder, point))
+pub fn is_wet(grove: Grove, p: Place) -> Bool {
+  surrounds(grove.cave.outlines[0], p)
+    and not grove.cave.outlines[1..].any(boulder => surrounds(boulder, p))
 }
 
 fn distance(outline: [Point], point: Point) -> F64 {
