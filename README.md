@@ -18,6 +18,22 @@ It's written in Stet, whose pages are experimental. It has only been tried in Ch
     stet prove
     stet release        # writes the site to site/dist
 
+## Open questions
+
+- **Should every cave have several alcoves?** The brief says that a cave has several. The first and
+  fourth have one each, since they each teach one thing. More would need new pars for those two, and
+  would make their saved scores meaningless.
+- **Should a beam stop thickening once its tip has starved?** Today it thickens for as long as its
+  sides are fed, and is called starved only after that. The stricter rule would regrow many saved
+  games differently, and Lean Years would need a new solution.
+- **Should rock and beams cut off mineral?** "Nearby" is 80 cm in a straight line, so a beam can
+  draw from behind a spur of rock, or from under another beam. Changing that would change saved
+  games too.
+- **Should Undo bring back what Start over cleared?** Today one press of it, or of R, clears the
+  cave for good, without asking. Best scores stay.
+- **Should a win count as soon as the last alcove lights?** Today it counts when the centuries end,
+  up to three seconds later, so Undo or Start over in between gives it up.
+
 ## The rules, and what's proved
 
 The proofs cover every call that returns. All of them that speak of a beam rely on one thing that's
@@ -55,11 +71,11 @@ beams grow. Only taking a seed back can darken it. Working out the light is prov
 end.
 
 **A round.** It's proved that each shot plants one beam, at the landing that was worked out for it,
-and is given 600 years, and that there are at most 12. It's only tested that the landing is at the
-end of the seed's path, and points back along it. No beam goes, moves or shrinks. A cave is won
+and is given 600 years, and that there are at most 12. No beam goes, moves or shrinks. A cave is won
 exactly when the centuries have ended and every alcove is lit. Skipping ahead always comes to an
 end, and a step of time can't panic, unless a count overflows or a beam gets 650 m from the cave's
-corner. The rest of the code isn't proved free of panics.
+corner. The rest of the code isn't proved free of panics. It's only tested that the landing is at
+the end of the seed's path, and points back along it.
 
 **Scores.** It's proved that every best score is from 1 to 12, that recording a win never loses or
 worsens one or changes another cave's, and how many stars a score earns. It's only tested that the
@@ -87,7 +103,6 @@ sizes that it always has. Which sound is due is tested, but nobody has listened 
   grown, and scores a win that it sees.
 - A damaged save loses only its bad scores, and in each cave the shots from the first bad one on.
   One that isn't JSON at all is set aside, and the game starts afresh.
-- The first and fourth caves have one alcove each, since they each teach one thing.
 
 ## The code
 
