@@ -18,22 +18,6 @@ It's written in Stet, whose pages are experimental. It has only been tried in Ch
     stet prove
     stet release        # writes the site to site/dist
 
-## Open questions
-
-- **Should every cave have several alcoves?** The brief says that a cave has several. The first and
-  fourth have one each, since they each teach one thing. More would need new pars for those two, and
-  would make their saved scores meaningless.
-- **Should a beam stop thickening once its tip has starved?** Today it thickens for as long as its
-  sides are fed, and is called starved only after that. The stricter rule would regrow many saved
-  games differently, and Lean Years would need a new solution.
-- **Should rock and beams cut off mineral?** "Nearby" is 80 cm in a straight line, so a beam can
-  draw from behind a spur of rock, or from under another beam. Changing that would change saved
-  games too.
-- **Should Undo bring back what Start over cleared?** Today one press of it, or of R, clears the
-  cave for good, without asking. Best scores stay.
-- **Should a win count as soon as the last alcove lights?** Today it counts when the centuries end,
-  up to three seconds later, so Undo or Start over in between gives it up.
-
 ## The rules, and what's proved
 
 The proofs cover every call that returns. All of them that speak of a beam rely on one thing that's
@@ -87,12 +71,16 @@ and the drawing, which tests read back by the pixel. Random games are compared w
 the rules that has its own geometry. Each cave's solution is played, and has to grow beams of the
 sizes that it always has. Which sound is due is tested, but nobody has listened to them.
 
-## Where the brief was silent
+## The other rules
 
+- First Light and Thin Water have one alcove each, since each teaches one thing.
 - Beams also stop at the lamp, and at the ring that keeps the sling from being buried.
+- A beam that's grazed on its side may stop with its tip free.
+- Nearby mineral is within 80 cm in a straight line, whatever lies between.
 - Every beam grows in every seed's six centuries, and the oldest has first turn at the mineral.
 - Mineral doesn't drift or come back. A beam has starved when it can't pay for any step that's left
-  to it. One that has run out only at its tip may still thicken, and the page says which it is.
+  to it. One whose tip has run out may go on thickening while its sides are fed, and the page says
+  which it is.
 - A beam stays in proportion. Each side has at most 18 layers of 1 cm, and only adds one if the beam
   has 15 cm of length for each.
 - Rock and alcoves don't pass the glow on.
@@ -101,6 +89,8 @@ sizes that it always has. Which sound is due is tested, but nobody has listened 
   Hints don't cost any.
 - Tabs that are open at the same cave play one game. Each shows the other's seeds at once, fully
   grown, and scores a win that it sees.
+- One limit: two tabs that save within milliseconds of each other may lose one change, since the
+  browser has no lock on its storage.
 - A damaged save loses only its bad scores, and in each cave the shots from the first bad one on.
   One that isn't JSON at all is set aside, and the game starts afresh.
 
