@@ -1,5 +1,5 @@
 import random
-import test_tabs { BrowserTab, css, role, wait }
+import test_tabs { BrowserTab, becomes_true, css, role, wait }
 import ./player { aim_shown, cave, color_at, dud, flick, open_game, shoot, status, tally, winner }
 
 with test_tabs
@@ -74,6 +74,31 @@ test "a winning seed counts even if the player leaves while it's in flight" {
 test "a seed that's undone in flight scores nothing" {
   tab = open_game()
   flick(tab, winner)
+  tab.click("Undo")
+  tab.reload()
+  expect scores(tab)[0] == "Par 1"
+}
+
+test "a win is kept from when the tally shows it, though the victory bar waits for the centuries" {
+  set_time_limit(120s)
+  tab = open_game()
+  flick(tab, ("10", "56"))
+  expect becomes_true(5s, () => tally(tab)[0] == "1 of 1")
+  expect status(tab) == "Centuries pass…" and not tab.is_visible("On par")
+  tab.click(each("Undo", "Start over"))
+  expect tally(tab) == ["0 of 1", "0", "0"] and scores(tab)[0] == "Par 1 · Best 1"
+  tab.reload()
+  expect scores(tab)[0] == "Par 1 · Best 1"
+  tab.click("Caves")
+  expect tab.is_visible("3 of 24 stars")
+}
+
+test "a seed that's undone before the last alcove lights scores nothing" {
+  set_time_limit(120s)
+  tab = open_game()
+  flick(tab, ("10", "56"))
+  expect becomes_true(5s, () => (tally(tab)[2].to_int() else 0) >= 200)
+  expect tally(tab)[0] == "0 of 1"
   tab.click("Undo")
   tab.reload()
   expect scores(tab)[0] == "Par 1"
