@@ -36,6 +36,11 @@ pub live preview = if @round.can_flick() { some(fly(@round.grove, @aim)) } else 
 pub live message = @notice else words.report(@round, @level.tip)
 pub live can_undo = @history.can_undo()
 
+// Whenever the page shows every alcove lit, that score has been kept, or a better one.
+tested claim if @light.is_complete() {
+  @best.get(@level.name) is some(seeds) and seeds <= @round.shots.size
+}
+
 pub fn say(text: Str) { @notice = text }
 
 pub fn set_aim(new_aim: Aim) {
