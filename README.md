@@ -63,8 +63,8 @@ the end of the seed's path, and points back along it.
 
 **Scores.** It's proved that every best score is from 1 to 12, that recording a win never loses or
 worsens one or changes another cave's, and how many stars a score earns. It's only tested that the
-page records each win, that two tabs keep each other's beams and scores, and that a damaged save
-keeps what's sound in it.
+page has recorded the score whenever it shows every alcove lit, that two tabs keep each other's
+beams and scores, and that a damaged save keeps what's sound in it.
 
 Everything else is only tested: the flight, the pace of time, Undo, hints, the controls, the words
 and the drawing, which tests read back by the pixel. Random games are compared with a plain model of
@@ -85,8 +85,10 @@ sizes that it always has. Which sound is due is tested, but nobody has listened 
   has 15 cm of length for each.
 - Rock and alcoves don't pass the glow on.
 - A shot that would wedge where there's no room to grow shows a red cross, and isn't taken.
-- A cave is scored when the centuries end. Par earns three stars, and up to two more seeds earn two.
-  Hints don't cost any.
+- A score is kept as soon as the tally shows every alcove lit, whatever the player does next, and
+  the seed that's growing counts in it. The victory bar and its sound wait for the centuries to end.
+  A seed that's taken back before the last alcove lights earns nothing.
+- Par earns three stars, and up to two more seeds earn two. Hints don't cost any.
 - Tabs that are open at the same cave play one game. Each shows the other's seeds at once, fully
   grown, and scores a win that it sees.
 - One limit: two tabs that save within milliseconds of each other may lose one change, since the

@@ -84,7 +84,7 @@ fn regrow() {
     @round.finish()
   }
 
-  if @round.is_won() { save_score() }
+  score_if_lit()
 }
 
 fn save() {
@@ -95,7 +95,9 @@ fn save() {
   })
 }
 
-fn save_score() {
+// This doesn't wait for the centuries to end, since the seed may be taken back before they do.
+fn score_if_lit() {
+  if not @light.is_complete() { return }
   (cave, seeds) = (copy @level.name, @round.shots.size)
   @saved.change(progress => progress.record_win(cave, seeds))
 }
@@ -139,7 +141,7 @@ pub fn skip_ahead() {
 
 fn react_since(before: Counts) {
   for cue in cues_between(before, Counts(@round)) {
-    if cue == :victory { save_score() }
+    if cue is :alcove(_) { score_if_lit() }
     sound.play(cue)
   }
 }
