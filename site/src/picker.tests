@@ -1,23 +1,8 @@
 import random
-import test_tabs { BrowserTab, becomes_true, css, role, wait }
-import ./player { aim_shown, cave, color_at, dud, flick, open_game, shoot, status, tally, winner }
+import test_tabs { becomes_true, css, role, wait }
+import ./player { aim_shown, cave, cave_name, color_at, dud, flick, go_to, open_game, scores, shoot, status, tally, winner }
 
 with test_tabs
-
-fn cave_name(tab: BrowserTab) -> Text { tab.texts(css("header h2")).join("") }
-
-fn go_to(tab: BrowserTab, name: Str) {
-  tab.click("Caves")
-  tab.click(css(".picker b", text: name))
-}
-
-// Each cave's par and best score.
-fn scores(tab: BrowserTab) -> List<Text> {
-  tab.click("Caves")
-  texts = tab.texts(css(".picker small"))
-  tab.click("Close")
-  texts
-}
 
 test "a win is scored against par, and leads on to the next cave" {
   set_time_limit(120s)

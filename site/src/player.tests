@@ -52,3 +52,18 @@ pub fn tally(tab: BrowserTab) -> List<Text> { tab.texts(css(".tally dd:not(.par)
 
 // The angle and the power.
 pub fn aim_shown(tab: BrowserTab) -> List<Text> { tab.texts(css(".aiming b")) }
+
+pub fn cave_name(tab: BrowserTab) -> Text { tab.texts(css("header h2")).join("") }
+
+pub fn go_to(tab: BrowserTab, name: Str) {
+  tab.click("Caves")
+  tab.click(css(".picker b", text: name))
+}
+
+// Each cave's par and best score.
+pub fn scores(tab: BrowserTab) -> List<Text> {
+  tab.click("Caves")
+  texts = tab.texts(css(".picker small"))
+  tab.click("Close")
+  texts
+}
