@@ -1,6 +1,9 @@
 import random
 import test_tabs { becomes_true, css, role, wait }
-import ./player { aim_shown, cave, cave_name, color_at, dud, flick, go_to, open_game, scores, shoot, status, tally, winner }
+import ./player {
+  aim_shown, cave, cave_name, color_at, dud, flick, go_to, open_game, scores, shoot, status, tally,
+  winner,
+}
 
 with test_tabs
 
@@ -146,16 +149,19 @@ test "a tab that was left open doesn't erase the beams that were grown in anothe
 
 type Move = shoot | flick | undo | start_over | change_cave | reload
 
-// The model is how many seeds stand in each cave, whichever tab shot them.
+// The model is how many seeds stand in each cave, whichever tab shot them, and how many each tab
+// has cleared and can still bring back.
 test "tabs play one game between them, and only Undo and Start over take seeds away" {
   set_time_limit(300s)
   names: List<Text> = ["First Light", "The Two Chapels"]
   tabs = [open_game(), open_game()]
-  var seeds = Map.of(names, name => (name, 0)), dice = random.new(1)
+  var seeds = Map.of(names, name => (name, 0)), cleared = [0, 0], dice = random.new(1)
   var moves = List.filled_by(36, i => Move.all[i % Move.all.size]) + List.filled(6, Move.shoot)
   dice.shuffle(edit moves)
+  var brought_back = 0
   for move in moves {
-    tab = tabs[dice.below(2)]
+    player = dice.below(2)
+    tab = tabs[player]
     name = cave_name(tab)
     count = seeds.get(name) else panic("it's one of the two caves")
     angle = "{90 + 25 * count}"
@@ -171,17 +177,34 @@ test "tabs play one game between them, and only Undo and Start over take seeds a
       :reload => tab.reload()
     }
 
-    seeds[name] = match move {
-      :shoot | :flick => count + 1
-      :undo => max(count - 1, 0)
-      :start_over => 0
-      :change_cave | :reload => count
+    match move {
+      :shoot | :flick => {
+        seeds[name] = count + 1
+        for i, other in tabs {
+          if cave_name(other) == name { cleared[i] = 0 }
+        }
+      }
+      :undo if cleared[player] > 0 => {
+        seeds[name] = replace(edit cleared[player], 0)
+        brought_back += 1
+      }
+      :undo => seeds[name] = max(count - 1, 0)
+      :start_over => if count > 0 {
+        seeds[name] = 0
+        cleared[player] = count
+      }
+      :change_cave | :reload => cleared[player] = 0
     }
 
-    for shown in tabs {
-      expect tally(shown)[1].to_int() == seeds.get(cave_name(shown))
+    for i, shown in tabs {
+      standing = seeds.get(cave_name(shown))
+      expect tally(shown)[1].to_int() == standing
+      expect shown.is_enabled("Start over") == (standing != 0)
+      expect shown.is_enabled("Undo") == (standing != 0 or cleared[i] > 0)
     }
   }
+
+  expect brought_back > 0
 }
 
 test "another tab's seed leaves the aim alone, and its win counts if that tab is closed in flight" {

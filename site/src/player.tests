@@ -4,8 +4,8 @@ import test_tabs { BrowserTab, css, open_blank_tab, wait }
 pub const cave = css("canvas")
 
 // Every frame has to be drawn, so the tests run at a low rate.
-pub fn open_game() -> BrowserTab {
-  tab = open_blank_tab()
+pub fn open_game(browser: Str = "tab") -> BrowserTab {
+  tab = open_blank_tab(browser: browser)
   tab.resize(1200, 800)
   tab.set_frame_rate(4)
   tab.visit("/")

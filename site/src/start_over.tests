@@ -1,4 +1,6 @@
-import test_tabs { BrowserTab, becomes_true, wait }
+import random
+import test_tabs { BrowserTab, TestColor, becomes_true, wait }
+import ./caves { levels }
 import ./player { aim_shown, cave, dud, flick, go_to, open_game, scores, shoot, status, tally }
 
 with test_tabs
@@ -79,4 +81,113 @@ test "cleared beams are gone once another tab flicks a seed in their cave" {
   expect tally(first)[1] == "1" and status(first) != offer
   first.click("Undo")
   expect has_nothing_to_undo(first)
+}
+
+test "cleared beams outlast aiming, a refused shot, and whatever another tab does but flick here" {
+  set_time_limit(120s)
+  (tab, other) = (open_game(), open_game())
+  shoot_three(tab)
+  tab.click("Start over")
+  tab.press("left")
+  flick(tab, ("68", "34"))
+  expect status(tab).starts_with("A seed would have no room")
+  other.reload()
+  go_to(other, "Bank Shot")
+  shoot(other, dud)
+  go_to(other, "First Light")
+  tab.click("Undo")
+  expect tally(tab) == ["0 of 1", "3", "1,800"] and tally(other) == ["0 of 1", "3", "1,800"]
+}
+
+test "cleared beams are gone once this tab opens a cave, even the same one, or reloads" {
+  set_time_limit(120s)
+  tab = open_game()
+  shoot(tab, dud)
+  tab.click("Start over")
+  if each(true, false) { go_to(tab, "First Light") } else { tab.reload() }
+  expect has_nothing_to_undo(tab) and status(tab) != offer
+}
+
+test "cleared beams come back even if they couldn't be saved" {
+  set_time_limit(120s)
+  tab = open_game()
+  tab.set_storage_full(true)
+  shoot_three(tab)
+  tab.click("Start over")
+  tab.click("Undo")
+  expect tally(tab) == ["0 of 1", "3", "1,800"]
+}
+
+// The beams, the mineral and the light, as they're drawn at a grid of places.
+fn picture(tab: BrowserTab) -> List<TestColor> {
+  box = tab.bounding_box(cave)
+  List.filled_by(60, i => {
+    tab.color_at(cave, box.width * F64(1 + i % 10) / 11.0, box.height * F64(1 + i / 10) / 7.0)
+  })
+}
+
+// Both browsers follow the cave's solution for a while, and then shoot at random. One lets the
+// last seed finish, and the other clears it at some point in its flight or its centuries.
+test "Start over and then Undo leaves any game as if its seeds had finished" {
+  set_time_limit(180s)
+  index = each(0..levels.size)
+  var dice = random.new(u64(index))
+  (patient, hasty) = (open_game(browser: "patient"), open_game(browser: "hasty"))
+  followed = 1 + dice.below(levels[index].par())
+  aims = levels[index].solution[..followed].map(aim => ("{aim.degrees()}", "{aim.power}"))
+    + List.filled_by(if followed < levels[index].par() { 2 } else { 0 }, _ => {
+      ("{dice.below(360)}", "{10 + dice.below(91)}")
+    })
+
+  for tab in [patient, hasty] {
+    tab.set_reduced_motion(true)
+    tab.set_frame_rate(1)
+    go_to(tab, levels[index].name)
+    for (angle, power) in aims {
+      tab.click(cave)
+      flick(tab, (angle[..], power[..]))
+    }
+  }
+
+  wait(1s * dice.below(12))
+  patient.click(cave)
+  hasty.press("r")
+  expect tally(hasty)[1] == "0"
+  hasty.press("z")
+  for tab in [patient, hasty] {
+    if tab.is_visible("Flick") {
+      tab.type("Angle", "90")
+      tab.type("Power", "10")
+    }
+  }
+
+  // The glow takes a while to pass along a chain.
+  wait(16s)
+  expect tally(hasty) == tally(patient) and status(hasty) == status(patient)
+  expect picture(hasty) == picture(patient)
+  key = "crystal-cave.progress"
+  expect hasty.stored(:local, key) == patient.stored(:local, key)
+}
+
+// Copies what one browser has saved to another, whose tab isn't told.
+fn copy_saves(from: BrowserTab, to: BrowserTab) {
+  for key in from.stored_keys(:local) {
+    to.store(:local, key, from.stored(:local, key).map(text => text[..]), is_heard: false)
+  }
+}
+
+test "cleared beams are gone if a seed was flicked and taken back while this tab slept" {
+  set_time_limit(120s)
+  (tab, other) = (open_game(), open_game(browser: "other"))
+  shoot_three(tab)
+  tab.click("Start over")
+  expect tab.is_enabled("Undo")
+  tab.hide()
+  copy_saves(tab, other)
+  other.reload()
+  shoot(other, dud)
+  other.click(each("Undo", "Start over"))
+  copy_saves(other, tab)
+  tab.show()
+  expect has_nothing_to_undo(tab) and status(tab) != offer
 }
