@@ -7,7 +7,8 @@ you can, in each of eight caves.
 
 - **To shoot,** drag back anywhere on the cave and let go. The sliders aim too, and so do the arrow
   keys, with Space to flick. A click or Space skips ahead.
-- **Every beam is a wall,** and can shut you off from an alcove. Undo and Start over cost nothing.
+- **Every beam is a wall,** and can shut you off from an alcove. Undo and Start over cost nothing,
+  and Undo brings back what Start over cleared.
 - **Hint** aims the next seed of one solution. Par is that solution's length, and may be beatable.
 - Your beams and best scores are kept in the browser.
 
@@ -66,10 +67,12 @@ worsens one or changes another cave's, and how many stars a score earns. It's on
 page has recorded the score whenever it shows every alcove lit, that two tabs keep each other's
 beams and scores, and that a damaged save keeps what's sound in it.
 
-Everything else is only tested: the flight, the pace of time, Undo, hints, the controls, the words
-and the drawing, which tests read back by the pixel. Random games are compared with a plain model of
-the rules that has its own geometry. Each cave's solution is played, and has to grow beams of the
-sizes that it always has. Which sound is due is tested, but nobody has listened to them.
+Everything else is only tested: the flight, the pace of time, Undo and Start over, hints, the
+controls, the words and the drawing, which tests read back by the pixel. Random games are compared
+with a plain model of the rules that has its own geometry. Each cave's solution is played, and has
+to grow beams of the sizes that it always has. In each cave, a game that's cleared and brought back
+is compared with one that was left to finish. Which sound is due is tested, but nobody has listened
+to them.
 
 ## The other rules
 
@@ -89,8 +92,13 @@ sizes that it always has. Which sound is due is tested, but nobody has listened 
   the seed that's growing counts in it. The victory bar and its sound wait for the centuries to end.
   A seed that's taken back before the last alcove lights earns nothing.
 - Par earns three stars, and up to two more seeds earn two. Hints don't cost any.
+- Start over clears the cave at once, and does nothing in an empty one. One Undo then brings back
+  every cleared seed, fully grown and without a sound, even one that was flying or growing. They're
+  saved, and scored if they win. Further Undos take back one seed each.
+- That chance is for the tab that cleared the cave. It lasts until a seed is next flicked there, in
+  any tab, or this tab opens a cave or reloads. Aiming, Hint and a refused shot don't end it.
 - Tabs that are open at the same cave play one game. Each shows the other's seeds at once, fully
-  grown, and scores a win that it sees.
+  grown, and scores a win that it sees, even if the other then takes that seed back in flight.
 - One limit: two tabs that save within milliseconds of each other may lose one change, since the
   browser has no lock on its storage.
 - A damaged save loses only its bad scores, and in each cave the shots from the first bad one on.

@@ -36,7 +36,7 @@ pub fn press(event: KeyEvent) {
     :turn(notches) => play.set_aim(play.aim.nudged(notches: notches))
     :add_power(power) => play.set_aim(play.aim.nudged(power: power))
     :flick => if play.round.is_busy() { play.skip_ahead() } else { play.flick() }
-    :undo => play.undo_seed()
+    :undo => play.undo_move()
     :start_over => play.start_over()
     :hint => play.hint()
     :cancel => return

@@ -24,10 +24,10 @@ pub view Controls() {
   <footer>
     <p role="status">{play.message}</p>
     <div class="history" on.keydown={keys.keep_space(event)}>
-      <button class="ghost" disabled={not play.can_undo} on.click={play.undo_seed()}>
+      <button class="ghost" disabled={not play.can_undo} on.click={play.undo_move()}>
         <Icon name={icons.undo_2}/>"Undo"
       </button>
-      <button class="ghost" disabled={not play.can_undo} on.click={play.start_over()}>
+      <button class="ghost" disabled={not play.can_start_over} on.click={play.start_over()}>
         <Icon name={icons.rotate_ccw}/>"Start over"
       </button>
     </div>

@@ -155,7 +155,13 @@ test "tabs play one game between them, and only Undo and Start over take seeds a
   set_time_limit(300s)
   names: List<Text> = ["First Light", "The Two Chapels"]
   tabs = [open_game(), open_game()]
-  var seeds = Map.of(names, name => (name, 0)), cleared = [0, 0], dice = random.new(1)
+
+  // A small cave is quicker to draw.
+  for tab in tabs { tab.resize(400, 700) }
+
+  // The second draw brings beams back twice, and twice has the other tab end the chance to.
+  (draw, comebacks) = each((1, 0), (192, 2))
+  var seeds = Map.of(names, name => (name, 0)), cleared = [0, 0], dice = random.new(u64(draw))
   var moves = List.filled_by(36, i => Move.all[i % Move.all.size]) + List.filled(6, Move.shoot)
   dice.shuffle(edit moves)
   var brought_back = 0
@@ -204,7 +210,7 @@ test "tabs play one game between them, and only Undo and Start over take seeds a
     }
   }
 
-  expect brought_back > 0
+  expect brought_back == comebacks
 }
 
 test "another tab's seed leaves the aim alone, and its win counts if that tab is closed in flight" {

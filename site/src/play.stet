@@ -20,6 +20,14 @@ live saved = storage.slot(
   on.outside_change: catch_up(),
 )
 
+// How many seeds have ever been flicked in each cave. The shots can't tell a tab that has slept
+// whether there's been another, since it may have been taken back.
+live flicks = storage.slot(
+  "crystal-cave.flicks",
+  Map<Text, Int>(),
+  on.outside_change: forget_cleared_if_flicked(),
+)
+
 pub var level_index = levels.find_where(it => it.name == @saved.value.cave) else 0
 pub live level = levels[@level_index]
 pub live best = @saved.value.best
@@ -28,13 +36,18 @@ pub var round = Round(@level.plan)
 pub var aim = first_aim
 var history = undo.History<Round>.new()
 
+// What Start over cleared, for as long as Undo can bring it back, and the cave's flicks until then.
+data Cleared { shots: List<Aim>, flicks: Int }
+var cleared: Cleared? = none
+
 // Something to say in place of the report, until the player's next move.
 var notice: Text? = none
 
 pub live light = shine(@round.grove)
 pub live preview = if @round.can_flick() { some(fly(@round.grove, @aim)) } else { none }
 pub live message = @notice else words.report(@round, @level.tip)
-pub live can_undo = @history.can_undo()
+pub live can_start_over = @history.can_undo()
+pub live can_undo = @history.can_undo() or @cleared is not none
 
 // Whenever the page shows every alcove lit, that score has been kept, or a better one.
 tested claim if @light.is_complete() {
@@ -48,20 +61,27 @@ pub fn set_aim(new_aim: Aim) {
   @notice = none
 }
 
-task resume { regrow() }
+task resume { regrow(saved_shots()) }
 
 pub fn enter(index: Int) {
   // A seed that's still in flight may be a winning one.
   skip_ahead()
   @level_index = index
-  regrow()
+  regrow(saved_shots())
   set_aim(first_aim)
   save()
 }
 
 // Each move saves this cave's shots whole, so it has to start from those that another tab saved.
 fn catch_up() {
-  if @saved.found is not none and saved_shots() != @round.shots { regrow() }
+  if @saved.found is not none and saved_shots() != @round.shots { regrow(saved_shots()) }
+}
+
+fn forget_cleared_if_flicked() {
+  if @cleared is some(cleared) and cleared.flicks != flicks_here() {
+    @cleared = none
+    @notice = none
+  }
 }
 
 // A tab that the browser has put to sleep isn't told of another's saves.
@@ -69,17 +89,21 @@ task catch_up_on_waking {
   loop {
     await Window.wait_for(["visibilitychange", "pageshow"])
     @saved.read_again()
+    @flicks.read_again()
   }
 }
 
 fn saved_shots() -> List<Aim> { @saved.value.shots.get(@level.name) else [] }
 
-// Plays again the shots that were saved for this cave.
-fn regrow() {
+fn flicks_here() -> Int { @flicks.value.get(@level.name) else 0 }
+
+// Empties the cave, and plays these shots to their end.
+fn regrow(take shots: List<Aim>) {
   @round = Round(@level.plan)
   @history.clear()
+  @cleared = none
   @notice = none
-  for shot in saved_shots() {
+  for shot in shots {
     if not launch(shot) { break }
     @round.finish()
   }
@@ -108,9 +132,16 @@ pub fn flick() {
     return say("A seed would have no room to grow there. Try another aim.")
   }
 
+  @cleared = none
   @notice = none
   sound.wake()
+  count_flick()
   save()
+}
+
+fn count_flick() {
+  cave = copy @level.name
+  @flicks.change(counts => counts.get_or_insert(cave, 0) += 1)
 }
 
 fn launch(shot: Aim) -> Bool {
@@ -146,8 +177,14 @@ fn react_since(before: Counts) {
   }
 }
 
+pub fn undo_move() {
+  shots = @cleared?.shots else return undo_seed()
+  regrow(shots)
+  save()
+}
+
 // The sling goes back to the aim of the seed that's taken back, so that it can be adjusted.
-pub fn undo_seed() {
+fn undo_seed() {
   last_shot = @round.shots.last() else return
   @history.undo(edit @round)
   set_aim(last_shot)
@@ -155,7 +192,10 @@ pub fn undo_seed() {
 }
 
 pub fn start_over() {
+  if not @can_start_over { return }
+  @cleared = Cleared { shots: @round.shots, flicks: flicks_here() }
   while @history.can_undo() { undo_seed() }
+  say("The cave is cleared. Undo brings the beams back.")
 }
 
 task pass_time {

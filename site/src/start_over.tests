@@ -145,7 +145,9 @@ test "Start over and then Undo leaves any game as if its seeds had finished" {
     go_to(tab, levels[index].name)
     for (angle, power) in aims {
       tab.click(cave)
-      flick(tab, (angle[..], power[..]))
+
+      // A random shot may have won.
+      if tab.is_visible("Flick") { flick(tab, (angle[..], power[..])) }
     }
   }
 
