@@ -1,5 +1,6 @@
-import test_tabs { BrowserTab, css, wait }
-import ./player { cave, cave_name, open_game, tally }
+import random
+import test_tabs { BoundingBox, BrowserTab, css, wait }
+import ./player { aim_shown, cave, cave_name, go_to, open_game, tally }
 
 with test_tabs
 
@@ -25,4 +26,125 @@ test "in a window that has room, the cave is as large as fits" {
     tab.resize(width, height)
     expect tab.bounding_box(cave).width.floor() == expected
   }
+}
+
+// The first screen, with its captions, then the longest report, and then a victory bar.
+const saves: List<Text> = [
+  `{}`,
+  `{"cave":"Lean Years","shots":{"Lean Years":[{"notch":413,"power":81},{"notch":199,"power":67},`
+    + `{"notch":486,"power":85},{"notch":254,"power":57},{"notch":57,"power":19}]}}`,
+  `{"cave":"The Two Chapels",`
+    + `"shots":{"The Two Chapels":[{"notch":608,"power":96},{"notch":0,"power":44}]}}`,
+]
+
+// Where the words and the controls are. The line under the cave keeps room for three lines, and
+// from 360 px across it leaves the first of them empty.
+fn occupied(tab: BrowserTab, width: Int) -> List<BoundingBox> {
+  line = tab.bounding_box(css("footer p"))
+  blank = if 360 <= width < 480 { line.height / 3.0 } else { 0.0 }
+  tab.bounding_boxes(css("h1, h2, dt, dd, button, label, .victory b, .caption, .turn-phone"))
+    + [BoundingBox { ..line, y: line.y + blank, height: line.height - blank }]
+}
+
+test "in any window from 320 by 256, the cave is 280 px wide or more, and nothing covers a word" {
+  set_time_limit(180s)
+  tab = open_game()
+  tab.store(:local, "crystal-cave.progress", saves[each(0..saves.size)][..])
+  tab.reload()
+
+  // The first sizes are on each side of where the layout changes.
+  var dice = random.new(1), sizes = List<(Int, Int)>()
+  for width in [320, 359, 360, 479, 480, 551, 552, 895, 896] {
+    for height in [256, 340, 450, 479, 480] { sizes.push((width, height)) }
+  }
+
+  for _ in 0..40 { sizes.push((320 + dice.below(300), 256 + dice.below(300))) }
+  for (width, height) in sizes {
+    tab.resize(width, height)
+    (size, picture) = ("{width} by {height}", tab.bounding_box(cave))
+    expect (size, picture.width >= 280.0) == (size, true)
+    expect (picture.width / 1.6 - picture.height).abs() < 0.1
+    expect (size, tab.overflows_horizontally(css("html"))) == (size, false)
+    boxes = occupied(tab, width)
+    for i, box in boxes {
+      expect (size, box, boxes[..i].first_where(other => other.overlaps(box))) == (size, box, none)
+    }
+
+    // The page can't be scrolled up past its top, or sideways.
+    for box in tab.bounding_boxes(css("button, input")) {
+      expect box.x >= 0.0 and box.y >= 0.0 and box.x + box.width <= F64(width)
+    }
+  }
+}
+
+fn scroll_down(tab: BrowserTab, pixels: F64) {
+  tab.scroll_by(css("header"), 0.0, pixels)
+  wait(500ms)
+}
+
+fn cave_top(tab: BrowserTab) -> F64 { tab.bounding_box(cave).y }
+
+test "a drag aims as it should when the page is scrolled" {
+  tab = open_game()
+  tab.resize(320, 256)
+  scroll_down(tab, cave_top(tab))
+  expect tab.bounding_box(css("header")).y < -100.0
+  tab.point_at(cave, 200.0, 40.0)
+  tab.pointer_down()
+  tab.point_at(cave, 161.0, 92.0)
+  expect cave_top(tab).abs() < 1.0 and aim_shown(tab) == ["53.0°", "50"]
+  tab.pointer_up()
+  expect tally(tab)[1] == "1"
+}
+
+test "keys play without scrolling, wherever the focus is and the page has been scrolled to" {
+  set_time_limit(180s)
+  tab = open_game()
+  tab.resize(320, 256)
+  scroll_down(tab, each(0.0, 100.0, 1000.0))
+  start = cave_top(tab)
+  for key in ["down", "up", "left", "right", "shift+down", "space", "space", "z", "h"] {
+    tab.press(key)
+    wait(250ms)
+    expect (key, cave_top(tab)) == (key, start)
+  }
+
+  expect aim_shown(tab) == ["10.0°", "56"]
+  for (control, key) in [
+    ("Caves", "down"), ("Hint", "up"), ("Power", "down"), ("Flick", "space"), ("Undo", "space"),
+    ("Angle", "space"), ("Start over", "space"), ("Hint", "space"), ("Angle", "space"),
+    ("Mute", "left"),
+  ] {
+    tab.focus(control)
+    before = cave_top(tab)
+    tab.press(key)
+    wait(250ms)
+    expect (control, key, cave_top(tab)) == (control, key, before)
+  }
+
+  tab.press("space")
+  tab.focus("Next cave")
+  before = cave_top(tab)
+  tab.press("space")
+  expect before < 0.0 and cave_name(tab) == "The Two Chapels"
+
+  // This name takes two lines, which the browser makes up for to the nearest pixel.
+  expect (cave_top(tab) - before).abs() <= 0.5
+}
+
+test "each dialog fits the smallest window, and can be used there" {
+  set_time_limit(120s)
+  tab = open_game()
+  tab.resize(320, 256)
+  for dialog in ["How to play", "Caves"] {
+    tab.click(dialog)
+    wait(500ms)
+    box = tab.bounding_box(css("dialog"))
+    expect box.x >= 0.0 and box.y >= 0.0 and box.x + box.width <= 320.0
+    expect box.y + box.height <= 256.0 and not tab.overflows_horizontally(css("dialog"))
+    tab.click("Close")
+  }
+
+  go_to(tab, "Hall of Giants")
+  expect cave_name(tab) == "Hall of Giants"
 }
