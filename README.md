@@ -68,11 +68,11 @@ page has recorded the score whenever it shows every alcove lit, that two tabs ke
 beams and scores, and that a damaged save keeps what's sound in it.
 
 Everything else is only tested: the flight, the pace of time, Undo and Start over, hints, the
-controls, the words and the drawing, which tests read back by the pixel. Random games are compared
-with a plain model of the rules that has its own geometry. Each cave's solution is played, and has
-to grow beams of the sizes that it always has. In each cave, a game that's cleared and brought back
-is compared with one that was left to finish. Which sound is due is tested, but nobody has listened
-to them.
+controls, the words, the layout, and the drawing, which tests read back by the pixel. Random games
+are compared with a plain model of the rules that has its own geometry. Each cave's solution is
+played, and has to grow beams of the sizes that it always has. In each cave, a game that's cleared
+and brought back is compared with one that was left to finish. The layout is measured in 85 window
+sizes, with one set of fonts. Which sound is due is tested, but nobody has listened to them.
 
 ## The other rules
 
@@ -101,6 +101,9 @@ to them.
   grown, and scores a win that it sees, even if the other then takes that seed back in flight.
 - One limit: two tabs that save within milliseconds of each other may lose one change, since the
   browser has no lock on its storage.
+- In any window of at least 320 by 256, the cave is at least 280 px wide and keeps its proportions,
+  every control can be reached, and no text covers other text. The page may scroll up and down for
+  that, but never sideways, and the keys that play don't scroll it.
 - A damaged save loses only its bad scores, and in each cave the shots from the first bad one on.
   One that isn't JSON at all is set aside, and the game starts afresh.
 

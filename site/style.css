@@ -8,11 +8,12 @@
   color-scheme: dark;
 }
 
-body { background: var(--night) }
+html, body { background: var(--night) }
 
+/* The cave is never less than 280 by 175 px. If that doesn't fit, the page scrolls up and down. */
 main {
   display: grid;
-  grid-template: auto minmax(0, 1fr) auto / minmax(0, 1fr);
+  grid-template: auto minmax(175px, 1fr) auto / minmax(0, 1fr);
   height: 100dvh;
   background: var(--night);
 }
@@ -173,9 +174,21 @@ dialog .row > * { margin-block: 0 }
   .turn-phone { display: block }
 }
 
-/* On a phone that's held sideways, everything else moves into a column beside the cave. */
-@media (height < 30rem) and (orientation: landscape) {
-  main { grid-template: auto minmax(0, 1fr) / minmax(0, 1fr) 17rem }
+/* In the smallest cave, the long caption begins at the left edge, so that it isn't cut off. */
+@container (height <= 175px) {
+  .caption { translate: max(-50%, -64px) 0 }
+  .turn-phone { display: none }
+}
+
+/* In so narrow a window, the line under the cave has no blank row for this to spill into. */
+@container (width < 22.5rem) and (height < calc(100vw / 1.6 + 1.2rem)) {
+  .turn-phone { display: none }
+}
+
+/* On a phone that's held sideways, everything else moves into a column beside the cave, if there's
+   room for both. A scroll bar's width comes out of the column. */
+@media (height < 30rem) and (orientation: landscape) and (width >= calc(280px + 17rem)) {
+  main { grid-template: auto minmax(0, 1fr) / minmax(280px, 1fr) minmax(0, 17rem) }
   .stage { grid-area: 1 / 1 / 3 }
   header, footer { grid-column: 2; grid-template-columns: 1fr auto; gap: 0.25rem 0; padding: 0.5rem 0.5rem 0.25rem 0 }
   footer { grid-template-rows: 1fr }
@@ -184,7 +197,8 @@ dialog .row > * { margin-block: 0 }
   .tally { grid-area: 2 / 1 / auto / -1; justify-content: space-around; gap: 0 }
   .tally div { min-width: 0 }
   .tally dd { font-size: 1.1rem }
-  footer [role="status"] { min-height: 0; font-size: 0.9rem }
+  /* This may spread into the gaps beside it. If it needs more, the page scrolls. */
+  footer [role="status"] { min-height: auto; margin-block: -0.25rem; font-size: 0.9rem }
   footer button.ghost { padding-inline: 0.4rem }
   .aiming, .victory { grid-area: 2 / 1 / auto / -1; gap: 0.5rem }
   .aiming label { flex: 1; width: auto; letter-spacing: 0 }

@@ -57,7 +57,11 @@ view Caption(at: Point, children: view()) {
   </span>
 }
 
-pub fn focus() { Window.focus("stage") }
+// Window.focus would scroll the page to the cave.
+pub fn focus() {
+  stage = document.get_element_by_id("stage") else panic("the stage is always drawn")
+  stage.focus(prevent_scroll: true)
+}
 
 fn begin_pull(event: PointerEvent) {
   if event.button != 0 or (@pull is some(held) and held.pointer != event.id) { return }
