@@ -1,4 +1,5 @@
 // The state of play, and what the player can do to it.
+import json { Json }
 import storage
 import extra/undo
 import ./aim { Aim }
@@ -22,11 +23,11 @@ live saved = storage.slot(
 
 // How many seeds have ever been flicked in each cave. The shots can't tell a tab that has slept
 // whether there's been another, since it may have been taken back.
-live flicks = storage.slot(
-  "crystal-cave.flicks",
-  Map<Text, Int>(),
-  on.outside_change: forget_cleared_if_flicked(),
-)
+data Flicks { by_cave: Map<Text, Int> = Map() }
+Flicks is Json
+
+live flicks =
+  storage.slot("crystal-cave.flicks", Flicks {}, on.outside_change: forget_cleared_if_flicked())
 
 pub var level_index = levels.find_where(it => it.name == @saved.value.cave) else 0
 pub live level = levels[@level_index]
@@ -95,7 +96,7 @@ task catch_up_on_waking {
 
 fn saved_shots() -> List<Aim> { @saved.value.shots.get(@level.name) else [] }
 
-fn flicks_here() -> Int { @flicks.value.get(@level.name) else 0 }
+fn flicks_here() -> Int { @flicks.value.by_cave.get(@level.name) else 0 }
 
 // Empties the cave, and plays these shots to their end.
 fn regrow(take shots: List<Aim>) {
@@ -141,7 +142,7 @@ pub fn flick() {
 
 fn count_flick() {
   cave = copy @level.name
-  @flicks.change(counts => counts.get_or_insert(cave, 0) += 1)
+  @flicks.change(it => it.by_cave.get_or_insert(cave, 0) += 1)
 }
 
 fn launch(shot: Aim) -> Bool {
