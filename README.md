@@ -10,7 +10,9 @@ you can, in each of eight caves.
 - **Every beam is a wall,** and can shut you off from an alcove. Undo and Start over cost nothing,
   and Undo brings back what Start over cleared.
 - **Hint** aims the next seed of one solution. Par is that solution's length, and may be beatable.
-- Your beams and best scores are kept in the browser.
+- **Carve a copy,** in Caves, makes a cave of your own. Win it to set its par, and then share it as
+  a link.
+- Your beams, best scores and caves are kept in the browser.
 
 It's written in Stet, whose pages are experimental. It has only been tried in Chromium.
 
@@ -106,6 +108,51 @@ sizes, with one set of fonts. Which sound is due is tested, but nobody has liste
   that, but never sideways, and the keys that play don't scroll it.
 - A damaged save loses only its bad scores, and in each cave the shots from the first bad one on.
   One that isn't JSON at all is set aside, and the game starts afresh.
+
+## Caves of your own
+
+**The workshop** opens on a copy of the open cave, or by Edit on a cave that you made.
+
+- Drag a part, or choose it from the list and type its place in whole centimeters from the top left.
+  A boulder's place is the middle of the box around it.
+- A drag, a typed entry and a run of typing in the name are each one edit, which Undo takes back.
+- Nothing is kept until Save, which opens the cave. Cancel asks first if there are edits.
+- A name has 1 to 30 characters, once the spaces around it are dropped. Names may repeat.
+
+**A cave is always sound.** An edit that would break one of these is refused, with a sentence.
+
+- The wall has 3 to 40 corners, of which 1 to 6 are alcoves. There are at most 6 boulders, of 3 to 8
+  corners, and 6 patches. Richness is 0 to 250, and a radius 40 to 400.
+- Every outline, niches included, and every patch's middle lies within 1,440 by 900. No outline
+  crosses or touches itself.
+- Boulders, the lamp and the sling's ring are inside the wall, and none touches or overlaps it or
+  another. Here, to touch is to share a point, so a centimeter's gap is enough.
+- Every alcove's middle is in water.
+
+**The maker earns the par.**
+
+- A new cave is a draft, which can be played but has no par, stars, Hint or Share.
+- The maker's first win sets the par and the hints, when its score is kept. Only a win with fewer
+  seeds replaces them. Following Hint from empty always lights a cave in par.
+- Saving a changed layout makes it a draft again, with no beams or best score, and the workshop
+  warns of that. A new name alone keeps everything.
+
+**Sharing.**
+
+- Share shows a link and copies it. The link holds the name, layout and par shots after its `#`, so
+  no server sees them.
+- Opening it adds the cave and opens it. If a listed cave has that name, layout and par shots, that
+  one opens as it was left, even if it's one of the eight.
+- A received cave can be copied and shared, but not edited, and its par never changes.
+- A link that's damaged or unsound, or whose shots don't light every alcove with the last and no
+  sooner, is refused with a sentence, and changes nothing.
+
+**The list.**
+
+- Made and received caves follow the eight, oldest first, and can be deleted after a question. Their
+  stars aren't counted in the 24, and their victory bar offers Share in place of Next cave.
+- The rules above for Undo, Start over, two tabs, damaged saves and small windows cover them, and
+  the workshop fits small windows too. A tab whose cave is deleted elsewhere opens First Light.
 
 ## The code
 
