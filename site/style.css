@@ -32,12 +32,13 @@ main {
 
 .stage.pulling { cursor: grabbing }
 
-.picture { position: relative; width: min(100cqw, 160cqh) }
+.picture { --width: min(100cqw, 160cqh); position: relative; width: var(--width) }
 canvas { display: block; width: 100%; aspect-ratio: 16 / 10 }
 
+/* The sling is 22.9% of the way across, so its long caption goes no further left than the cave. */
 .caption {
   position: absolute;
-  translate: -50% 0;
+  translate: max(-50%, -0.229 * var(--width)) 0;
   padding: 0.15em 0.7em;
   border-radius: 1em;
   background: rgb(8 10 15 / 0.7);
@@ -174,14 +175,8 @@ dialog .row > * { margin-block: 0 }
   .turn-phone { display: block }
 }
 
-/* In the smallest cave, the long caption begins at the left edge, so that it isn't cut off. */
-@container (height <= 175px) {
-  .caption { translate: max(-50%, -64px) 0 }
-  .turn-phone { display: none }
-}
-
-/* In so narrow a window, the line under the cave has no blank row for this to spill into. */
-@container (width < 22.5rem) and (height < calc(100vw / 1.6 + 1.2rem)) {
+/* With no room under the cave, this would push it up over the tally. */
+@container (height < calc(100vw / 1.6 + 1.2rem)) {
   .turn-phone { display: none }
 }
 

@@ -37,13 +37,10 @@ const saves: List<Text> = [
     + `"shots":{"The Two Chapels":[{"notch":608,"power":96},{"notch":0,"power":44}]}}`,
 ]
 
-// Where the words and the controls are. The line under the cave keeps room for three lines, and
-// from 360 px across it leaves the first of them empty.
-fn occupied(tab: BrowserTab, width: Int) -> List<BoundingBox> {
-  line = tab.bounding_box(css("footer p"))
-  blank = if 360 <= width < 480 { line.height / 3.0 } else { 0.0 }
+// Where the words and the controls are.
+fn occupied(tab: BrowserTab) -> List<BoundingBox> {
   tab.bounding_boxes(css("h1, h2, dt, dd, button, label, .victory b, .caption, .turn-phone"))
-    + [BoundingBox { ..line, y: line.y + blank, height: line.height - blank }]
+    + [tab.bounding_box(css("footer p"))]
 }
 
 test "in any window from 320 by 256, the cave is 280 px wide or more, and nothing covers a word" {
@@ -58,6 +55,8 @@ test "in any window from 320 by 256, the cave is 280 px wide or more, and nothin
     for height in [256, 340, 450, 479, 480] { sizes.push((width, height)) }
   }
 
+  // These once clipped a caption, or the tally's figures.
+  sizes.extend([(568, 320), (320, 568), (360, 500)])
   for _ in 0..40 { sizes.push((320 + dice.below(300), 256 + dice.below(300))) }
   for (width, height) in sizes {
     tab.resize(width, height)
@@ -65,13 +64,15 @@ test "in any window from 320 by 256, the cave is 280 px wide or more, and nothin
     expect (size, picture.width >= 280.0) == (size, true)
     expect (picture.width / 1.6 - picture.height).abs() < 0.1
     expect (size, tab.overflows_horizontally(css("html"))) == (size, false)
-    boxes = occupied(tab, width)
+    boxes = occupied(tab)
     for i, box in boxes {
       expect (size, box, boxes[..i].first_where(other => other.overlaps(box))) == (size, box, none)
     }
 
+    expect (size, tab.bounding_boxes(css("dd")).any(box => box.overlaps(picture))) == (size, false)
+
     // The page can't be scrolled up past its top, or sideways.
-    for box in tab.bounding_boxes(css("button, input")) {
+    for box in tab.bounding_boxes(css("button, input, .caption")) {
       expect box.x >= 0.0 and box.y >= 0.0 and box.x + box.width <= F64(width)
     }
   }
