@@ -57,11 +57,7 @@ pub fn Cave.new(plan: Plan) -> Cave {
 
 fn point_at(cm: (Int, Int)) -> Point { Point.cm(cm.0, cm.1) }
 
-fn place_of(turn: Turn) -> Point {
-  match turn {
-    :corner(x, y) | :alcove(x, y) => Point.cm(x, y)
-  }
-}
+fn place_of(turn: Turn) -> Point { point_at(turn.place()) }
 
 fn polygon(center: Point, radius: F64, sides: Int) -> Shape {
   Shape(List.filled_by(sides, side => around(center, radius, tau * F64(side) / F64(sides))))
@@ -71,21 +67,27 @@ fn around(center: Point, radius: F64, angle: F64) -> Point {
   center.plus((Vector.toward(angle) * radius).to_point())
 }
 
+fn edges(outline: [Point]) -> List<Segment> {
+  claim result == sides(outline)
+
+  List.filled_by(outline.size, i => Segment {
+    from: outline[i],
+    to: outline[(i + 1) % outline.size],
+  })
+}
+
 fn faces(outlines: [List<Point>]) -> List<Shape> {
   claim result.size == all_sides(outlines).size
   claim every i, side in all_sides(outlines) { result[i].corners == [side.from, side.to] }
 
-  var edges = List<Segment>()
+  var all = List<Segment>()
   for at, outline in outlines {
-    invariant edges == all_sides(outlines[..at])
+    invariant all == all_sides(outlines[..at])
 
-    edges.append(List.filled_by(outline.size, i => Segment {
-      from: outline[i],
-      to: outline[(i + 1) % outline.size],
-    }))
+    all.append(edges(outline))
   }
 
-  edges.map(edge => Shape([edge.from, edge.to]))
+  all.map(edge => Shape([edge.from, edge.to]))
 }
 
 fn carve(wall: [Turn]) -> List<Point> {
@@ -130,6 +132,19 @@ pub fn Cave.is_water(self, point: Point) -> Bool {
   claim result == @has_water_at(point)
 
   @rock_faces.count(face => passes_left_of(face.edge(0), point)) % 2 == 1
+}
+
+// The same test, for one outline by itself.
+pub spec fn is_inside(outline: [Point], point: Point) -> Bool {
+  opaque
+
+  sides(outline).count(side => is_crossed(side, point)) % 2 == 1
+}
+
+pub fn surrounds(outline: [Point], point: Point) -> Bool {
+  claim result == is_inside(outline, point)
+
+  edges(outline).count(edge => passes_left_of(edge, point)) % 2 == 1
 }
 
 fn passes_left_of(face: Segment, point: Point) -> Bool {

@@ -1,5 +1,6 @@
 // A slow, plain account of the brief's rules. It works in floats, and shares no geometry with the
 // code that it checks.
+import ./cave { Cave }
 import ./grove { Grove }
 import ./point { Point }
 
@@ -80,4 +81,47 @@ pub fn units_in_beams(grove: Grove) -> Int {
 
 pub fn units_in_water(grove: Grove) -> Int {
   grove.mineral.pockets.sum(pocket => Int(pocket.units))
+}
+
+fn lies_on(a: Place, b: Place, p: Place) -> Bool {
+  turn(a, b, p) == 0.0 and (a.0 - p.0) * (b.0 - p.0) + (a.1 - p.1) * (b.1 - p.1) <= 0.0
+}
+
+fn is_on(outline: [Point], point: Point) -> Bool {
+  sides(outline).any(((a, b)) => lies_on(a, b, place(point)))
+}
+
+fn meet(one: [Point], other: [Point]) -> Bool {
+  cross(one, other) or one.any(p => is_on(other, p)) or other.any(p => is_on(one, p))
+}
+
+// Each corner is on its own two sides, and no other.
+fn is_simple(outline: [Point]) -> Bool {
+  not cross(outline, outline)
+    and outline.all(p => sides(outline).count(((a, b)) => lies_on(a, b, place(p))) == 2)
+}
+
+// The rules of a sound cave that are about its shape, and the count of its alcoves.
+pub fn is_sound(cave: Cave) -> Bool {
+  (wall, boulders) = (cave.outlines[0], cave.outlines[1..])
+  solids = boulders + [cave.lamp.corners, cave.ring.corners]
+  for outline in cave.outlines {
+    if not is_simple(outline) { return false }
+    if not outline.map(place).all(((x, y)) => 0.0 <= x <= 1440.0 and 0.0 <= y <= 900.0) {
+      return false
+    }
+  }
+
+  for i, one in solids {
+    if meet(wall, one) or not one.all(p => surrounds(wall, place(p))) { return false }
+    for j, other in solids {
+      if i != j and (meet(one, other) or other.any(p => surrounds(one, place(p)))) { return false }
+    }
+  }
+
+  1 <= cave.alcoves.size <= 6 and cave.alcoves.all(middle => {
+    surrounds(wall, place(middle))
+      and not boulders.any(boulder => surrounds(boulder, place(middle)))
+      and not cave.outlines.any(outline => is_on(outline, middle))
+  })
 }

@@ -6,6 +6,12 @@ pub const height = 900
 // A turn in the cave's wall. An alcove is a round niche, which is hollowed out around its turn.
 pub type Turn = corner(x: Int, y: Int) | alcove(x: Int, y: Int)
 
+pub fn Turn.place(self) -> (Int, Int) {
+  match self {
+    :corner(x, y) | :alcove(x, y) => (x, y)
+  }
+}
+
 // A patch of water with more or less mineral than the rest, which blends in at its edge.
 pub data Patch { x: Int, y: Int, radius: Int, richness: Size }
 
