@@ -1,4 +1,5 @@
 // How a cave is written down. Every place is in centimeters from the top left.
+import json { Json }
 
 pub const width = 1440
 pub const height = 900
@@ -25,3 +26,5 @@ pub data Plan {
   richness: Size,
   patches: List<Patch> = [],
 }
+
+pub Plan is Json

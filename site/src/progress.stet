@@ -42,7 +42,7 @@ fn salvage(text: Str) -> Progress? {
 }
 
 // The shots after a damaged one go too, since they were aimed in a cave that had its beam.
-fn read_shots(saved: json.Node) -> List<Aim> {
+pub fn read_shots(saved: json.Node) -> List<Aim> {
   var shots = List<Aim>()
   for shot in saved.as_list() else return shots {
     shots.push(shot.decode<Aim>() catch _ { break })

@@ -1,6 +1,9 @@
 // Caves that are simple enough to work out answers for by hand.
+import ./aim { Aim }
 import ./beam { Stance }
 import ./cave { Cave }
+import ./carving { Carving, Name }
+import ./caves { levels }
 import ./grove { Grove }
 import ./plan { Plan }
 import ./vector { Vector }
@@ -42,4 +45,15 @@ pub fn stretched(take grove: Grove) -> Grove {
   }
 
   grove
+}
+
+// First Light with its lamp raised. The second of these shots wins it, with or without the first.
+pub const high_lamp = Plan { ..levels[0].plan, lamp: (900, 300) }
+pub const two_shots: List<Aim> = [Aim { notch: 540, power: 20 }, Aim { notch: 26, power: 54 }]
+
+// A cave that its maker has won with these shots, or a draft if there are none.
+pub fn carved(name: Name, plan: Plan, shots: [Aim]) -> Carving {
+  var carving = Carving.draft(name, plan) else panic("the plan is unsound")
+  carving.record_win(shots)
+  carving
 }
