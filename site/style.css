@@ -64,6 +64,9 @@ h1, .tally dt, .aiming label {
   text-transform: uppercase;
 }
 
+/* A name may be one long word. */
+h2, .picker b { overflow-wrap: anywhere }
+
 hgroup h2 {
   margin: 0;
   color: #ffe2b0;
@@ -126,9 +129,11 @@ dialog .row > * { margin-block: 0 }
   list-style: none;
 }
 
-.picker li { margin: 0 }
+.picker li { display: grid; grid-template: 1fr / minmax(0, 1fr); margin: 0 }
+.picker h3 { color: #ffe2b0; font: 1.25rem var(--font-heading) }
+.picker .actions { display: flex; flex-wrap: wrap }
 
-.picker li button {
+.picker li > button {
   display: grid;
   grid-template-columns: 1fr;
   gap: 0.2rem;
@@ -141,7 +146,7 @@ dialog .row > * { margin-block: 0 }
   text-align: start;
 }
 
-.picker li button:hover, .picker li button[aria-current="true"] { border-color: #ffb858 }
+.picker li > button:hover, .picker li > button[aria-current="true"] { border-color: #ffb858 }
 .picker b { font: 1.05rem var(--font-heading) }
 .picker small { display: flex; align-items: center; justify-content: space-between; color: var(--muted-foreground) }
 

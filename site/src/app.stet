@@ -1,4 +1,5 @@
 import icons { Icon }
+import widgets/dialog
 import widgets/tooltips
 import ./help { Help }
 import ./keys
@@ -18,6 +19,7 @@ view Page() {
     <Stage/>
     <Controls/>
     <tooltips.Tooltips/>
+    <dialog.ConfirmDialog/>
   </main>
 }
 

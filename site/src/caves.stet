@@ -3,20 +3,29 @@ import ./aim { Aim }
 import ./plan { Patch, Plan }
 
 pub data Level {
-  // Saved scores are kept under this name.
+  // The saved scores of the eight are kept under their names.
   key name: Text,
   tip: Text,
   plan: Plan,
-  // Shots that light every alcove, from tools/solve.stet. They set the par, and are given as hints.
+  // Shots that light every alcove, from tools/solve.stet or a cave's maker. They set the par, and are
+  // given as hints. A draft has none.
   solution: List<Aim>,
 }
 
+pub fn Level.has_par(self) -> Bool { not @solution.is_empty() }
 pub fn Level.par(self) -> Int { @solution.size }
 
 // The next shot of the solution, or else how many seeds have to be taken back to rejoin it.
 pub type Hint = shoot(Aim) | take_back(seeds: Int)
 
 pub fn Level.hint(self, shots: [Aim]) -> Hint {
+  require @has_par()
+
+  // From empty, the hints are the solution's shots in turn.
+  claim if shots.size < @solution.size and shots == @solution[..shots.size] {
+    result == :shoot(@solution[shots.size])
+  }
+
   var followed = 0
   while followed < min(shots.size, @par() - 1) and shots[followed] == @solution[followed] {
     followed += 1

@@ -3,6 +3,7 @@ import icons { Icon }
 import ./aim { Aim }
 import ./caves { levels }
 import ./keys
+import ./listing { Listing }
 import ./picker { Stars }
 import ./play
 import ./progress { stars }
@@ -15,7 +16,7 @@ pub view Tally() {
       <dt>"Alcoves lit"</dt><dd>"{play.light.lit_count()} of {play.light.alcoves.size}"</dd>
     </div>
     <div><dt>"Seeds"</dt><dd>"{play.round.shots.size}"</dd></div>
-    <div><dt>"Par"</dt><dd class="par">"{play.level.par()}"</dd></div>
+    <div><dt>"Par"</dt><dd class="par">if play.level.has_par() { "{play.level.par()}" } else { "–" }</dd></div>
     <div><dt>"Years"</dt><dd>{play.round.years.with_commas()}</dd></div>
   </dl>
 }
@@ -33,7 +34,7 @@ pub view Controls() {
     </div>
     if play.round.is_won() { <Victory/> } else { <Aiming/> }
     <div class="advice" on.keydown={keys.keep_space(event)}>
-      <button class="ghost" disabled={play.round.is_won()} on.click={play.hint()}>
+      <button class="ghost" disabled={play.round.is_won() or not play.level.has_par()} on.click={play.hint()}>
         <Icon name={icons.lightbulb}/>"Hint"
       </button>
     </div>
@@ -42,22 +43,27 @@ pub view Controls() {
 
 view Victory() {
   live seeds = play.round.shots.size
-  live next = (play.level_index + 1) % levels.size
 
   <div class="victory" on.keydown={keys.keep_space(event)}>
-    <Stars count={stars(@seeds, play.level.par())}/>
-    <b>{words.against_par(@seeds, play.level.par())}</b>
-    <button
-      class="primary"
-      on.click={
-        play.enter(@next)
-        stage.focus()
-      }
-    >
-      if @next == 0 { "First cave" } else { "Next cave" }
-      <Icon name={icons.arrow_right}/>
-    </button>
+    if play.level.has_par() {
+      <Stars count={stars(@seeds, play.level.par())}/>
+      <b>{words.against_par(@seeds, play.level.par())}</b>
+    }
+    if play.open is :original(index) { <NextCave next={(index + 1) % levels.size}/> }
   </div>
+}
+
+view NextCave(next: Int) {
+  <button
+    class="primary"
+    on.click={
+      play.enter(Listing.original(next).label())
+      stage.focus()
+    }
+  >
+    if next == 0 { "First cave" } else { "Next cave" }
+    <Icon name={icons.arrow_right}/>
+  </button>
 }
 
 view Aiming() {

@@ -1,15 +1,17 @@
 // The list of caves, with a map and the best score of each.
 import icons { Icon }
 import widgets/dialog
+import ./carving { Carving }
 import ./cave { Cave }
-import ./caves { Level, levels }
+import ./caves { levels }
+import ./listing { Listing }
 import ./plan
 import ./play
 import ./progress { most_stars, stars }
 import ./vector { Vector }
 
 pub view Picker(on.close) {
-  live earned = levels.sum(level => stars_in(level))
+  live earned = listing.originals().sum(cave => stars_in(cave))
 
   <dialog.Dialog class="picker" aria-label="Caves" on.close={on.close()}>
     <div class="row">
@@ -20,35 +22,82 @@ pub view Picker(on.close) {
       </button>
     </div>
     <ul>
-      for index, level in levels {
-        <li>
-          <button
-            class="plain"
-            aria-current={index == play.level_index}
-            autofocus={index == play.level_index}
-            on.click={
-              play.enter(index)
-              on.close()
-            }
-          >
-            <Chart cave={Cave(level.plan)} is_lit={stars_in(level) > 0}/>
-            <b>{level.name}</b>
-            <small>
-              <span>
-                "Par {level.par()}"
-                if play.best.get(level.name) is some(best) { " · Best {best}" }
-              </span>
-              <Stars count={stars_in(level)}/>
-            </small>
-          </button>
-        </li>
+      for cave in listing.originals() key cave.label() {
+        <li><Card cave={cave} on.enter={on.close()}/></li>
       }
     </ul>
+    <div class="row"><h3>"Your caves"</h3></div>
+    if play.own_caves.is_empty() {
+      <p class="muted">"Caves that you carve, or that friends send you, are kept here."</p>
+    } else {
+      <ul class="own">
+        for cave in play.own_caves key cave.label() {
+          <li>
+            <Card cave={cave} on.enter={on.close()}/>
+            if cave is :carved(id, carving) { <Actions id={id} carving={carving}/> }
+          </li>
+        }
+      </ul>
+    }
   </dialog.Dialog>
 }
 
-fn stars_in(level: Level) -> Int {
-  play.best.get(level.name).map(best => stars(best, level.par())) else 0
+view Card(cave: Listing, on.enter) {
+  live level = cave.level()
+  live is_open = cave.label() == play.open.label()
+
+  <button
+    class="plain"
+    aria-current={@is_open}
+    autofocus={@is_open}
+    on.click={
+      play.enter(cave.label())
+      on.enter()
+    }
+  >
+    <Chart cave={Cave(@level.plan)} is_lit={stars_in(cave) > 0}/>
+    <b>{@level.name}</b>
+    <small>
+      <span>
+        if @level.has_par() { "Par {@level.par()}" } else { "Draft" }
+        if play.best.get(cave.save_key()) is some(best) { " · Best {best}" }
+      </span>
+      if @level.has_par() { <Stars count={stars_in(cave)}/> }
+    </small>
+  </button>
+}
+
+view Actions(id: Str, carving: Carving) {
+  <div class="actions">
+    <button
+      class="ghost small"
+      aria-label="Delete {carving.name}"
+      on.click={await ask_to_delete(id, carving.name)}
+    >
+      "Delete"
+    </button>
+  </div>
+}
+
+fn ask_to_delete(take id: Text, take name: Text) {
+  detail = "Its layout, beams and best score will be gone for good."
+  if await dialog.confirm(
+    "Delete {name}?",
+    detail: detail,
+    accept: "Delete",
+    is_destructive: true,
+  ) {
+    play.delete_cave(id)
+  }
+}
+
+fn stars_in(cave: Listing) -> Int {
+  level = cave.level()
+  if level.has_par() and play.best.get(cave.save_key()) is some(best) {
+    stars(best, level.par())
+  } else {
+    0
+  }
 }
 
 pub view Stars(count: Int) {

@@ -3,12 +3,13 @@ import json { Json }
 import storage
 import extra/undo
 import ./aim { Aim }
-import ./caves { levels }
 import ./cues { Counts, cues_between }
 import ./flight { fly }
 import ./light { shine }
+import ./listing { Listing }
 import ./progress { Progress }
 import ./round { Round }
+import ./shelf { Shelf }
 import ./sound
 import ./words
 
@@ -29,8 +30,19 @@ Flicks is Json
 live flicks =
   storage.slot("crystal-cave.flicks", Flicks {}, on.outside_change: forget_cleared_if_flicked())
 
-pub var level_index = levels.find_where(it => it.name == @saved.value.cave) else 0
-pub live level = levels[@level_index]
+live shelf = storage.slot(
+  "crystal-cave.caves",
+  Shelf {},
+  from_text: Shelf.read,
+  on.outside_change: follow_shelf(),
+)
+
+pub live own_caves = listing.shelved(@shelf.value)
+
+// This is a copy, so that the round and its cave change together.
+pub var open = listing.find(@shelf.value, @saved.value.cave)
+pub live level = @open.level()
+pub live save_key = @open.save_key()
 pub live best = @saved.value.best
 
 pub var round = Round(@level.plan)
@@ -52,7 +64,7 @@ pub live can_undo = @history.can_undo() or @cleared is not none
 
 // Whenever the page shows every alcove lit, that score has been kept, or a better one.
 tested claim if @light.is_complete() {
-  @best.get(@level.name) is some(seeds) and seeds <= @round.shots.size
+  @best.get(@save_key) is some(seeds) and seeds <= @round.shots.size
 }
 
 pub fn say(text: Str) { @notice = text }
@@ -64,13 +76,34 @@ pub fn set_aim(new_aim: Aim) {
 
 task resume { regrow(saved_shots()) }
 
-pub fn enter(index: Int) {
+pub fn enter(label: Str) {
   // A seed that's still in flight may be a winning one.
   skip_ahead()
-  @level_index = index
+  show(listing.find(@shelf.value, label))
+  save()
+}
+
+fn show(take cave: Listing) {
+  @open = cave
   regrow(saved_shots())
   set_aim(first_aim)
-  save()
+}
+
+// The open cave may have a new name, par or layout, or may have been deleted.
+fn follow_shelf() {
+  now = listing.find(@shelf.value, @open.label())
+  if now.save_key() == @save_key { @open = now } else { show(now) }
+}
+
+pub fn delete_cave(id: Str) {
+  deleted = @shelf.change(it => it.remove(id))
+  follow_shelf()
+  if deleted is some(carving) { forget(Listing.carved(id, carving).save_key()) }
+}
+
+fn forget(cave: Str) {
+  @saved.change(progress => progress.forget(cave))
+  @flicks.change(it => _ = it.by_cave.swap_remove(cave))
 }
 
 // Each move saves this cave's shots whole, so it has to start from those that another tab saved.
@@ -89,14 +122,15 @@ fn forget_cleared_if_flicked() {
 task catch_up_on_waking {
   loop {
     await Window.wait_for(["visibilitychange", "pageshow"])
+    @shelf.read_again()
     @saved.read_again()
     @flicks.read_again()
   }
 }
 
-fn saved_shots() -> List<Aim> { @saved.value.shots.get(@level.name) else [] }
+fn saved_shots() -> List<Aim> { @saved.value.shots.get(@save_key) else [] }
 
-fn flicks_here() -> Int { @flicks.value.by_cave.get(@level.name) else 0 }
+fn flicks_here() -> Int { @flicks.value.by_cave.get(@save_key) else 0 }
 
 // Empties the cave, and plays these shots to their end.
 fn regrow(take shots: List<Aim>) {
@@ -113,9 +147,11 @@ fn regrow(take shots: List<Aim>) {
 }
 
 fn save() {
-  (cave, shots) = (copy @level.name, copy @round.shots)
+  // The caves outlast a save that's damaged while the page is open, as the beams do.
+  if @shelf.is_unreadable { @shelf.change(it => it.rewrites +%= 1) }
+  (label, cave, shots) = (@open.label(), copy @save_key, copy @round.shots)
   @saved.change(progress => {
-    progress.cave = cave
+    progress.cave = label
     progress.shots[cave] = shots
   })
 }
@@ -123,8 +159,12 @@ fn save() {
 // This doesn't wait for the centuries to end, since the seed may be taken back before they do.
 fn score_if_lit() {
   if not @light.is_complete() { return }
-  (cave, seeds) = (copy @level.name, @round.shots.size)
-  @saved.change(progress => progress.record_win(cave, seeds))
+  (cave, shots) = (copy @save_key, copy @round.shots)
+  @saved.change(progress => progress.record_win(cave, shots.size))
+  if copy @open is :carved(id, played) and played.is_improved_by(shots) {
+    @shelf.change(it => it.record_win(id, played.edition, shots))
+    follow_shelf()
+  }
 }
 
 pub fn flick() {
@@ -141,7 +181,7 @@ pub fn flick() {
 }
 
 fn count_flick() {
-  cave = copy @level.name
+  cave = copy @save_key
   @flicks.change(it => it.by_cave.get_or_insert(cave, 0) += 1)
 }
 
@@ -155,6 +195,7 @@ fn launch(shot: Aim) -> Bool {
 pub fn hint() {
   skip_ahead()
   if @round.is_won() { return }
+  if not @level.has_par() { return say("A cave has no hints until its maker has won it.") }
   match @level.hint(@round.shots) {
     :shoot(shot) => {
       set_aim(shot)

@@ -1,5 +1,8 @@
 // What a player does, for the page tests.
+import json
 import test_tabs { BrowserTab, css, open_blank_tab, wait }
+import ./carving { Carving }
+import ./shelf { Shelf }
 
 pub const cave = css("canvas")
 
@@ -67,3 +70,35 @@ pub fn scores(tab: BrowserTab) -> List<Text> {
   tab.click("Close")
   texts
 }
+
+pub const shelf_key = "crystal-cave.caves"
+
+// Saves these caves in place of any others, as another tab would.
+pub fn shelve(tab: BrowserTab, caves: [Carving], is_heard: Bool = true) {
+  var shelf = Shelf {}
+  for i, carving in caves { shelf.caves["{i}"] = carving }
+  tab.store(:local, shelf_key, json.encode(shelf)[..], is_heard: is_heard)
+}
+
+// The name, par and best score of each cave under "Your caves".
+pub fn own_caves(tab: BrowserTab) -> List<Text> {
+  tab.click("Caves")
+  (names, marks) = (tab.texts(css(".own b")), tab.texts(css(".own small")))
+  tab.click("Close")
+  List.filled_by(names.size, i => "{names[i]}: {marks[i]}")
+}
+
+// `place` counts from 1, under "Your caves".
+pub fn go_to_own(tab: BrowserTab, place: Int) {
+  tab.click("Caves")
+  tab.click(css(".own li:nth-child({place}) b"))
+}
+
+pub fn delete_cave(tab: BrowserTab, name: Str) {
+  tab.click("Caves")
+  tab.click("Delete {name}")
+  tab.click("Delete")
+  tab.click("Close")
+}
+
+pub fn par_shown(tab: BrowserTab) -> Text { tab.texts(css(".par")).join("") }

@@ -1,4 +1,4 @@
-// What's kept from one visit to the next. Each cave is known by its name.
+// What's kept from one visit to the next. listing.stet says what each cave is known by.
 import json { Json }
 import ./aim { Aim }
 import ./round { seeds_in_pouch }
@@ -62,6 +62,18 @@ pub fn Progress.record_win(edit self, cave: Str, seeds: Int) {
   claim every name, before in old @best { @best.get(name) is some(now) and now <= before }
 
   @best[cave] = min(seeds, @best.get(cave) else seeds)
+}
+
+// This is for a cave that has been deleted, or whose layout has been replaced.
+pub fn Progress.forget(edit self, cave: Str) {
+  claim not @best.has(cave) and not @shots.has(cave)
+  claim every name: Text {
+    name == cave
+      or (@best.get(name) == (old @best).get(name) and @shots.get(name) == (old @shots).get(name))
+  }
+
+  _ = @shots.swap_remove(cave)
+  _ = @best.swap_remove(cave)
 }
 
 pub const most_stars = 3

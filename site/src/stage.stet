@@ -27,12 +27,12 @@ pub view Stage() {
   >
     <div class="picture">
       <canvas
-        key={play.level_index}
+        key={play.save_key}
         role="img"
         aria-label="The cave, with {play.round.grove.beams.size.with_noun("beam")}"
         on.mount={await animate(element)}
       ></canvas>
-      if play.level_index == 0 and play.round.shots.is_empty() {
+      if play.open is :original(0) and play.round.shots.is_empty() {
         <Captions cave={play.round.grove.cave}/>
       }
     </div>

@@ -1,0 +1,62 @@
+// A cave in the list, which is one of the eight or one from the shelf.
+import ./carving { Carving }
+import ./caves { Level, levels }
+import ./shelf { Shelf }
+
+pub type Listing = original(index: Int) | carved(id: Text, carving: Carving)
+
+pub const first_cave = Listing.original(0)
+
+pub fn originals() -> List<Listing> {
+  List.filled_by(levels.size, index => Listing.original(index))
+}
+
+pub fn shelved(shelf: Shelf) -> List<Listing> {
+  shelf.caves.map((id, carving) => Listing.carved(id, carving))
+}
+
+// A cave that has gone gives way to the first.
+pub fn find(shelf: Shelf, label: Str) -> Listing {
+  (originals() + shelved(shelf)).first_where(it => it.label() == label) else first_cave
+}
+
+// What tells it from every other cave, whatever is done to it.
+pub fn Listing.label(self) -> Text {
+  match self {
+    :original(index) => levels[index].name
+    :carved(id, _) => "#{id}"
+  }
+}
+
+// What its beams and its score are saved under. A new layout has a new key, so that it can't get
+// those of the old one, even from a tab that hasn't heard of the change.
+pub fn Listing.save_key(self) -> Text {
+  match self {
+    :original(index) => levels[index].name
+    :carved(id, carving) => "#{carving.edition}:{id}"
+  }
+}
+
+pub fn Listing.level(self) -> Level {
+  match self {
+    :original(index) => levels[index]
+    :carved(_, it) => Level {
+      name: it.name,
+      tip: tip_for(it),
+      plan: it.plan,
+      solution: it.solution,
+    }
+  }
+}
+
+fn tip_for(carving: Carving) -> Str {
+  if carving.is_received {
+    return "Someone carved this cave for you. Light it with few seeds."
+  }
+
+  if carving.solution.is_empty() {
+    "This is a draft. Light every alcove to set its par, and then you can share it."
+  } else {
+    "You carved this cave. A win with fewer seeds lowers its par."
+  }
+}
