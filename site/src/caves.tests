@@ -39,10 +39,10 @@ test "each cave's solution lights it, with its last seed and no sooner" {
 }
 
 // Random shots seldom light an alcove, so a game may begin with some of the solution.
-fn check_game(level: Level, solved: Int, aims: [Aim]) {
+pub fn check_game(level: Level, solved: Int, aims: [Aim]) {
   var round = Round(level.plan)
   dissolved = model.units_in_water(round.grove)
-  for aim in level.solution[..min(solved, level.par() - 1)] + aims {
+  for aim in level.solution[..min(solved, max(level.par() - 1, 0))] + aims {
     before = copy round.grove
     if not round.flick(aim) { continue }
     check_flight(before, fly(before, aim))
