@@ -1,10 +1,8 @@
 // A cave that a player has made, or has been sent.
-import json { Json }
 import unicode
 import ./aim { Aim }
 import ./flaw { flaw_in, is_sound }
 import ./plan { Plan }
-import ./progress { read_shots }
 import ./round { Round }
 
 pub type Name = Text where 1 <= it.char_count() <= 30
@@ -88,26 +86,21 @@ pub fn Carving.reshape(edit self, draft: Carving) {
   self = Carving { name: @name, plan: draft.plan, edition: @edition +% 1 }
 }
 
-// What's saved. It's checked again as it's read, since it may have been damaged.
-data Unchecked { name: Text, plan: Plan, solution: List<Aim>, is_received: Bool, edition: u32 }
-pub Unchecked is Json
+// A carving as it's saved, which may have been damaged since.
+pub data Unchecked { name: Text, plan: Plan, solution: List<Aim>, is_received: Bool, edition: u32 }
 
-pub Carving is StandIn {
-  fn stand_in(self) -> Unchecked {
-    Unchecked {
-      name: @name,
-      plan: @plan,
-      solution: @solution,
-      is_received: @is_received,
-      edition: @edition,
-    }
+pub fn Carving.unchecked(self) -> Unchecked {
+  Unchecked {
+    name: @name,
+    plan: @plan,
+    solution: @solution,
+    is_received: @is_received,
+    edition: @edition,
   }
-
-  fn from_stand_in(take saved: Unchecked) -> Carving? { saved.checked() }
 }
 
-// Only an unsound layout loses the whole cave.
-fn Unchecked.checked(self) -> Carving? {
+// Only an unsound layout loses the whole cave. This plays the par shots, so it isn't quick.
+pub fn Unchecked.checked(self) -> Carving? {
   if flaw_in(@plan) is not none { return none }
   Carving {
     name: name_from(@name) else "Unnamed cave",
@@ -116,17 +109,4 @@ fn Unchecked.checked(self) -> Carving? {
     is_received: @is_received,
     edition: @edition,
   }
-}
-
-// Reads a saved cave that has a field missing, or of the wrong kind.
-pub fn Carving.salvage(saved: json.Node) -> Carving? {
-  solution = read_shots(saved.at("solution"))
-  Unchecked {
-    name: saved.at("name").as_text() else "",
-    plan: saved.at("plan").decode<Plan>() catch _ { return none },
-    // A cave that has a par may be someone else's.
-    is_received: saved.at("is_received").as_bool() else (not solution.is_empty()),
-    solution,
-    edition: saved.at("edition").decode<u32>() catch _ { 0 },
-  }.checked()
 }

@@ -12,12 +12,16 @@ pub fn originals() -> List<Listing> {
 }
 
 pub fn shelved(shelf: Shelf) -> List<Listing> {
-  shelf.caves.map((id, carving) => Listing.carved(id, carving))
+  shelf.caves.keys().filter_map(id => shelf.get(id).map(carving => Listing.carved(id, carving)))
 }
 
 // A cave that has gone gives way to the first.
 pub fn find(shelf: Shelf, label: Str) -> Listing {
-  (originals() + shelved(shelf)).first_where(it => it.label() == label) else first_cave
+  if label.strip_prefix("#") is some(id) and shelf.get(id) is some(carving) {
+    return :carved(id, carving)
+  }
+
+  originals().first_where(it => it.label() == label) else first_cave
 }
 
 // What tells it from every other cave, whatever is done to it.

@@ -32,7 +32,7 @@ live flicks =
 
 live shelf = storage.slot(
   "crystal-cave.caves",
-  Shelf {},
+  Shelf(),
   from_text: Shelf.read,
   on.outside_change: follow_shelf(),
 )

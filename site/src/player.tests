@@ -75,8 +75,8 @@ pub const shelf_key = "crystal-cave.caves"
 
 // Saves these caves in place of any others, as another tab would.
 pub fn shelve(tab: BrowserTab, caves: [Carving], is_heard: Bool = true) {
-  var shelf = Shelf {}
-  for i, carving in caves { shelf.caves["{i}"] = carving }
+  var shelf = Shelf()
+  for i, carving in caves { shelf.put("{i}", carving) }
   tab.store(:local, shelf_key, json.encode(shelf)[..], is_heard: is_heard)
 }
 

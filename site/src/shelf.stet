@@ -1,24 +1,36 @@
-// The caves that have been made or received in this browser.
+// The caves that have been made or received in this browser. Each is checked as it's taken down,
+// so a page that opens one cave doesn't wait for all the others.
 import json { Json }
 import ./aim { Aim }
-import ./carving { Carving }
+import ./carving { Carving, Unchecked }
+import ./plan { Plan }
+import ./progress { read_shots }
 
-pub data Shelf {
+pub type Shelf {
   // They're oldest first, each under a random id, since names may repeat.
-  caves: Map<Text, Carving> = Map(),
+  pub readonly caves: Map<Text, Unchecked> = Map(),
   // Only a value that has changed is saved, so this is changed to write over a damaged save.
-  rewrites: u32 = 0,
+  pub rewrites: u32 = 0,
 }
 
 pub Shelf is Json
 
+pub fn Shelf.new() -> Shelf { Shelf {} }
+
+pub fn Shelf.get(self, id: Str) -> Carving? { (try @caves.get(id)).checked() }
+
+pub fn Shelf.put(edit self, id: Str, carving: Carving) { @caves[id] = carving.unchecked() }
+
 // A win in a layout that has since been replaced counts for nothing.
 pub fn Shelf.record_win(edit self, id: Str, edition: u32, shots: [Aim]) {
-  if edit @caves.get(id) is some(cave) and cave.edition == edition { cave.record_win(shots) }
+  var cave = @get(id) else return
+  if cave.edition != edition { return }
+  cave.record_win(shots)
+  @put(id, cave)
 }
 
 pub fn Shelf.remove(edit self, id: Str) -> Carving? {
-  removed = copy try @caves.get(id)
+  removed = @get(id)
   @caves.retain((other, _) => other != id)
   removed
 }
@@ -32,8 +44,20 @@ fn salvage(text: Str) -> Shelf? {
   save = json.parse(text) catch _ { return none }
   var shelf = Shelf {}
   for cave in try save.at("caves").as_object() {
-    shelf.caves[cave.name] = Carving.salvage(cave.value) else continue
+    shelf.caves[cave.name] = salvage_cave(cave.value) else continue
   }
 
   shelf
+}
+
+fn salvage_cave(saved: json.Node) -> Unchecked? {
+  solution = read_shots(saved.at("solution"))
+  Unchecked {
+    name: saved.at("name").as_text() else "",
+    plan: saved.at("plan").decode<Plan>() catch _ { return none },
+    // A cave that has a par may be someone else's.
+    is_received: saved.at("is_received").as_bool() else (not solution.is_empty()),
+    solution,
+    edition: saved.at("edition").decode<u32>() catch _ { 0 },
+  }
 }
