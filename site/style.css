@@ -103,7 +103,7 @@ footer [role="status"] {
 
 .menu { display: flex; justify-content: end; gap: 0.25rem }
 
-dialog h2 { color: #ffe2b0; font: 1.6rem/1.2 var(--font-heading) }
+dialog h2, .workshop h2 { color: #ffe2b0; font: 1.6rem/1.2 var(--font-heading) }
 .help { width: 34rem }
 .help ol { display: grid; gap: 0.6rem; padding-inline-start: 1.25rem; color: var(--muted-foreground) }
 .help b { color: var(--foreground) }
@@ -157,6 +157,47 @@ dialog .row > * { margin-block: 0 }
 .chart .alcove { fill: var(--night) }
 .chart.lit .water { fill: #1c5950 }
 .chart.lit .alcove { fill: #ffd9a0; stroke: none }
+
+/* The workshop is one column that scrolls, unless there's room for its tools beside the cave. */
+.workshop { grid-area: 1 / 1 / -1 / -1; display: grid; grid-template-columns: minmax(0, 1fr); align-content: start }
+.workshop > .row { padding: 0.5rem 0.75rem 0 }
+.workshop h2 { margin: 0; outline: none }
+.workshop aside { display: grid; grid-template-columns: minmax(0, 1fr); align-content: start; gap: 1rem; padding: 0.25rem 0.75rem 1rem }
+.workshop aside > * { margin: 0 }
+.workshop aside .row { --gap: 0.4rem }
+.workshop form { display: grid; grid-template-columns: minmax(0, 1fr); gap: 0.5rem }
+.workshop form > * { margin: 0 }
+.workshop input, .workshop select { width: 100%; min-width: 0 }
+.fields { display: grid; grid-template-columns: 1fr 1fr auto; align-items: end; gap: 0.5rem }
+.fields label:nth-child(3) { grid-column: 1 }
+.fields button { grid-column: 3 }
+.fields label:only-of-type { grid-column: 1 / 3 }
+
+#refusal {
+  min-height: 2.6em;
+  margin: 0.25rem 0.75rem;
+  color: #dfe7ee;
+  font: 1.05rem/1.3 var(--font-heading);
+  text-align: center;
+}
+
+#refusal.refused { color: #ff9c9c }
+
+.bench { display: grid; place-items: center; outline: none; user-select: none }
+.bench .picture { --width: min(100%, max(280px, 112dvh)) }
+.bench canvas { outline: 1px solid var(--border); outline-offset: -1px }
+.bench svg { position: absolute; inset: 0; width: 100%; height: 100%; fill: none }
+.bench svg * { vector-effect: non-scaling-stroke }
+.bench .reach { stroke: rgb(150 245 215 / 0.5); stroke-dasharray: 4 5 }
+.bench .handle { stroke: #c4aaff; stroke-width: clamp(6px, 0.8vw, 10px); stroke-linecap: round }
+.bench .chosen { stroke: #5ff0ff; stroke-width: clamp(12px, 1.4vw, 18px) }
+
+@media (orientation: landscape) and (width >= calc(280px + 21rem)) {
+  .workshop { grid-template: auto minmax(175px, 1fr) auto / minmax(280px, 1fr) 21rem; min-height: 0 }
+  .workshop aside { grid-area: 1 / 2 / 4; overflow-y: auto; padding-top: 0.75rem }
+  .bench { container-type: size }
+  .bench .picture { --width: min(100cqw, 160cqh) }
+}
 
 /* In a narrow window, the tally and the sliders each get a row. */
 @media (width < 56rem) {

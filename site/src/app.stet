@@ -8,19 +8,25 @@ import ./picker { Picker }
 import ./play
 import ./sound
 import ./stage { Stage }
+import ./toolbox { Workshop }
+import ./workshop
 
 view Page() {
-  <main class="dark" on.keydown={keys.press(event)}>
-    <header>
-      <hgroup><h1>"Seeds for a Crystal Cave"</h1><h2>{play.level.name}</h2></hgroup>
-      <Tally/>
-      <Menu/>
-    </header>
-    <Stage/>
-    <Controls/>
+  <main class="dark" on.keydown={if not workshop.is_open { keys.press(event) }}>
+    if workshop.is_open { <Workshop/> } else { <Game/> }
     <tooltips.Tooltips/>
     <dialog.ConfirmDialog/>
   </main>
+}
+
+view Game() {
+  <header>
+    <hgroup><h1>"Seeds for a Crystal Cave"</h1><h2>{play.level.name}</h2></hgroup>
+    <Tally/>
+    <Menu/>
+  </header>
+  <Stage/>
+  <Controls/>
 }
 
 view Menu() {

@@ -7,8 +7,8 @@ pub data Level {
   key name: Text,
   tip: Text,
   plan: Plan,
-  // Shots that light every alcove, from tools/solve.stet or a cave's maker. They set the par, and are
-  // given as hints. A draft has none.
+  // Shots that light every alcove, from tools/solve.stet or a cave's maker. They set the par, and
+  // are given as hints. A draft has none.
   solution: List<Aim>,
 }
 

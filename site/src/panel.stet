@@ -16,7 +16,12 @@ pub view Tally() {
       <dt>"Alcoves lit"</dt><dd>"{play.light.lit_count()} of {play.light.alcoves.size}"</dd>
     </div>
     <div><dt>"Seeds"</dt><dd>"{play.round.shots.size}"</dd></div>
-    <div><dt>"Par"</dt><dd class="par">if play.level.has_par() { "{play.level.par()}" } else { "–" }</dd></div>
+    <div>
+      <dt>"Par"</dt>
+      <dd class="par">
+        if play.level.has_par() { "{play.level.par()}" } else { "–" }
+      </dd>
+    </div>
     <div><dt>"Years"</dt><dd>{play.round.years.with_commas()}</dd></div>
   </dl>
 }
@@ -34,7 +39,11 @@ pub view Controls() {
     </div>
     if play.round.is_won() { <Victory/> } else { <Aiming/> }
     <div class="advice" on.keydown={keys.keep_space(event)}>
-      <button class="ghost" disabled={play.round.is_won() or not play.level.has_par()} on.click={play.hint()}>
+      <button
+        class="ghost"
+        disabled={play.round.is_won() or not play.level.has_par()}
+        on.click={play.hint()}
+      >
         <Icon name={icons.lightbulb}/>"Hint"
       </button>
     </div>

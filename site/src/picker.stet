@@ -9,6 +9,7 @@ import ./plan
 import ./play
 import ./progress { most_stars, stars }
 import ./vector { Vector }
+import ./workshop
 
 pub view Picker(on.close) {
   live earned = listing.originals().sum(cave => stars_in(cave))
@@ -26,7 +27,12 @@ pub view Picker(on.close) {
         <li><Card cave={cave} on.enter={on.close()}/></li>
       }
     </ul>
-    <div class="row"><h3>"Your caves"</h3></div>
+    <div class="row">
+      <h3>"Your caves"</h3>
+      <button class="end" on.click={workshop.carve_copy()}>
+        <Icon name={icons.pickaxe}/>"Carve a copy"
+      </button>
+    </div>
     if play.own_caves.is_empty() {
       <p class="muted">"Caves that you carve, or that friends send you, are kept here."</p>
     } else {
@@ -69,6 +75,15 @@ view Card(cave: Listing, on.enter) {
 
 view Actions(id: Str, carving: Carving) {
   <div class="actions">
+    if not carving.is_received {
+      <button
+        class="ghost small"
+        aria-label="Edit {carving.name}"
+        on.click={workshop.edit_cave(id, carving)}
+      >
+        "Edit"
+      </button>
+    }
     <button
       class="ghost small"
       aria-label="Delete {carving.name}"

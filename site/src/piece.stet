@@ -59,8 +59,11 @@ pub fn Piece.moved(self, take plan: Plan, to: (Int, Int)) -> Plan {
   match self {
     :lamp => plan.lamp = to
     :sling => plan.sling = to
-    :turn(index) =>
-      plan.wall[index] = if plan.wall[index] is :alcove(_, _) { :alcove(x, y) } else { :corner(x, y) }
+    :turn(index) => plan.wall[index] = if plan.wall[index] is :alcove(_, _) {
+      :alcove(x, y)
+    } else {
+      :corner(x, y)
+    }
     :boulder(index) => {
       from = @place(plan)
       for edit corner in plan.boulders[index] {

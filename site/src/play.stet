@@ -1,8 +1,10 @@
 // The state of play, and what the player can do to it.
 import json { Json }
+import page
 import storage
 import extra/undo
 import ./aim { Aim }
+import ./carving { Carving }
 import ./cues { Counts, cues_between }
 import ./flight { fly }
 import ./light { shine }
@@ -94,6 +96,23 @@ fn follow_shelf() {
   now = listing.find(@shelf.value, @open.label())
   if now.save_key() == @save_key { @open = now } else { show(now) }
 }
+
+// Saves a draft from the workshop, in place of the cave that it was an edit of, and opens it.
+pub fn keep_cave(take draft: Carving, take original: (Text, Carving)?) {
+  (id, before) = original else return add_cave(draft)
+  was = @shelf.change(it => it.revise(id, before, draft)) else return add_cave(draft)
+  replaced = Listing.carved(id, was)
+  enter(replaced.label())
+  if replaced.save_key() != @save_key { forget(replaced.save_key()) }
+}
+
+fn add_cave(take carving: Carving) {
+  id = page.uuid()
+  @shelf.change(it => it.put(id, carving))
+  enter(Listing.carved(id, carving).label())
+}
+
+pub fn has_cave(id: Str) -> Bool { @shelf.value.caves.has(id) }
 
 pub fn delete_cave(id: Str) {
   deleted = @shelf.change(it => it.remove(id))
@@ -195,7 +214,10 @@ fn launch(shot: Aim) -> Bool {
 pub fn hint() {
   skip_ahead()
   if @round.is_won() { return }
-  if not @level.has_par() { return say("A cave has no hints until its maker has won it.") }
+  if not @level.has_par() {
+    return say("A cave has no hints until its maker has won it.")
+  }
+
   match @level.hint(@round.shots) {
     :shoot(shot) => {
       set_aim(shot)

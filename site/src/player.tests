@@ -102,3 +102,25 @@ pub fn delete_cave(tab: BrowserTab, name: Str) {
 }
 
 pub fn par_shown(tab: BrowserTab) -> Text { tab.texts(css(".par")).join("") }
+
+pub fn carve_copy(tab: BrowserTab) {
+  tab.click("Caves")
+  tab.click("Carve a copy")
+}
+
+pub fn edit_cave(tab: BrowserTab, name: Str) {
+  tab.click("Caves")
+  tab.click("Edit {name}")
+}
+
+// `piece` is its whole line in the list, such as "Lamp at 900, 400".
+pub fn move_piece(tab: BrowserTab, piece: Str, x: Int, y: Int) {
+  tab.type("Piece", piece)
+  tab.type("X", "{x}")
+  tab.type("Y", "{y}")
+  tab.click("Place")
+}
+
+pub fn place_shown(tab: BrowserTab) -> Text { "{tab.value("X")}, {tab.value("Y")}" }
+
+pub fn refusal(tab: BrowserTab) -> Text { tab.texts(css(".refused")).join("") }

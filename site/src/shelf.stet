@@ -29,6 +29,17 @@ pub fn Shelf.record_win(edit self, id: Str, edition: u32, shots: [Aim]) {
   @put(id, cave)
 }
 
+// Makes just the changes from `before` to `after`, so that a new name can't undo another tab's new
+// layout. Returns the cave that was there, or none if it has been deleted.
+pub fn Shelf.revise(edit self, id: Str, before: Carving, after: Carving) -> Carving? {
+  was = try @get(id)
+  var cave = copy was
+  if after.name != before.name { cave.rename(after.name) }
+  if after.plan != before.plan { cave.reshape(after) }
+  @put(id, cave)
+  was
+}
+
 pub fn Shelf.remove(edit self, id: Str) -> Carving? {
   removed = @get(id)
   @caves.retain((other, _) => other != id)

@@ -141,7 +141,7 @@ fn animate(canvas: HTMLCanvasElement) {
 }
 
 // Pixels to the centimeter. It goes in steps, so that resizing the window seldom repaints the rock.
-fn sharp_scale(canvas: HTMLCanvasElement) -> F64 {
+pub fn sharp_scale(canvas: HTMLCanvasElement) -> F64 {
   exact = F64(canvas.client_width) * window.device_pixel_ratio / F64(plan.width)
   ((exact * 4.0).ceil() / 4.0).clamp(0.5, 2.0)
 }
