@@ -183,11 +183,13 @@ dialog .row > * { margin-block: 0 }
 
 #refusal.refused { color: #ff9c9c }
 
-.bench { display: grid; place-items: center; outline: none; user-select: none }
-.bench .picture { --width: min(100%, max(280px, 112dvh)) }
+.bench { display: grid; place-items: center; user-select: none }
+.bench .picture { --width: min(100%, max(280px, 112dvh)); outline: none; cursor: grab; touch-action: none }
 .bench canvas { outline: 1px solid var(--border); outline-offset: -1px }
-.bench svg { position: absolute; inset: 0; width: 100%; height: 100%; fill: none }
+.bench svg { position: absolute; inset: 0; width: 100%; height: 100%; fill: none; pointer-events: none }
 .bench svg * { vector-effect: non-scaling-stroke }
+.bench .dragged { stroke: white; stroke-width: 2 }
+.bench .unsound { stroke: #ff6e6e }
 .bench .reach { stroke: rgb(150 245 215 / 0.5); stroke-dasharray: 4 5 }
 .bench .handle { stroke: #c4aaff; stroke-width: clamp(6px, 0.8vw, 10px); stroke-linecap: round }
 .bench .chosen { stroke: #5ff0ff; stroke-width: clamp(12px, 1.4vw, 18px) }

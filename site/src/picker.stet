@@ -7,6 +7,7 @@ import ./caves { levels }
 import ./listing { Listing }
 import ./plan
 import ./play
+import ./point { Point }
 import ./progress { most_stars, stars }
 import ./vector { Vector }
 import ./workshop
@@ -128,7 +129,7 @@ view Chart(cave: Cave, is_lit: Bool) {
     for i, outline in cave.outlines key i {
       <polygon
         class={if i == 0 { "water" } else { "boulder" }}
-        points={outline.map(Vector.at).map(place => "{place.x},{place.y}").join(" ")}
+        points={svg_points(outline)}
       />
     }
     for i, place in cave.alcoves.map(Vector.at) key i {
@@ -141,4 +142,8 @@ view Chart(cave: Cave, is_lit: Bool) {
       r="34"
     />
   </svg>
+}
+
+pub fn svg_points(outline: [Point]) -> Text {
+  outline.map(Vector.at).map(place => "{place.x},{place.y}").join(" ")
 }

@@ -1,5 +1,7 @@
 // The things in a plan that the maker can pick up.
+import ./cave { Cave, surrounds }
 import ./plan { Plan }
+import ./point { Point }
 
 // Each number is a position in one of the plan's lists.
 pub type Piece =
@@ -51,6 +53,23 @@ pub fn Piece.place(self, plan: Plan) -> (Int, Int) {
 fn middle(numbers: [Int]) -> Int {
   sorted = numbers.sorted()
   (sorted[0] + sorted[sorted.size - 1]) / 2
+}
+
+// What a press picks up: the nearest piece within `reach` centimeters, or else the boulder under
+// it. Of two that are at one place, it's the one that's already chosen.
+pub fn piece_at(plan: Plan, at: (Int, Int), reach: Int, chosen: Piece) -> Piece? {
+  near = pieces(plan).filter(piece => piece.distance_squared(plan, at) <= reach * reach)
+  if near.min_by(piece => (piece.distance_squared(plan, at), piece != chosen)) is some(piece) {
+    return piece
+  }
+
+  boulders = Cave(plan).outlines[1..].list()
+  :boulder(try boulders.find_where(outline => surrounds(outline, Point.cm(at.0, at.1))))
+}
+
+fn Piece.distance_squared(self, plan: Plan, from: (Int, Int)) -> Int {
+  (x, y) = @place(plan)
+  (x - from.0).pow(2) + (y - from.1).pow(2)
 }
 
 // The plan with this piece at another place, which may leave it unsound.

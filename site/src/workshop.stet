@@ -21,6 +21,9 @@ var history = undo.History<Sketch>.new(max_steps: Int.max_value() >> 8)
 // A run of typing in the name is one edit.
 var is_naming = false
 
+// Where the chosen piece is being dragged to. The sketch doesn't change until it's let go.
+pub var held: (Int, Int)? = none
+
 // Why the last edit was refused.
 pub var refusal: Text? = none
 
@@ -60,6 +63,7 @@ fn begin(take level: Level, take original: (Text, Carving)?) {
 fn refresh() {
   @entries = Entries(@sketch)
   @is_naming = false
+  @held = none
 }
 
 fn refuse(sentence: Str) {
@@ -92,6 +96,16 @@ pub fn choose(piece: Piece) {
   _ = apply_entries()
   @sketch.chosen = piece
   refresh()
+}
+
+// A drag fills in the fields, so letting go is the same as entering them.
+pub fn hold(place: (Int, Int)) {
+  @held = place
+  @entries = Entries { ..@entries, x: "{place.0}", y: "{place.1}" }
+}
+
+pub fn cancel_drag() {
+  if @held is not none { refresh() }
 }
 
 pub fn make(change: Change) {
