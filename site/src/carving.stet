@@ -48,6 +48,16 @@ pub fn Carving.draft(name: Name, plan: Plan) -> Carving? {
   if flaw_in(plan) is none { Carving { name, plan } } else { none }
 }
 
+// It's none if the plan is unsound, or the shots aren't a solution.
+pub fn Carving.received(name: Name, plan: Plan, shots: [Aim]) -> Carving? {
+  claim if result is some(it) {
+    it.name == name and it.plan == plan and it.solution == shots and it.is_received
+  }
+
+  if shots.is_empty() or flaw_in(plan) is not none or not is_solution(plan, shots) { return none }
+  Carving { name, plan, solution: shots.list(), is_received: true }
+}
+
 pub fn Carving.is_improved_by(self, shots: [Aim]) -> Bool {
   not @is_received and (@solution.is_empty() or shots.size < @solution.size)
 }

@@ -1,0 +1,49 @@
+// A cave as the part of a link that follows its #.
+import bytes { Bytes }
+import codec
+import crc
+import ./aim { Aim }
+import ./carving { Carving, name_from }
+import ./flaw { Flaw, flaw_in }
+import ./plan { Plan }
+
+// People keep links, so this is a saved type.
+data Parcel { name: Text, plan: Plan, shots: List<Aim> }
+Parcel is Bytes
+
+pub type BadLink = damaged | unsound(Flaw) | not_won
+
+pub fn BadLink.sentence(self) -> Text {
+  match self {
+    :damaged => "That link is damaged or cut short, so it added no cave."
+    :unsound(flaw) => "That link's cave is unsound. {flaw.sentence}"
+    :not_won => "That link's shots don't win its cave with the last one, so it wasn't added."
+  }
+}
+
+pub fn write(carving: Carving) -> Text {
+  wrapped(Parcel { name: carving.name, plan: carving.plan, shots: carving.solution })
+}
+
+// Without the checksum, a changed letter could make another cave that's just as sound.
+fn wrapped(parcel: Parcel) -> Text {
+  body = codec.base64_url(bytes.encode(parcel))
+  "{body}.{checksum(body)}"
+}
+
+fn checksum(body: Str) -> Text { Int(crc.crc32(0, body)).hex(8) }
+
+fn unwrapped(fragment: Str) -> Parcel? {
+  (body, sum) = fragment.cut('.')
+  if (try sum) != checksum(body) { return none }
+  bytes.try_decode<Parcel>(try codec.from_base64_exact(body, codec.base64_url_safe))
+}
+
+pub fn read(fragment: Str) -> Carving fails BadLink {
+  claim if succeeds { result.is_received and not result.solution.is_empty() }
+
+  parcel = unwrapped(fragment) else fail BadLink.damaged
+  name = name_from(parcel.name) else fail BadLink.damaged
+  if flaw_in(parcel.plan) is some(flaw) { fail BadLink.unsound(flaw) }
+  Carving.received(name, parcel.plan, parcel.shots) else fail BadLink.not_won
+}
