@@ -104,7 +104,7 @@ footer [role="status"] {
 .menu { display: flex; justify-content: end; gap: 0.25rem }
 
 dialog h2, .workshop h2 { color: #ffe2b0; font: 1.6rem/1.2 var(--font-heading) }
-.help { width: 34rem }
+.help, .share { width: 34rem }
 .help ol { display: grid; gap: 0.6rem; padding-inline-start: 1.25rem; color: var(--muted-foreground) }
 .help b { color: var(--foreground) }
 

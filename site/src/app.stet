@@ -6,6 +6,7 @@ import ./keys
 import ./panel { Controls, Tally }
 import ./picker { Picker }
 import ./play
+import ./sharing { SharedLink }
 import ./sound
 import ./stage { Stage }
 import ./toolbox { Workshop }
@@ -15,6 +16,7 @@ view Page() {
   <main class="dark" on.keydown={if not workshop.is_open { keys.press(event) }}>
     if workshop.is_open { <Workshop/> } else { <Game/> }
     <tooltips.Tooltips/>
+    <SharedLink/>
     <dialog.ConfirmDialog/>
   </main>
 }

@@ -58,6 +58,10 @@ pub fn Carving.received(name: Name, plan: Plan, shots: [Aim]) -> Carving? {
   Carving { name, plan, solution: shots.list(), is_received: true }
 }
 
+pub fn Carving.matches(self, name: Str, plan: Plan, solution: [Aim]) -> Bool {
+  @name == name and @plan == plan and @solution == solution
+}
+
 pub fn Carving.is_improved_by(self, shots: [Aim]) -> Bool {
   not @is_received and (@solution.is_empty() or shots.size < @solution.size)
 }

@@ -37,6 +37,7 @@ pub view Help(on.close) {
         "Later seeds can rebound from it or stick to it. If you wall yourself in, undo."
       </li>
     </ol>
+    <p>"To make a cave of your own, open Caves and carve a copy. Win it, and you can share it."</p>
     <details class="wide-only">
       <summary>"Keys"</summary>
       <shortcuts.Sheet commands={keys.commands}/>

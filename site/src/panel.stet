@@ -7,6 +7,7 @@ import ./listing { Listing }
 import ./picker { Stars }
 import ./play
 import ./progress { stars }
+import ./sharing
 import ./stage
 import ./words
 
@@ -58,7 +59,14 @@ view Victory() {
       <Stars count={stars(@seeds, play.level.par())}/>
       <b>{words.against_par(@seeds, play.level.par())}</b>
     }
-    if play.open is :original(index) { <NextCave next={(index + 1) % levels.size}/> }
+    match play.open {
+      :original(index) => <NextCave next={(index + 1) % levels.size}/>
+      :carved(_, carving) => {
+        <button class="primary" disabled={not play.level.has_par()} on.click={sharing.share(carving)}>
+          <Icon name={icons.link}/>"Share"
+        </button>
+      }
+    }
   </div>
 }
 

@@ -9,6 +9,7 @@ import ./plan
 import ./play
 import ./point { Point }
 import ./progress { most_stars, stars }
+import ./sharing
 import ./vector { Vector }
 import ./workshop
 
@@ -85,6 +86,14 @@ view Actions(id: Str, carving: Carving) {
         "Edit"
       </button>
     }
+    <button
+      class="ghost small"
+      aria-label="Share {carving.name}"
+      disabled={carving.solution.is_empty()}
+      on.click={sharing.share(carving)}
+    >
+      "Share"
+    </button>
     <button
       class="ghost small"
       aria-label="Delete {carving.name}"

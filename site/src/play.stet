@@ -5,6 +5,7 @@ import storage
 import extra/undo
 import ./aim { Aim }
 import ./carving { Carving }
+import ./caves { levels }
 import ./cues { Counts, cues_between }
 import ./flight { fly }
 import ./light { shine }
@@ -109,6 +110,16 @@ pub fn keep_cave(take draft: Carving, take original: (Text, Carving)?) {
 fn add_cave(take carving: Carving) {
   id = page.uuid()
   @shelf.change(it => it.put(id, carving))
+  enter(Listing.carved(id, carving).label())
+}
+
+pub fn receive_cave(take carving: Carving) {
+  if levels.find_where(it => carving.matches(it.name, it.plan, it.solution)) is some(index) {
+    return enter(Listing.original(index).label())
+  }
+
+  new_id = page.uuid()
+  id = @shelf.change(it => it.receive(new_id, carving))
   enter(Listing.carved(id, carving).label())
 }
 

@@ -21,6 +21,16 @@ pub fn Shelf.get(self, id: Str) -> Carving? { (try @caves.get(id)).checked() }
 
 pub fn Shelf.put(edit self, id: Str, carving: Carving) { @caves[id] = carving.unchecked() }
 
+// Adds a cave unless one has its name, layout and par shots, and returns the id that it's under.
+pub fn Shelf.receive(edit self, new_id: Str, carving: Carving) -> Text {
+  for id, it in @caves {
+    if carving.matches(it.name, it.plan, it.solution) { return id }
+  }
+
+  @put(new_id, carving)
+  new_id
+}
+
 // A win in a layout that has since been replaced counts for nothing.
 pub fn Shelf.record_win(edit self, id: Str, edition: u32, shots: [Aim]) {
   var cave = @get(id) else return

@@ -66,7 +66,7 @@ fn refresh() {
   @held = none
 }
 
-fn refuse(sentence: Str) {
+pub fn refuse(sentence: Str) {
   @refusal = sentence
   Window.scroll_into_view("refusal")
 }
@@ -141,7 +141,7 @@ pub fn save() {
 pub action cancel() {
   skip if running
 
-  if @has_edits {
+  if @is_open and @has_edits {
     question = "Discard your edits?"
     if not await dialog.confirm(
       question,

@@ -1,0 +1,60 @@
+// Sending a cave as a link, and opening the link that the page was given.
+import browser
+import icons { Icon }
+import router
+import widgets/dialog
+import ./carving { Carving }
+import ./link
+import ./play
+import ./workshop
+
+// `outcome` says whether it was copied, once that's known.
+data Shared { name: Text, address: Text, outcome: Text = "" }
+
+var shared: Shared? = none
+
+pub action share(carving: Carving) {
+  restart if running
+
+  address = "{window.origin}/#{link.write(carving)}"
+  @shared = Shared { name: carving.name, address }
+  is_copied = await Clipboard.write(address)
+  if edit @shared is some(it) {
+    it.outcome = if is_copied {
+      "The link is copied. Whoever opens it gets this cave, and your par to beat."
+    } else {
+      "This browser wouldn't copy the link, so select it and copy it yourself."
+    }
+  }
+}
+
+pub view SharedLink() {
+  if @shared is some(it) {
+    <dialog.Dialog class="share" aria-label="Share" on.close={@shared = none}>
+      <div class="row">
+        <h2>"Share {it.name}"</h2>
+        <button class="ghost icon end" aria-label="Close" on.click={@shared = none}>
+          <Icon name={icons.x}/>
+        </button>
+      </div>
+      <label>"Link" <input readonly value={it.address}/></label>
+      <p role="status">{it.outcome}</p>
+    </dialog.Dialog>
+  }
+}
+
+task open_link {
+  restart on router.fragment()
+
+  fragment = router.fragment()
+  if fragment.is_empty() { return }
+
+  // Otherwise a reload would open the link again, whatever has been done since.
+  router.replace("/")
+  carving = link.read(fragment) catch bad {
+    return if workshop.is_open { workshop.refuse(bad.sentence()) } else { play.say(bad.sentence()) }
+  }
+
+  play.receive_cave(carving)
+  workshop.cancel()
+}
