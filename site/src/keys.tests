@@ -1,5 +1,8 @@
-import test_tabs { role }
-import ./player { aim_shown, dud, open_game, pull, shoot, tally, winner }
+import test_tabs { BrowserTab, role }
+import ./player {
+  aim_shown, dud, go_to, open_game, place_shown, pull, shoot, status, tally, winner,
+}
+import ./samples { link_a }
 
 with test_tabs
 
@@ -81,4 +84,67 @@ test "after any button is pressed, Space either belongs to it or plays on" {
     tab.press("space")
     expect (button, tally(tab)) != (button, before)
   }
+}
+
+// Tabs on until the target has the focus.
+fn reach(tab: BrowserTab, target: Str) {
+  for _ in 0..40 {
+    if tab.is_focused(target) { return }
+    tab.press("tab")
+  }
+
+  panic("Tab doesn't reach {target}")
+}
+
+fn activate(tab: BrowserTab, button: Str) {
+  reach(tab, button)
+  tab.press("enter")
+}
+
+fn key_in(tab: BrowserTab, field: Str, text: Str) {
+  reach(tab, field)
+  tab.press("ctrl+a")
+  for letter in text.chars {
+    tab.press(if letter == ' ' { "space" } else { "{letter}" })
+  }
+}
+
+// Turns the sling in steps of 2° and then of half a degree, and the power in fours and then ones.
+fn shoot_by_keys(tab: BrowserTab, notches: Int, power: Int) {
+  for (amount, more, less) in [(notches, "left", "right"), (power, "up", "down")] {
+    key = if amount > 0 { more } else { less }
+    for _ in 0..amount.abs() / 4 { tab.press(key) }
+    for _ in 0..amount.abs() % 4 { tab.press("shift+{key}") }
+  }
+
+  for _ in 0..2 { tab.press("space") }
+}
+
+test "a cave can be carved, won and shared by the keyboard alone" {
+  set_time_limit(300s)
+  tab = open_game()
+  tab.resize(1280, 800)
+  shoot_by_keys(tab, 0, 0)
+  for button in ["Caves", "Carve a copy"] { activate(tab, button) }
+  key_in(tab, "Y", "300")
+  tab.press("enter")
+  reach(tab, "Piece")
+  tab.press("down")
+  expect place_shown(tab) == "330, 560"
+  key_in(tab, "Name", "rzh ")
+  expect tab.value("Name") == "rzh "
+  key_in(tab, "Name", "High Lamp")
+  activate(tab, "Save")
+  shoot_by_keys(tab, -40, 16)
+  expect status(tab).starts_with("The beam grew 6.1 m and may grow on")
+  tab.press("z")
+  shoot_by_keys(tab, -200, -36)
+  shoot_by_keys(tab, 206, 34)
+  activate(tab, "Share")
+  expect tab.value("Link").ends_with(link_a)
+
+  // The game behind the workshop has its one seed still.
+  tab.press("escape")
+  go_to(tab, "First Light")
+  expect tally(tab)[1] == "1"
 }

@@ -211,3 +211,12 @@ test "saving an edit keeps what another tab has done to the cave meanwhile" {
   tab.click("Save")
   expect own_caves(other) == ["Attic: Draft"] and tally(tab)[1] == "0"
 }
+
+test "clicking and typing at random never breaks the workshop" {
+  set_time_limit(180s)
+  tab = open_game()
+  tab.set_frame_rate(1)
+  go_to(tab, "Lean Years")
+  carve_copy(tab)
+  tab.run_random_steps(40)
+}

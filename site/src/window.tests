@@ -1,6 +1,11 @@
 import random
 import test_tabs { BoundingBox, BrowserTab, css, wait }
-import ./player { aim_shown, cave, cave_name, go_to, open_game, tally }
+import ./carving { Name }
+import ./player {
+  aim_shown, carve_copy, cave, cave_name, dud, edit_cave, go_to, go_to_own, move_piece, open_game,
+  shelve, shoot, tally,
+}
+import ./samples { carved, high_lamp, link_a, two_shots }
 
 with test_tabs
 
@@ -148,4 +153,71 @@ test "each dialog fits the smallest window, and can be used there" {
 
   go_to(tab, "Hall of Giants")
   expect cave_name(tab) == "Hall of Giants"
+}
+
+test "in the smallest window, a cave can be carved, won and shared by the pointer and typing" {
+  set_time_limit(180s)
+  tab = open_game()
+  tab.resize(320, 256)
+  carve_copy(tab)
+  tab.type("Name", "High Lamp")
+  move_piece(tab, "Lamp at 900, 400", 100, 100)
+
+  // The sentence is brought into view.
+  sentence = tab.bounding_box(css(".refused"))
+  expect sentence.y > -1.0 and sentence.y + sentence.height < 257.0
+  move_piece(tab, "Lamp at 900, 400", 900, 300)
+  tab.click("Save")
+  shoot(tab, dud)
+  shoot(tab, ("13", "54"))
+  tab.click("Share")
+  expect tab.value("Link").ends_with(link_a)
+}
+
+const widest_name: Name = "WWWWWWWWWWWWWWWWWWWWWWWWWWWWWW"
+
+test "the workshop, and a cave with the widest name, fit any window from 320 by 256" {
+  set_time_limit(180s)
+  tab = open_game()
+  shelve(tab, [carved(widest_name, high_lamp, two_shots)])
+  go_to_own(tab, 1)
+  shoot(tab, ("13", "54"))
+  is_editing = each(false, true)
+  if is_editing {
+    edit_cave(tab, widest_name)
+    tab.click("Add patch")
+    tab.type("Y", "901")
+    tab.click("Place")
+  }
+
+  for width in [320, 360, 480, 552, 615, 616, 895, 896, 1280] {
+    for height in [256, 340, 479, 480, 800] {
+      tab.resize(width, height)
+      (size, picture) = ("{width} by {height}", tab.bounding_box(cave))
+      expect (size, picture.width >= 280.0) == (size, true)
+      expect (picture.width / 1.6 - picture.height).abs() < 0.1
+      expect (size, tab.overflows_horizontally(css("html, aside"))) == (size, false)
+      boxes = tab.bounding_boxes(css("h1, h2, dt, dd, button, label, p, small, .victory b, canvas"))
+      for i, box in boxes {
+        expect (size, box, boxes[..i].first_where(it => it.overlaps(box))) == (size, box, none)
+        expect box.x >= 0.0 and box.x + box.width <= F64(width)
+      }
+    }
+  }
+}
+
+test "the list, the link and the question before a deletion fit the smallest window" {
+  set_time_limit(120s)
+  tab = open_game()
+  shelve(tab, [carved(widest_name, high_lamp, two_shots)])
+  tab.resize(320, 256)
+  for button in ["Caves", each("Share {widest_name}", "Delete {widest_name}")] {
+    tab.click(button)
+    wait(500ms)
+    expect not tab.overflows_horizontally(css("dialog"))
+    for box in tab.bounding_boxes(css("dialog")) {
+      expect box.x >= 0.0 and box.y >= 0.0
+      expect box.x + box.width <= 320.0 and box.y + box.height <= 256.0
+    }
+  }
 }
