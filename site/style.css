@@ -131,6 +131,7 @@ dialog .row > * { margin-block: 0 }
 
 .picker li { display: grid; grid-template: 1fr / minmax(0, 1fr); margin: 0 }
 .picker h3 { color: #ffe2b0; font: 1.25rem var(--font-heading) }
+.picker .own li > button { grid-template-rows: auto 1fr auto; align-items: start }
 .picker .actions { display: flex; flex-wrap: wrap }
 
 .picker li > button {

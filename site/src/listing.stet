@@ -42,6 +42,8 @@ pub fn Listing.save_key(self) -> Text {
 }
 
 pub fn Listing.level(self) -> Level {
+  claim if self is :carved(_, it) { result.plan == it.plan and result.solution == it.solution }
+
   match self {
     :original(index) => levels[index]
     :carved(_, it) => Level {

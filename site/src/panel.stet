@@ -62,7 +62,11 @@ view Victory() {
     match play.open {
       :original(index) => <NextCave next={(index + 1) % levels.size}/>
       :carved(_, carving) => {
-        <button class="primary" disabled={not play.level.has_par()} on.click={sharing.share(carving)}>
+        <button
+          class="primary"
+          disabled={not play.level.has_par()}
+          on.click={sharing.share(carving)}
+        >
           <Icon name={icons.link}/>"Share"
         </button>
       }

@@ -136,10 +136,7 @@ pub view Stars(count: Int) {
 view Chart(cave: Cave, is_lit: Bool) {
   <svg class="chart" class.lit={is_lit} viewBox="0 0 {plan.width} {plan.height}" aria-hidden="true">
     for i, outline in cave.outlines key i {
-      <polygon
-        class={if i == 0 { "water" } else { "boulder" }}
-        points={svg_points(outline)}
-      />
+      <polygon class={if i == 0 { "water" } else { "boulder" }} points={svg_points(outline)}/>
     }
     for i, place in cave.alcoves.map(Vector.at) key i {
       <circle class="alcove" cx={place.x} cy={place.y} r="42"/>

@@ -59,6 +59,7 @@ pub fn carved(name: Name, plan: Plan, shots: [Aim]) -> Carving {
 }
 
 // High Lamp and its two shots, as the first release that had links wrote them.
-pub const link_a: Text = "g98w3V_ZcElIaWdoIExhbXCiAutACdYZHAIUGBoYNoboMRV_y4QziqSoUuZgYhlKARkwAmIZhAMZ"
-  + "LAFvwhoFGG4ZpAHCGgUYvhj6whoFGXIBGJbCGgUZMAIYgsIaBRmAAhjIwhoFGdACGHjCGgUZwAMYjMIaBRlqBBj6wiZLGfYE"
-  + "GdYBwhoFGXQEGZQCwhoFGcADGfgCwhoFGfgCGdoCwhoFGTACGSADwhoFGUABGfgCwhoFGJYZbAJgGKo.7c2190a4"
+pub const link_a: Text =
+  "g98w3V_ZcElIaWdoIExhbXCiAutACdYZHAIUGBoYNoboMRV_y4QziqSoUuZgYhlKARkwAmIZhAMZ"
+    + "LAFvwhoFGG4ZpAHCGgUYvhj6whoFGXIBGJbCGgUZMAIYgsIaBRmAAhjIwhoFGdACGHjCGgUZwAMYjMIaBRlqBBj6wiZLGfYE"
+    + "GdYBwhoFGXQEGZQCwhoFGcADGfgCwhoFGfgCGdoCwhoFGTACGSADwhoFGUABGfgCwhoFGJYZbAJgGKo.7c2190a4"

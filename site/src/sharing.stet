@@ -21,7 +21,7 @@ pub action share(carving: Carving) {
   is_copied = await Clipboard.write(address)
   if edit @shared is some(it) {
     it.outcome = if is_copied {
-      "The link is copied. Whoever opens it gets this cave, and your par to beat."
+      "The link is copied. Whoever opens it gets this cave, and its par to beat."
     } else {
       "This browser wouldn't copy the link, so select it and copy it yourself."
     }
