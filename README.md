@@ -69,12 +69,28 @@ worsens one or changes another cave's, and how many stars a score earns. It's on
 page has recorded the score whenever it shows every alcove lit, that two tabs keep each other's
 beams and scores, and that a damaged save keeps what's sound in it.
 
+**A carved cave is sound.** It's proved that the workshop's cave, and every cave that's made,
+received or taken from a save, keeps the rules under "A cave is always sound" below, and that a
+refused edit changes nothing. There, "inside" means clear of an outline's faces with one corner
+within it. It's only tested that no sound cave is refused, that each refusal has the right sentence,
+that each edit does what it says, and that the eight are sound. The proofs of growth and light hold
+in any cave.
+
+**A par can be met.** A carved cave's par shots are played through whenever they're set, received or
+taken from a save, and it's proved that no cave has par shots which didn't pass that check. It's
+proved that Hint gives those shots in turn from empty, that only the maker's first or shorter win
+replaces them, that a new name keeps them and a new layout doesn't, and that no edit or win changes
+a received cave. It's only tested that the page records that win, that a link holds what was shared,
+and that caves never get each other's beams or scores.
+
 Everything else is only tested: the flight, the pace of time, Undo and Start over, hints, the
 controls, the words, the layout, and the drawing, which tests read back by the pixel. Random games
-are compared with a plain model of the rules that has its own geometry. Each cave's solution is
-played, and has to grow beams of the sizes that it always has. In each cave, a game that's cleared
-and brought back is compared with one that was left to finish. The layout is measured in 85 window
-sizes, with one set of fonts. Which sound is due is tested, but nobody has listened to them.
+are compared with a plain model of the rules that has its own geometry, in the eight and in caves
+that were edited at random, and so is the check of soundness. Each cave's solution is played, and
+has to grow beams of the sizes that it always has. In each cave, a game that's cleared and brought
+back is compared with one that was left to finish. The layout is measured in 88 window sizes, and
+the workshop's in 45, with one set of fonts. Which sound is due is tested, but nobody has listened
+to them.
 
 ## The other rules
 
@@ -113,11 +129,20 @@ sizes, with one set of fonts. Which sound is due is tested, but nobody has liste
 
 **The workshop** opens on a copy of the open cave, or by Edit on a cave that you made.
 
-- Drag a part, or choose it from the list and type its place in whole centimeters from the top left.
-  A boulder's place is the middle of the box around it.
-- A drag, a typed entry and a run of typing in the name are each one edit, which Undo takes back.
+- Drag a piece, or choose it from the list and type its place in whole centimeters from the top
+  left. A boulder's place is the middle of the box around it.
+- Typed numbers take effect at Enter or their button, or else with whatever is done next, even Save.
+  If one is refused, its field goes back and Save waits.
+- A drag that ends in an unsound place is refused whole. Escape calls one off.
+- A new corner halves the side after the chosen one. A new boulder goes in the open water nearest
+  the middle, and is refused if none is found.
+- A drag, a piece's typed numbers and a run of typing in the name are each one edit, which Undo or Z
+  takes back.
 - Nothing is kept until Save, which opens the cave. Cancel asks first if there are edits.
-- A name has 1 to 30 characters, once the spaces around it are dropped. Names may repeat.
+- A name has 1 to 30 characters, counted as code points, once the spaces around it are dropped.
+  Names may repeat.
+- If another tab changes the cave meanwhile, Save replaces only the name or layout that was edited
+  here. If it deletes the cave, the workshop says so, and Save makes a new draft.
 
 **A cave is always sound.** An edit that would break one of these is refused, with a sentence.
 
@@ -127,7 +152,7 @@ sizes, with one set of fonts. Which sound is due is tested, but nobody has liste
   crosses or touches itself.
 - Boulders, the lamp and the sling's ring are inside the wall, and none touches or overlaps it or
   another. Here, to touch is to share a point, so a centimeter's gap is enough.
-- Every alcove's middle is in water.
+- Every alcove's middle is in water, and not right on a rock face.
 
 **The maker earns the par.**
 
@@ -139,8 +164,8 @@ sizes, with one set of fonts. Which sound is due is tested, but nobody has liste
 
 **Sharing.**
 
-- Share shows a link and copies it. The link holds the name, layout and par shots after its `#`, so
-  no server sees them.
+- Share, in Caves or the victory bar, shows a link and copies it. The link holds the name, layout
+  and par shots after its `#`, so no server sees them. It leaves the address once it's been opened.
 - Opening it adds the cave and opens it. If a listed cave has that name, layout and par shots, that
   one opens as it was left, even if it's one of the eight.
 - A received cave can be copied and shared, but not edited, and its par never changes.
@@ -153,21 +178,29 @@ sizes, with one set of fonts. Which sound is due is tested, but nobody has liste
   stars aren't counted in the 24, and their victory bar offers Share in place of Next cave.
 - The rules above for Undo, Start over, two tabs, damaged saves and small windows cover them, and
   the workshop fits small windows too. A tab whose cave is deleted elsewhere opens First Light.
+- A damaged save loses a cave only if its layout is unreadable or unsound. One whose par shots no
+  longer win loses its par, and one whose name is damaged becomes "Unnamed cave".
+- Caves checks every listed par when it's first opened, and after a cave changes. That takes up to
+  about 0.15 s for a cave that's near every limit and has a par of 12.
 
 ## The code
 
 It's all in site/src, apart from tools/solve.stet, which finds the caves' solutions. A change to the
-flight or the growth may need new ones, and changes what people's saved shots grow.
+flight or the growth may need new ones, and changes what people's saved shots grow. It may also cost
+carved caves their pars, and spoil the links that have been sent.
 
 | | |
 |-|-|
 | Exact geometry | point, shape, and spot, which only claims use |
 | The rules | mineral, beam, grove, light, aim, flight, round, progress, and lemmas in proofs/ |
-| The caves | plan, cave, caves |
-| The state | play, with cues, sound, glow and words |
-| The views | app, stage, panel, picker, help, keys |
+| The caves | plan, cave, caves, listing |
+| Carved caves | flaw, carving, shelf, link, and for editing them piece, sketch, entries |
+| The state | play, with cues, sound, glow and words, and workshop |
+| The views | app, stage, panel, picker, help, keys, toolbox, bench, sharing |
 | The drawing | paint/ |
 
 The page uses Stet's look, icons, dialog, tooltips, shortcuts and extra/undo. It leaves
 extra/gestures, which is for panning and zooming and would treat a second finger as a pinch, and
-toasts, since the line under the cave already says what has happened and never covers it.
+toasts, since the line under the cave already says what has happened and never covers it. The
+workshop picks its pieces with a plain select, which needs nothing from menus or combobox, and leaves
+extra/panes, since its tools have one width and go under the cave in a narrow window.
