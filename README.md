@@ -73,8 +73,8 @@ beams and scores, and that a damaged save keeps what's sound in it.
 received or taken from a save, keeps the rules under "A cave is always sound" below, and that a
 refused edit changes nothing. There, "inside" means clear of an outline's faces with one corner
 within it. It's only tested that no sound cave is refused, that each refusal has the right sentence,
-that each edit does what it says, and that the eight are sound. The proofs of growth and light hold
-in any cave.
+that an alcove's middle right on a face is refused, that each edit does what it says, and that the
+eight are sound. The proofs of growth and light hold in any cave.
 
 **A par can be met.** A carved cave's par shots are played through whenever they're set, received or
 taken from a save, and it's proved that no cave has par shots which didn't pass that check. It's
@@ -202,5 +202,6 @@ carved caves their pars, and spoil the links that have been sent.
 The page uses Stet's look, icons, dialog, tooltips, shortcuts and extra/undo. It leaves
 extra/gestures, which is for panning and zooming and would treat a second finger as a pinch, and
 toasts, since the line under the cave already says what has happened and never covers it. The
-workshop picks its pieces with a plain select, which needs nothing from menus or combobox, and leaves
-extra/panes, since its tools have one width and go under the cave in a narrow window.
+workshop picks its pieces with a plain select, which needs nothing from menus or combobox. It leaves
+extra/zoomable, whose drag would pan where this one moves a piece, and extra/panes, since its tools
+have one width and go under the cave in a narrow window.

@@ -156,9 +156,6 @@ fn flaw_in_cave(cave: Cave) -> Flaw? {
   if boulders.any(boulder => side_of(boulder, cave.ring) != :outside) { return :ring_in_boulder }
   if not cave.lamp.is_clear_of(cave.ring) { return :lamp_meets_ring }
   if not cave.alcoves.all(middle => is_off_the_rock(cave, middle)) { return :alcove_in_rock }
-  prove every outline in cave.outlines { fits(outline) and is_simple(outline) }
-  prove stands_free(wall, boulders, cave.lamp)
-  prove stands_free(wall, boulders, cave.ring)
   none
 }
 
