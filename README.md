@@ -12,6 +12,8 @@ you can, in each of eight caves.
 - **Hint** aims the next seed of one solution. Par is that solution's length, and may be beatable.
 - **Carve a copy,** in Caves, makes a cave of your own. Win it to set its par, and then share it as
   a link.
+- **Mirror a copy,** beside it, adds the open cave with left and right changed over, and with its
+  par and hints.
 - Your beams, best scores and caves are kept in the browser.
 
 It's written in Stet, whose pages are experimental. It has only been tried in Chromium.
@@ -156,11 +158,26 @@ to them.
 
 **The maker earns the par.**
 
-- A new cave is a draft, which can be played but has no par, stars, Hint or Share.
+- A newly carved cave is a draft, which can be played but has no par, stars, Hint or Share.
 - The maker's first win sets the par and the hints, when its score is kept. Only a win with fewer
   seeds replaces them. Following Hint from empty always lights a cave in par.
 - Saving a changed layout makes it a draft again, with no beams or best score, and the workshop
   warns of that. A new name alone keeps everything.
+
+**Mirror images.**
+
+- Mirror a copy adds the open cave's mirror image to the end of the list, and opens it empty and
+  with no best score. It's a cave that you made, whoever made the original, and nothing that's done
+  to it changes the original. Each press adds another.
+- What was at x is at 1,440 less x, and mirroring twice gives back exactly the first layout. The
+  wall's corners are still numbered clockwise, so their order is reversed.
+- Its name is "Mirror of " and the original's, cut to 30 characters in all, less any spaces at the
+  end.
+- It has the original's par, and each hint's angle is 180° less the original's. A seed that's still
+  in flight there lands first, and may set that par. A draft's mirror image is a draft.
+- Growth is mirrored too. A beam's two sides aren't alike, so the hints of Thin Water and Lean Years
+  wouldn't win otherwise. That's part of the layout, and goes with it through edits, copies and
+  links. So a cave that's turned round by hand in the workshop may play a little differently.
 
 **Sharing.**
 
