@@ -30,7 +30,7 @@ pub table Flaw    | sentence: Str {
 pub spec fn is_sound(plan: Plan) -> Bool {
   opaque
 
-  has_sound_numbers(plan) and has_sound_shape(Cave(plan))
+  has_sound_numbers(plan) and has_sound_shape(Cave(plan.as_played()))
 }
 
 spec fn has_sound_numbers(plan: Plan) -> Bool {
@@ -102,7 +102,7 @@ pub fn flaw_in(plan: Plan) -> Flaw? {
   claim if result is none { is_sound(plan) }
 
   if flaw_in_numbers(plan) is some(flaw) { return flaw }
-  flaw_in_cave(Cave(plan))
+  flaw_in_cave(Cave(plan.as_played()))
 }
 
 // A plan can hold any numbers, and only one that passes this is safe to make a Cave of.

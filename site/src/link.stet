@@ -11,6 +11,9 @@ import ./plan { Plan }
 data Parcel { name: Text, plan: Plan, shots: List<Aim> }
 Parcel is Bytes
 
+// A mirror image's link begins with this.
+const mirror_mark = "m."
+
 pub type BadLink = damaged | unsound(Flaw) | not_won
 
 pub fn BadLink.sentence(self) -> Text {
@@ -27,16 +30,21 @@ pub fn write(carving: Carving) -> Text {
 
 // Without the checksum, a changed letter could make another cave that's just as sound.
 fn wrapped(parcel: Parcel) -> Text {
-  body = codec.base64_url(bytes.encode(parcel))
+  mark = if parcel.plan.is_mirrored { mirror_mark } else { "" }
+  body = "{mark}{codec.base64_url(bytes.encode(parcel))}"
   "{body}.{checksum(body)}"
 }
 
 fn checksum(body: Str) -> Text { Int(crc.crc32(0, body)).hex(8) }
 
 fn unwrapped(fragment: Str) -> Parcel? {
-  (body, sum) = fragment.cut('.')
+  (body, sum) = fragment.cut_last('.')
   if (try sum) != checksum(body) { return none }
-  bytes.try_decode<Parcel>(try codec.from_base64_exact(body, codec.base64_url_safe))
+  encoded =
+    try codec.from_base64_exact(body.strip_prefix(mirror_mark) else body, codec.base64_url_safe)
+  var parcel = try bytes.try_decode<Parcel>(encoded)
+  parcel.plan.is_mirrored = body.starts_with(mirror_mark)
+  parcel
 }
 
 pub fn read(fragment: Str) -> Carving fails BadLink {

@@ -20,7 +20,7 @@ test "a received cave's par doesn't change" {
 }
 
 test "a link that's cut short anywhere, or has any letter changed, is damaged" {
-  link = wrapped(sample)
+  link = wrapped(Parcel { ..sample, plan: each(high_lamp, high_lamp.mirrored()) })
   for at in 0..link.size {
     other = if link[at] == 'a' { "b" } else { "a" }
     expect read(link[..at]) fails BadLink.damaged
@@ -48,4 +48,12 @@ test "no link makes the reader panic" (parcel: Parcel, shots: List<Aim>, text: T
 
 test "a link that has already been sent still opens" {
   expect read(link_a) == Carving.received("High Lamp", high_lamp, two_shots)
+}
+
+test "a mirror image's link says that it's one, and the checksum covers that" {
+  (plan, shots) = (levels[3].plan.mirrored(), levels[3].solution)
+  link = write(carved("Thin", plan, shots))
+  expect read(link) == Carving.received("Thin", plan, shots)
+  expect read(link[mirror_mark.size..]) fails BadLink.damaged
+  expect read("{mirror_mark}{link_a}") fails BadLink.damaged
 }

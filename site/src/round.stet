@@ -45,8 +45,9 @@ pub type Round {
   }
 
 pub fn Round.new(plan: Plan) -> Round {
-  cave = Cave(plan)
-  Round { grove: Grove(cave, cave.dissolve(plan)) }
+  played = plan.as_played()
+  cave = Cave(played)
+  Round { grove: Grove(cave, cave.dissolve(played)) }
 }
 
 pub fn Round.is_busy(self) -> Bool { @phase is not :aiming }

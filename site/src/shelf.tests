@@ -23,6 +23,16 @@ test "a shelf reads back as it was written, in order" {
   expect shelf?.get("a") == carved("High Lamp", high_lamp, two_shots)
 }
 
+test "a mirror image is still one when it's read back, even from a damaged save" {
+  shelf = three_caves(middle: carved("Thin", levels[3].plan.mirrored(), levels[3].solution))
+  text = json.encode(shelf).replace(`"rewrites":0`, each(`"rewrites":0`, `"rewrites":-1`))
+  expect Shelf.read(text) == shelf and shelf.get("a")?.solution == levels[3].solution
+}
+
+test "a shelf that was saved before there were mirror images reads as it did" {
+  expect read_damaged(`,"is_mirrored":false`, "") == shelved(three_caves())
+}
+
 test "a layout that's damaged or unsound loses only its own cave" {
   damage = each("[100,100]", "[900]", "null", "[9000000000000000000,300]")
   expect read_damaged("[900,300]", damage) == shelved(three_caves(middle: none))
