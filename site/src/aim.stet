@@ -24,6 +24,11 @@ pub fn Aim.nudged(self, notches: Int = 0, power: Int = 0) -> Aim {
   }
 }
 
+// The same power, at 180° less the angle.
+pub fn Aim.mirrored(self) -> Aim {
+  Aim { ..self, notch: (notches_per_turn / 2 - @notch).floor_mod(notches_per_turn) }
+}
+
 pub fn Aim.at_degrees(self, degrees: F64) -> Aim {
   notch = (degrees * 2.0).round().to_int() else panic("an angle is finite")
   Aim { ..self, notch: notch.floor_mod(notches_per_turn) }

@@ -11,3 +11,8 @@ test "a nudge wraps the angle, and holds the power in its limits" {
   expect Aim { notch: 1, power: 99 }.nudged(notches: -4, power: 5) == Aim { notch: 717, power: 100 }
   expect Aim { notch: 719, power: 12 }.nudged(notches: 1, power: -5) == Aim { notch: 0, power: 10 }
 }
+
+test "a mirrored aim has the same power, at 180° less the angle" {
+  (notch, mirrored) = each((20, 340), (608, 472), (0, 360), (360, 0), (540, 540), (361, 719))
+  expect Aim { notch, power: 56 }.mirrored() == Aim { notch: mirrored, power: 56 }
+}

@@ -122,7 +122,7 @@ fn paint(canvas: HTMLCanvasElement) {
     (layout, scale) = (copy workshop.sketch.plan, sharp_scale(canvas))
     if painted == (layout, scale) { continue }
     round = Round(layout)
-    var scene = Scene(canvas, scale, round.grove.cave)
+    var scene = Scene(canvas, scale, round.grove.cave, layout.is_mirrored)
     scene.draw(round, Glow {}.after(shine(round.grove), 0.0), 0.0)
     painted = (layout, scale)
   }

@@ -42,7 +42,7 @@ pub fn Piece.place(self, plan: Plan) -> (Int, Int) {
     :sling => plan.sling
     :turn(index) => plan.wall[index].place()
     :boulder(index) => (
-      middle(plan.boulders[index].map(corner => corner.0)),
+      middle(plan.boulders[index].map(corner => corner.0), rounds_up: plan.is_mirrored),
       middle(plan.boulders[index].map(corner => corner.1)),
     )
     :corner(boulder, index) => plan.boulders[boulder][index]
@@ -50,9 +50,10 @@ pub fn Piece.place(self, plan: Plan) -> (Int, Int) {
   }
 }
 
-fn middle(numbers: [Int]) -> Int {
+// A mirror image rounds the other way, so that its boulder's place mirrors the original's.
+fn middle(numbers: [Int], rounds_up: Bool = false) -> Int {
   sorted = numbers.sorted()
-  (sorted[0] + sorted[sorted.size - 1]) / 2
+  (sorted[0] + sorted[sorted.size - 1] + if rounds_up { 1 } else { 0 }) / 2
 }
 
 // What a press picks up: the nearest piece within `reach` centimeters, or else the boulder under

@@ -49,6 +49,8 @@ pub live save_key = @open.save_key()
 pub live best = @saved.value.best
 
 pub var round = Round(@level.plan)
+
+// This is as the player sees it. In a mirror image, the round's shots go the other way.
 pub var aim = first_aim
 var history = undo.History<Round>.new()
 
@@ -60,7 +62,13 @@ var cleared: Cleared? = none
 var notice: Text? = none
 
 pub live light = shine(@round.grove)
-pub live preview = if @round.can_flick() { some(fly(@round.grove, @aim)) } else { none }
+
+pub live preview = if @round.can_flick() {
+  some(fly(@round.grove, across_mirror(@aim)))
+} else {
+  none
+}
+
 pub live message = @notice else words.report(@round, @level.tip)
 pub live can_start_over = @history.can_undo()
 pub live can_undo = @history.can_undo() or @cleared is not none
@@ -75,6 +83,11 @@ pub fn say(text: Str) { @notice = text }
 pub fn set_aim(new_aim: Aim) {
   @aim = new_aim
   @notice = none
+}
+
+// Turns an aim that's seen into the shot that's played, or the other way about.
+pub fn across_mirror(shot: Aim) -> Aim {
+  if @level.plan.is_mirrored { shot.mirrored() } else { shot }
 }
 
 task resume { regrow(saved_shots()) }
@@ -199,7 +212,7 @@ fn score_if_lit() {
 
 pub fn flick() {
   if not @round.can_flick() { return }
-  if not launch(@aim) {
+  if not launch(across_mirror(@aim)) {
     return say("A seed would have no room to grow there. Try another aim.")
   }
 
@@ -231,7 +244,7 @@ pub fn hint() {
 
   match @level.hint(@round.shots) {
     :shoot(shot) => {
-      set_aim(shot)
+      set_aim(across_mirror(shot))
       say("The sling is aimed for you. Press Flick to try it.")
     }
     :take_back(seeds) =>
@@ -262,7 +275,7 @@ pub fn undo_move() {
 fn undo_seed() {
   last_shot = @round.shots.last() else return
   @history.undo(edit @round)
-  set_aim(last_shot)
+  set_aim(across_mirror(last_shot))
   save()
 }
 

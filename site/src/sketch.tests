@@ -22,6 +22,12 @@ test "a boulder moves whole, by the middle of its box, and an alcove stays one" 
   expect sketch.plan.wall[1] == :corner(150, 220)
 }
 
+test "a boulder of odd width is at 1,440 less x in the mirror too" {
+  plan = Plan { ..levels[0].plan, boulders: [[(500, 300), (541, 300), (520, 341)]] }
+  expect Piece.boulder(0).place(plan) == (520, 320)
+  expect Piece.boulder(0).place(plan.mirrored()) == (920, 320)
+}
+
 test "a new corner halves the side after the chosen one, or the next that has room" {
   var sketch = copy_of(0, chosen: :turn(14))
   sketch.apply(:add_corner)

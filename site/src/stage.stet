@@ -117,7 +117,7 @@ fn place_of(event: PointerEvent) -> Vector { Vector { x: event.client_x, y: even
 
 fn animate(canvas: HTMLCanvasElement) {
   var scale = sharp_scale(canvas)
-  var scene = Scene(canvas, scale, play.round.grove.cave)
+  var scene = Scene(canvas, scale, play.round.grove.cave, play.level.plan.is_mirrored)
   var glow = Glow {}, last_frame = 0.0
   loop {
     now = (await Window.next_frame()) / 1000.0
@@ -128,14 +128,14 @@ fn animate(canvas: HTMLCanvasElement) {
     time = if Window.matches_media("(prefers-reduced-motion: reduce)") { 0.0 } else { now }
     if sharp_scale(canvas) != scale {
       scale = sharp_scale(canvas)
-      scene = Scene(canvas, scale, play.round.grove.cave)
+      scene = Scene(canvas, scale, play.round.grove.cave, play.level.plan.is_mirrored)
     }
 
     scene.draw(play.round, glow, time)
 
     // Letting go of a slack pull shoots nothing, so it shows no path.
     if play.preview is some(flight) and (@pull?.is_taut else true) {
-      scene.draw_aim(play.round, play.aim, flight, time)
+      scene.draw_aim(play.round, play.across_mirror(play.aim), flight, time)
     }
   }
 }

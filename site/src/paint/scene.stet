@@ -6,6 +6,7 @@ import ../flight { Flight }
 import ../glow { Glow }
 import ../grove { Grove }
 import ../mineral { Mineral }
+import ../plan
 import ../round { Round }
 import ../vector { Vector }
 import ./alcove { Relic, draw_alcove, draw_relic }
@@ -30,8 +31,8 @@ pub type Scene {
   lighting: Layer,
 }
 
-// `scale` is in pixels to the centimeter.
-pub fn Scene.new(canvas: HTMLCanvasElement, scale: F64, cave: Cave) -> Scene {
+// `scale` is in pixels to the centimeter. A mirrored scene shows all that it's given turned round.
+pub fn Scene.new(canvas: HTMLCanvasElement, scale: F64, cave: Cave, is_mirrored: Bool) -> Scene {
   scene = Scene {
     pen: fit(canvas, scale),
     depths: Layer(0.5),
@@ -41,6 +42,7 @@ pub fn Scene.new(canvas: HTMLCanvasElement, scale: F64, cave: Cave) -> Scene {
     lighting: Layer(0.125),
   }
 
+  if is_mirrored { scene.pen.transform(-1, 0, 0, 1, plan.width, 0) }
   rock.draw_depths(scene.depths.pen, cave)
   lamp.draw_chain(scene.depths.pen, cave)
   rock.draw_rock(scene.rock.pen, cave)
