@@ -58,6 +58,25 @@ pub fn Carving.received(name: Name, plan: Plan, shots: [Aim]) -> Carving? {
   Carving { name, plan, solution: shots.list(), is_received: true }
 }
 
+// A cave's mirror image, as its maker's own. It's played as the original is, so the same shots set
+// its par. It's none if the plan is unsound.
+pub fn Carving.mirror_of(name: Str, plan: Plan, solution: [Aim]) -> Carving? {
+  // This comes first, since an unsound plan may have numbers that are too large to turn round.
+  if flaw_in(plan) is not none { return none }
+  var image = try Carving.draft(mirror_name(name), plan.mirrored())
+  image.record_win(solution)
+  image
+}
+
+fn mirror_name(original: Str) -> Name {
+  var name = "Mirror of "
+  for letter in original.chars {
+    if name.char_count() < 30 { name.push_char(letter) }
+  }
+
+  name_from(name) else panic("it starts with a word, and has been cut to fit")
+}
+
 pub fn Carving.matches(self, name: Str, plan: Plan, solution: [Aim]) -> Bool {
   @name == name and @plan == plan and @solution == solution
 }

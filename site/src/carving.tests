@@ -38,4 +38,22 @@ test "a new name keeps the par, and a new layout doesn't" {
   expect cave.solution == [] and cave.edition == 1
 }
 
+test "a mirror image's name is cut to 30 characters, less any spaces at the end" {
+  expect mirror_name("First Light") == "Mirror of First Light"
+  expect mirror_name("Mirror of First Light") == "Mirror of Mirror of First Ligh"
+  expect mirror_name("💎".repeat(30)) == "Mirror of {"💎".repeat(20)}"
+  expect mirror_name("Eighteen long word \u{a0}and more") == "Mirror of Eighteen long word"
+}
+
+test "the mirror image of each of the eight has its par, and is its maker's" {
+  level = levels[each(0..levels.size)]
+  image = Carving.mirror_of(level.name, level.plan, level.solution) else panic("it's sound")
+  expect image.plan == level.plan.mirrored() and image.solution == level.solution
+  expect not image.is_received
+}
+
+expect Carving.mirror_of("Draft", high_lamp, [])
+  == carved("Mirror of Draft", high_lamp.mirrored(), [])
+
+expect Carving.mirror_of("Far", Plan { ..high_lamp, lamp: (-Int.max_value(), 100) }, []) is none
 expect Carving.draft("In rock", Plan { ..high_lamp, lamp: (100, 100) }) is none

@@ -38,6 +38,9 @@ pub view Help(on.close) {
       </li>
     </ol>
     <p>"To make a cave of your own, open Caves and carve a copy. Win it, and you can share it."</p>
+    <p>
+      "To play a cave from the other side, choose Mirror a copy there. It keeps the par and hints."
+    </p>
     <details class="wide-only">
       <summary>"Keys"</summary>
       <shortcuts.Sheet commands={keys.commands}/>

@@ -96,7 +96,7 @@ fn reach(tab: BrowserTab, target: Str) {
   panic("Tab doesn't reach {target}")
 }
 
-fn activate(tab: BrowserTab, button: Str) {
+pub fn activate(tab: BrowserTab, button: Str) {
   reach(tab, button)
   tab.press("enter")
 }

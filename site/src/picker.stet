@@ -31,9 +31,17 @@ pub view Picker(on.close) {
     </ul>
     <div class="row">
       <h3>"Your caves"</h3>
-      <button class="end" on.click={workshop.carve_copy()}>
-        <Icon name={icons.pickaxe}/>"Carve a copy"
-      </button>
+      <div class="row end">
+        <button on.click={workshop.carve_copy()}><Icon name={icons.pickaxe}/>"Carve a copy"</button>
+        <button
+          on.click={
+            play.mirror_cave()
+            on.close()
+          }
+        >
+          <Icon name={icons.flip_horizontal_2}/>"Mirror a copy"
+        </button>
+      </div>
     </div>
     if play.own_caves.is_empty() {
       <p class="muted">"Caves that you carve, or that friends send you, are kept here."</p>

@@ -120,6 +120,13 @@ pub fn keep_cave(take draft: Carving, take original: (Text, Carving)?) {
   if replaced.save_key() != @save_key { forget(replaced.save_key()) }
 }
 
+pub fn mirror_cave() {
+  // A seed that's still in flight may be a winning one, which sets the par.
+  skip_ahead()
+  image = Carving.mirror_of(@level.name, @level.plan, @level.solution)
+  add_cave(image else panic("every cave that can be played is sound"))
+}
+
 fn add_cave(take carving: Carving) {
   id = page.uuid()
   @shelf.change(it => it.put(id, carving))

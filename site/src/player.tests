@@ -71,6 +71,13 @@ pub fn scores(tab: BrowserTab) -> List<Text> {
   texts
 }
 
+pub fn shows_stars(tab: BrowserTab, count: Int) -> Bool {
+  tab.click("Caves")
+  is_shown = tab.is_visible("{count} of 24 stars")
+  tab.click("Close")
+  is_shown
+}
+
 pub const shelf_key = "crystal-cave.caves"
 
 // Saves these caves in place of any others, as another tab would.
@@ -106,6 +113,20 @@ pub fn par_shown(tab: BrowserTab) -> Text { tab.texts(css(".par")).join("") }
 pub fn carve_copy(tab: BrowserTab) {
   tab.click("Caves")
   tab.click("Carve a copy")
+}
+
+pub fn mirror_copy(tab: BrowserTab) {
+  tab.click("Caves")
+  tab.click("Mirror a copy")
+}
+
+// The part of a cave's link that follows its #.
+pub fn share_cave(tab: BrowserTab, name: Str) -> Text {
+  tab.click("Caves")
+  tab.click("Share {name}")
+  address = tab.value("Link")
+  for _ in 0..2 { tab.press("escape") }
+  address.cut('#').1 else panic("a link has a #")
 }
 
 pub fn edit_cave(tab: BrowserTab, name: Str) {

@@ -2,8 +2,8 @@ import test_tabs { BrowserTab, becomes_true }
 import ./caves { levels }
 import ./player {
   aim_shown, carve_copy, cave_name, color_at, delete_cave, dud, edit_cave, flick, go_to, go_to_own,
-  move_piece, open_game, own_caves, par_shown, place_shown, refusal, scores, shelve, shoot, status,
-  tally,
+  move_piece, open_game, own_caves, par_shown, place_shown, refusal, scores, shelve, shoot,
+  shows_stars, status, tally,
 }
 import ./samples { carved, high_lamp, two_shots }
 
@@ -11,13 +11,6 @@ with test_tabs
 
 const warning =
   "Saving a changed layout makes this cave a draft again, with no par, beams or best score."
-
-fn shows_stars(tab: BrowserTab, count: Int) -> Bool {
-  tab.click("Caves")
-  is_shown = tab.is_visible("{count} of 24 stars")
-  tab.click("Close")
-  is_shown
-}
 
 test "a copy is a draft until it's won, a new name keeps that win, and a new layout doesn't" {
   set_time_limit(180s)
