@@ -39,7 +39,7 @@ pub view Picker(on.close) {
             on.close()
           }
         >
-          <Icon name={icons.flip_horizontal_2}/>"Mirror a copy"
+          <Icon name={icons.flip_vertical_2}/>"Mirror a copy"
         </button>
       </div>
     </div>
