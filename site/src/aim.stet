@@ -26,6 +26,8 @@ pub fn Aim.nudged(self, notches: Int = 0, power: Int = 0) -> Aim {
 
 // The same power, at 180° less the angle.
 pub fn Aim.mirrored(self) -> Aim {
+  claim result.power == @power and (result.notch + @notch) % 720 == 360
+
   Aim { ..self, notch: (notches_per_turn / 2 - @notch).floor_mod(notches_per_turn) }
 }
 

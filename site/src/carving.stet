@@ -1,8 +1,8 @@
 // A cave that a player has made, or has been sent.
 import unicode
 import ./aim { Aim }
-import ./flaw { flaw_in, is_sound }
-import ./plan { Plan }
+import ./flaw { flaw_in, is_sound, mirror_image_is_sound }
+import ./plan { Plan, mirror_image_is_played_alike }
 import ./round { Round }
 
 pub type Name = Text where 1 <= it.char_count() <= 30
@@ -28,8 +28,9 @@ pub type Carving {
 
 // Whether the shots light every alcove, with the last and no sooner. A seed can't be flicked in a
 // cave that's won.
-pub fn is_solution(plan: Plan, shots: [Aim]) -> Bool {
-  var round = Round(plan)
+pub fn is_solution(plan: Plan, shots: [Aim]) -> Bool { is_won_by(Round(plan), shots) }
+
+fn is_won_by(take round: Round, shots: [Aim]) -> Bool {
   for shot in shots {
     if not round.flick(shot) { return false }
     round.finish()
@@ -61,9 +62,19 @@ pub fn Carving.received(name: Name, plan: Plan, shots: [Aim]) -> Carving? {
 // A cave's mirror image, as its maker's own. It's played as the original is, so the same shots set
 // its par. It's none if the plan is unsound.
 pub fn Carving.mirror_of(name: Str, plan: Plan, solution: [Aim]) -> Carving? {
+  claim (result is none) == (flaw_in(plan) is not none)
+  claim if result is some(it) {
+    it.plan == plan.mirrored()
+      and it.solution == (if is_solution(plan, solution) { solution } else { [] })
+      and not it.is_received
+  }
+
   // This comes first, since an unsound plan may have numbers that are too large to turn round.
   if flaw_in(plan) is not none { return none }
-  var image = try Carving.draft(mirror_name(name), plan.mirrored())
+  turned = plan.mirrored()
+  proof mirror_image_is_played_alike(plan)
+  proof mirror_image_is_sound(plan)
+  var image = try Carving.draft(mirror_name(name), turned)
   image.record_win(solution)
   image
 }

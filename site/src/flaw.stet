@@ -1,8 +1,10 @@
 // What makes a plan sound, and the sentence for each way that it can fail to be.
 import ./cave { Cave, is_inside, surrounds }
-import ./plan { Plan }
+import ./plan { Plan, Turn, mirror_image_is_played_alike }
 import ./point { Point }
 import ./shape { Shape, are_apart }
+
+part proofs/flaw
 
 pub table Flaw    | sentence: Str {
   wall_corners    | "The wall must have 3 to 40 corners."
@@ -30,7 +32,7 @@ pub table Flaw    | sentence: Str {
 pub spec fn is_sound(plan: Plan) -> Bool {
   opaque
 
-  has_sound_numbers(plan) and has_sound_shape(Cave(plan.as_played()))
+  has_sound_numbers(plan) and has_sound_shape(cave_as_played(plan))
 }
 
 spec fn has_sound_numbers(plan: Plan) -> Bool {
@@ -102,8 +104,10 @@ pub fn flaw_in(plan: Plan) -> Flaw? {
   claim if result is none { is_sound(plan) }
 
   if flaw_in_numbers(plan) is some(flaw) { return flaw }
-  flaw_in_cave(Cave(plan.as_played()))
+  flaw_in_cave(cave_as_played(plan))
 }
+
+fn cave_as_played(plan: Plan) -> Cave { Cave(plan.as_played()) }
 
 // A plan can hold any numbers, and only one that passes this is safe to make a Cave of.
 fn flaw_in_numbers(plan: Plan) -> Flaw? {

@@ -45,6 +45,22 @@ pub Plan is Bytes { skip is_mirrored }
 
 // Left and right change places. The wall is reversed, so that it still goes clockwise.
 pub fn Plan.mirrored(self) -> Plan {
+  claim are_opposite(result.lamp, @lamp) and are_opposite(result.sling, @sling)
+  claim result.wall.size == @wall.size and every i, turn in result.wall {
+    are_opposite(turn.place(), @wall[@wall.size - 1 - i].place())
+      and (turn is :alcove(_, _)) == (@wall[@wall.size - 1 - i] is :alcove(_, _))
+  }
+
+  claim result.boulders.size == @boulders.size and every i, corners in result.boulders {
+    corners.size == @boulders[i].size
+      and every j, corner in corners { are_opposite(corner, @boulders[i][j]) }
+  }
+
+  claim result.richness == @richness and result.patches.size == @patches.size
+  claim every i, patch in result.patches {
+    patch.x + @patches[i].x == 1440 and Patch { ..patch, x: @patches[i].x } == @patches[i]
+  }
+
   Plan {
     wall: @wall.reversed().map(turn => turn.mirrored()),
     boulders: @boulders.map(corners => corners.map(across)),
@@ -56,8 +72,22 @@ pub fn Plan.mirrored(self) -> Plan {
   }
 }
 
+spec fn are_opposite(one: (Int, Int), other: (Int, Int)) -> Bool {
+  one.0 + other.0 == 1440 and one.1 == other.1
+}
+
+pub proof fn mirroring_twice_undoes_it(plan: Plan) {
+  claim identical(plan.mirrored().mirrored(), plan)
+}
+
 fn across(place: (Int, Int)) -> (Int, Int) { (width - place.0, place.1) }
 
 pub fn Plan.as_played(self) -> Plan {
   if @is_mirrored { @mirrored() } else { self }
+}
+
+pub proof fn mirror_image_is_played_alike(plan: Plan) {
+  claim identical(plan.mirrored().as_played(), plan.as_played())
+
+  mirroring_twice_undoes_it(plan)
 }
