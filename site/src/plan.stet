@@ -88,6 +88,4 @@ pub fn Plan.as_played(self) -> Plan {
 
 pub proof fn mirror_image_is_played_alike(plan: Plan) {
   claim identical(plan.mirrored().as_played(), plan.as_played())
-
-  mirroring_twice_undoes_it(plan)
 }
