@@ -85,13 +85,14 @@ replaces them, that a new name keeps them and a new layout doesn't, and that no 
 a received cave. It's only tested that the page records that win, that a link holds what was shared,
 and that caves never get each other's beams or scores.
 
-**A mirror image has its original's par.** It's proved that every sound cave has a sound mirror
-image, with each piece at 1,440 less x and the same height, radius and richness, and that mirroring
-twice gives back exactly the first layout. It's proved that the mirror image isn't a received cave,
-and that it has the original's par shots whenever those win the original. That's because it's played
-as the original, and only shown in a mirror. Turning an aim round is proved to keep its power and
-give 180° less its angle. It's only tested that the page turns the picture and the sling round, that
-saves and links keep a cave mirrored, what it's named, and that the original is left alone.
+**A mirror image has its original's par.** It's proved that every cave that passes the check of
+soundness has a mirror image that does too, with each piece at 1,440 less x and the same height,
+radius and richness, and that mirroring twice gives back exactly the first layout. It's proved that
+the mirror image isn't a received cave, and that it has the original's par shots whenever those win
+the original. That's because it's played as the original, and only shown in a mirror. Turning an aim
+round is proved to keep its power and give 180° less its angle. It's only tested that the page turns
+the picture and the sling round, that saves and links keep a cave mirrored, what it's named, and
+that the original is left alone.
 
 Everything else is only tested: the flight, the pace of time, Undo and Start over, hints, the
 controls, the words, the layout, and the drawing, which tests read back by the pixel. Random games
