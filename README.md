@@ -25,83 +25,81 @@ It's written in Stet, whose pages are experimental. It has only been tried in Ch
 
 ## The rules, and what's proved
 
-The proofs cover every call that returns. All of them that speak of a beam rely on one thing that's
-checked at run time, as each seed lands: that rounding has left its heading a centimeter long and
-its foot a layer wide and not too steep, to within a few grains. A grain is 1/256 cm. A test tries
-that at 3,600 angles.
+The proofs are about the rules, and hold in any cave. They share these gaps:
 
-**Beams never grow through rock or each other.** A beam is an exact shape with whole-number corners,
-and each step of growth is checked before it's taken. It's proved that no beam ever shares a point
-with another beam, a rock face, the lamp or the sling's ring, that the faces go all the way around
-the cave's outlines, and that every grain of every beam is on the water's side of them. It's only
-tested that the outlines follow the cave's plan, and that the check lets a beam come right up to
-what it meets.
+- It's only tested that a cave's rock, lamp, sling, alcoves and mineral are built as its layout
+  says. The proofs start from what was built.
+- It's only tested that the page passes the player's moves to the rules and shows their answers, and
+  that a save or a link gives back what went into it.
+- A proof says nothing of a call that panics or never ends, unless that's mentioned below.
+- Each seed's direction and footing are rounded to a grain, which is 1/256 cm. That the rounding is
+  close enough is checked as it lands, and tested at 3,600 angles. Every proof about beams relies
+  on that.
+
+**Beams never grow through rock or each other.** It's proved that no beam ever shares a point with
+another beam, a rock face, the lamp or the sling's ring, that the rock faces leave no gaps, and that
+every grain of every beam is in the water. It's only tested that a beam can grow right up to what it
+meets.
 
 **Growth uses up whole units of nearby mineral.** A beam holds a unit for each 3 cm of length by 1
-cm of width. It's proved that a step takes just the units that it adds to the beam, and only from
+cm of width. It's proved that a step of growth takes just the units that it adds, and only from
 within 80 cm: of the tip for length, and of the line from root to tip for thickness. No unit is made
-or lost, apart from the four that each seed brings. It's also proved that a beam's outline is
-convex, is as long and as thick as it has paid for, and covers from 3/4 to 9/8 of 3 cm² a unit,
-since its ends are slanted. Which pocket in reach gives first, and how the water is filled, are only
-tested.
+or lost, apart from the four that each seed brings. It's also proved that a beam is convex, and as
+long and as thick as it has paid for. Its ends are slanted, so it covers from 3/4 to 9/8 of the area
+that it paid for. It's only tested that the richest water in reach gives first.
 
 **A starved beam stops growing.** It's proved that a step changes nothing if there's less mineral in
-reach than it costs, and that it's taken if there's enough, the check finds nothing in the way and
-the beam stays in proportion. A beam whose tip has starved never gets any longer, and one that's
-found to have starved altogether never grows again in any direction. The reason that's found for a
-beam's stopping is proved to be what the check met, or else whether it or just its tip has starved.
-When each step is tried, and the words for each reason, are only tested.
+reach than it costs, and that it's taken if there's enough, nothing is found in the way and the beam
+stays in proportion. A beam whose tip has starved never gets any longer, and one that has starved
+altogether never grows again. The reason that's given for a beam's stopping is proved to be what was
+found in its way, or else that it or its tip has starved. When each step is tried is only tested.
 
 **An alcove lights exactly when a chain of touching beams joins it to the lamp.** It's proved that
-every lit alcove has such a chain, and that no dark one has. The measuring is proved too: two solids
-touch exactly when their outlines come within 4 cm, which goes both ways, and a beam touches an
-alcove exactly when some of it is within 46 cm of the middle. And what's lit stays lit, however the
-beams grow. Only taking a seed back can darken it. Working out the light is proved to come to an
-end.
+every lit alcove has such a chain, that no dark one has, and that working this out always ends. The
+measuring is proved too: a beam touches another or the lamp exactly when they come within 4 cm, and
+an alcove exactly when it comes within 46 cm of the middle. Only the distance counts, even with rock
+between. What's lit is proved to stay lit, however the beams grow, until a seed is taken back.
 
-**A round.** It's proved that each shot plants one beam, at the landing that was worked out for it,
-and is given 600 years, and that there are at most 12. No beam goes, moves or shrinks. A cave is won
-exactly when the centuries have ended and every alcove is lit. Skipping ahead always comes to an
-end, and a step of time can't panic, unless a count overflows or a beam gets 650 m from the cave's
-corner. The rest of the code isn't proved free of panics. It's only tested that the landing is at
-the end of the seed's path, and points back along it.
+**Each shot plants one beam, and is given 600 years.** That's proved, and so is the limit of 12
+shots. While time passes, no beam goes, moves or shrinks. A cave is won exactly when the centuries
+have ended and every alcove is lit. Skipping ahead always ends, and a step of time can't panic,
+unless a count overflows or a beam gets 650 m from the cave's corner. It's only tested that the beam
+starts where the seed's path ends, and points back along it.
 
-**Scores.** It's proved that every best score is from 1 to 12, that recording a win never loses or
-worsens one or changes another cave's, and how many stars a score earns. It's only tested that the
-page has recorded the score whenever it shows every alcove lit, that two tabs keep each other's
-beams and scores, and that a damaged save keeps what's sound in it.
+**A win never worsens a best score.** It's proved that recording a win keeps the better score and
+leaves other caves' alone, that every best score is from 1 to 12, and that a score earns the right
+stars. It's only tested that the page has recorded the score whenever it shows every alcove lit,
+that two tabs keep each other's beams and scores, and that a damaged save keeps what's sound in it.
 
 **A carved cave is sound.** It's proved that the workshop's cave, and every cave that's made,
 received or taken from a save, keeps the rules under "A cave is always sound" below, and that a
-refused edit changes nothing. There, "inside" means clear of an outline's faces with one corner
-within it. It's only tested that no sound cave is refused, that each refusal has the right sentence,
-that an alcove's middle right on a face is refused, that each edit does what it says, and that the
-eight are sound. The proofs of growth and light hold in any cave.
+refused edit changes nothing. There, a thing is "inside" an outline if it touches none of its faces
+and has a corner within it. It's only tested that an alcove's middle right on a face is refused,
+that no sound cave is, that each refusal has the right sentence, that each edit does what it says,
+and that the eight are sound.
 
-**A par can be met.** A carved cave's par shots are played through whenever they're set, received or
-taken from a save, and it's proved that no cave has par shots which didn't pass that check. It's
-proved that Hint gives those shots in turn from empty, that only the maker's first or shorter win
-replaces them, that a new name keeps them and a new layout doesn't, and that no edit or win changes
-a received cave. It's only tested that the page records that win, that a link holds what was shared,
-and that caves never get each other's beams or scores.
+**A par can be met.** This is checked, by playing a carved cave's par shots through whenever they're
+set, received or taken from a save. It's proved that no carved cave has par shots which failed or
+skipped that check, but only tested that the check passes just the shots that win. It's proved that
+Hint gives those shots in turn from empty, that a win replaces them only if it's the maker's first
+or a shorter one, that a new name keeps them and a new layout doesn't, and that no edit or win
+changes a received cave. It's only tested that caves never get each other's beams or scores.
 
-**A mirror image has its original's par.** It's proved that every cave that passes the check of
-soundness has a mirror image that does too, with each piece at 1,440 less x and the same height,
-radius and richness, and that mirroring twice gives back exactly the first layout. It's proved that
-the mirror image isn't a received cave, and that it has the original's par shots whenever those win
-the original. That's because it's played as the original, and only shown in a mirror. Turning an aim
-round is proved to keep its power and give 180° less its angle. It's only tested that the page turns
-the picture and the sling round, that saves and links keep a cave mirrored, what it's named, and
-that the original is left alone.
+**A mirror image has its original's par,** because it's played as the original and only shown in a
+mirror. It's proved that every cave that passes the check of soundness has a mirror image that does
+too, with each piece at 1,440 less x and the same height, radius and richness, and that mirroring
+twice gives back exactly the first layout. It's proved that the mirror image is your own cave, that
+it takes the original's par shots if they pass the check above, and that a mirrored aim has the same
+power and 180° less the angle. It's only tested that the page turns the picture and the sling
+round, that the name is right, and that the original is left alone.
 
-Everything else is only tested: the flight, the pace of time, Undo and Start over, hints, the
-controls, the words, the layout, and the drawing, which tests read back by the pixel. Random games
-are compared with a plain model of the rules that has its own geometry, in the eight and in caves
-that were edited at random, and so is the check of soundness. Each cave's solution is played, and
-has to grow beams of the sizes that it always has. In each cave, a game that's cleared and brought
-back is compared with one that was left to finish. The layout is measured in 88 window sizes, and
-the workshop's in 45, with one set of fonts. Which sound is due is tested, but nobody has listened
-to them.
+Everything else is only tested: the flight, the pace of time, Undo and Start over, the controls, the
+words, the layout, and the drawing, which tests read back by the pixel. Random games, in the eight
+and in randomly edited caves, are compared with a plain model of the rules that has its own
+geometry. So is the check of soundness. The solution of each of the eight is played, and has to grow
+beams of the sizes that it always has. In each, a game that's cleared and brought back is compared
+with one that was left to finish. The layout is measured in 88 window sizes, and the workshop's in
+45, with one set of fonts. Which sound is due is tested, but nobody has listened to them.
 
 ## The other rules
 
