@@ -59,3 +59,60 @@ These are as README.md describes them, or it doesn't say, but they could hurt a 
   stays on the lamp's side of it, and wins. README.md also says that rock doesn't pass the glow on.
 - **Caves freezes the page while it checks every par,** and does so again after each Mirror a copy.
   That took 0.8 s with 30 caves of par 12, and 2.3 s with 100.
+
+## 2027-01-09, a second look, of f0ddb79
+
+Three more bugs, all where the page meets the browser. None loses data, and none was found in the
+rules. The code hasn't changed since the review above, so its bugs stand too.
+
+**Tried,** in Chromium, on the built site: a restart of the graphics process; larger fonts; fingers,
+two at once and beside a mouse; blocked storage; plain HTTP; Back, Forward and a frozen tab; links
+with a query or escapes, and several opened at once; keys behind Caves after a deletion; names with
+half an emoji or a control character; and which tones are started, muted or not. 4,200 random
+clicks, drags, keys and extreme numbers caused no error. Outside the browser, all 65,520 aims were
+flown in each of the eight, empty. At most 131 in a cave were refused, and every other beam pointed
+back along its seed's path. Other browsers and a real phone weren't tried, and nobody listened.
+
+### Bugs, worst first
+
+Each starts in First Light, with nothing saved.
+
+**1. The cave can't be seen once the browser has restarted its graphics.**
+- Input: in a 900 by 650 window, with the canvas drawn by the GPU, have the browser lose and restore
+  it, as it does when a graphics driver is reset. Here, Chromium was run with
+  `--use-angle=swiftshader --enable-unsafe-swiftshader --ignore-gpu-blocklist
+  --enable-gpu-rasterization --enable-accelerated-2d-canvas`, and sent the DevTools command
+  `Browser.crashGpuProcess`. The canvas got `contextlost` and then `contextrestored`.
+- Right answer: the cave is drawn as before, since the page and its game are still running.
+- What it did: the rock and the water were gone, and the rest was a third too large, with the alcove
+  off the edge. Whatever moved left a trail, and the lamp's glow became a white disc. A mirror image
+  was drawn the wrong way round, so an aim of 170° went to the right, and a cleared beam stayed on
+  the screen. Start over and choosing that cave again didn't mend it. Opening another cave did.
+
+**2. With a larger font, a narrow window scrolls sideways.**
+- Input: set Chromium's font size to Very large (24 px), and make the window 390 by 750.
+- Right answer: it fits the width. README.md says that in any window of at least 320 by 256 the
+  page may scroll up and down, "but never sideways". It does say that only one set of fonts is
+  tested.
+- What it did: the page was 420 px wide. Flick, Hint and the ends of the lines under the cave were
+  cut off at the right. With Large (20 px), it was 350 px wide in a window of 320 by 256.
+
+**3. Dragging stops working if the workshop is opened while a finger is on the cave.**
+- Input: on a touch screen, rest a finger on the cave, and click Caves and Carve a copy with the
+  mouse. Lift the finger, press Cancel, and drag back on the cave. The finger was an emulated one.
+- Right answer: the drag aims and shoots. README.md says "drag back anywhere on the cave and let
+  go".
+- What it did: nothing, for that drag or any later one, by mouse or finger, and it gave no reason.
+  Pressing Escape brought dragging back.
+
+### For the owner to decide
+
+- **Links that are opened together lose caves, without a word.** This is the limit that README.md
+  gives for two tabs, but opening a folder of bookmarks would meet it. Of two links opened in new
+  tabs up to 20 ms apart, only one cave was kept, in 12 tries of 12. The other tab showed First
+  Light, and its link had left the address. Of four opened at once, one or two were kept. At 50 ms
+  apart some were still lost, and at 100 ms none was.
+- **With storage blocked, the notice covers the sliders and most of Flick,** at 1200 by 800. After
+  Dismiss it didn't come back for the next seed, which wasn't saved either.
+- **The site only works at the top of a host.** Served from a folder, as /cave/, the build is a
+  blank page. README.md doesn't say so.
