@@ -1,6 +1,8 @@
+import random
 import test_tabs { BrowserTab }
 import ./player {
-  carve_copy, cave_name, dud, go_to, mirror_copy, open_game, own_caves, shoot, tally, winner,
+  carve_copy, cave_name, delete_cave, dud, edit_cave, go_to, mirror_copy, open_game, own_caves,
+  shoot, tally, winner,
 }
 
 with test_tabs
@@ -63,4 +65,107 @@ test "a cave that couldn't be saved is kept along with one that another tab has 
     tab.reload()
     expect own_caves(tab) == oldest_first
   }
+}
+
+type Move = carve | rename | reshape | win | miss | delete
+
+// A cave as its maker left it. A best score is also its par.
+data Made { name: Text, seeds: Int = 0, best: Int? = none }
+
+fn Made.card(self) -> Text {
+  if @best is some(best) { "{@name}: Par {best} · Best {best}" } else { "{@name}: Draft" }
+}
+
+// Each move is made in the tab's newest cave, which is open. `number` is different each time.
+fn make(tab: BrowserTab, edit caves: List<Made>, move: Move, number: Int) {
+  if move == :carve or caves.is_empty() {
+    carve(tab, "Cave {number}")
+    return caves.push(Made { name: "Cave {number}" })
+  }
+
+  edit newest = caves[caves.size - 1]
+  match move {
+    :carve => panic("that's been done")
+    :rename => {
+      edit_cave(tab, newest.name)
+      newest.name = "Cave {number}"
+      tab.type("Name", newest.name)
+      tab.click("Save")
+    }
+    :reshape => {
+      edit_cave(tab, newest.name)
+      tab.type("Water's richness", "{171 + number}")
+      tab.click("Save")
+      newest = Made { name: newest.name }
+    }
+    :win | :miss => {
+      tab.press("r")
+      shoot(tab, if move == :win { winner } else { dud })
+      newest.seeds = 1
+      if move == :win { newest.best = 1 }
+    }
+    :delete => {
+      delete_cave(tab, newest.name)
+      _ = caves.pop()
+      if caves.last() is some(older) { go_to(tab, older.name) }
+    }
+  }
+}
+
+// The model knows nothing of storage: a reload has to find all that was done.
+test "whatever two tabs do as the storage fills and frees, their next moves save all of it" {
+  set_time_limit(300s)
+  (last_move, draw) = each(("Flick", 1), ("Undo", 2), ("Start over", 3), ("Caves", 4))
+  var dice = random.new(u64(draw))
+  tabs = [open_game(), open_game()]
+  var made = [List<Made>(), List<Made>()]
+
+  // Each tab has a cave of the eight to make its last move in.
+  homes = ["First Light", "Thin Water"]
+  for i, tab in tabs {
+    tab.set_frame_rate(1)
+    make(tab, edit made[i], :carve, i)
+  }
+
+  var moves = List.filled_by(2 * Move.all.size, i => (i % 2, Move.all[i / 2]))
+  dice.shuffle(edit moves)
+  for step, (player, move) in moves {
+    tab = tabs[player]
+    tab.set_storage_full(dice.below(3) > 0)
+    make(tab, edit made[player], move, 2 + step)
+  }
+
+  for i, tab in tabs {
+    tab.set_storage_full(true)
+    make(tab, edit made[i], :win, 20 + i)
+    go_to(tab, homes[i])
+    shoot(tab, dud)
+  }
+
+  for tab in tabs { tab.set_storage_full(false) }
+  for i, tab in tabs {
+    match last_move {
+      "Flick" => shoot(tab, ("200", "20"))
+      "Caves" => go_to(tab, homes[i])
+      else => tab.click(last_move)
+    }
+  }
+
+  tabs[1].close()
+  tab = tabs[0]
+  tab.reload()
+  caves = made[0] + made[1]
+  expect own_caves(tab).sorted() == caves.map(cave => cave.card()).sorted()
+  seeds = match last_move {
+    "Flick" => 2
+    "Caves" => 1
+    else => 0
+  }
+
+  for cave in caves + homes.map(name => Made { name, seeds }) {
+    go_to(tab, cave.name)
+    expect (cave.name, tally(tab)[1]) == (cave.name, "{cave.seeds}")
+  }
+
+  expect tab.browser_messages() == []
 }
