@@ -93,6 +93,12 @@ it takes the original's par shots if they pass the check above, and that a mirro
 power and 180° less the angle. It's only tested that the page turns the picture and the sling
 round, that the name is right, and that the original is left alone.
 
+**A late save keeps both tabs' work.** When changes that couldn't be saved are put together with
+another tab's, it's proved that a cave which only one of them changed is as that one left it, and
+that no cave goes unless one deleted it and the other didn't edit it. It's proved that each new
+score is kept or bettered, and that new beams are kept unless both tabs played in that cave. It's
+only tested what becomes of a cave that both changed, and that the page tries again when it should.
+
 Everything else is only tested: the flight, the pace of time, Undo and Start over, the controls, the
 words, the layout, and the drawing, which tests read back by the pixel. Random games, in the eight
 and in randomly edited caves, are compared with a plain model of the rules that has its own
@@ -207,6 +213,16 @@ with one that was left to finish. The layout is measured in 88 window sizes, and
 - Caves checks every listed par when it's first opened, and after a cave changes. That takes up to
   about 0.15 s for a cave that's near every limit and has a par of 12.
 
+**When the storage is full,** a notice says so, and the tab holds on to all that it couldn't save.
+
+- It tries again at each flick, Undo, Start over or opening of a cave. Meanwhile it still follows
+  what other tabs save, and none of that is written over unless both changed the same thing.
+- If both did, the better score and par are kept, and the unsaved name, layout or beams replace the
+  other tab's, as they would at Save.
+- An unsaved deletion is dropped if another tab has since changed that cave. An unsaved name or
+  layout brings back a cave that another tab has deleted, but a par alone doesn't.
+- Other tabs can't see an unsaved cave, so a link that's opened again in one of them adds it twice.
+
 ## The code
 
 It's all in site/src, apart from tools/solve.stet, which finds the caves' solutions. A change to the
@@ -223,6 +239,7 @@ between the two.
 | The rules | mineral, beam, grove, light, aim, flight, round, progress, and lemmas in proofs/ |
 | The caves | plan, cave, caves, listing |
 | Carved caves | flaw, carving, shelf, link, and for editing them piece, sketch, entries |
+| Saving late | keeper, merge |
 | The state | play, with cues, sound, glow and words, and workshop |
 | The views | app, stage, panel, picker, help, keys, toolbox, bench, sharing |
 | The drawing | paint/ |

@@ -2,7 +2,7 @@ import random
 import test_tabs { BrowserTab }
 import ./player {
   carve_copy, cave_name, delete_cave, dud, edit_cave, go_to, mirror_copy, open_game, own_caves,
-  shoot, tally, winner,
+  shelf_key, shoot, tally, winner,
 }
 
 with test_tabs
@@ -65,6 +65,43 @@ test "a cave that couldn't be saved is kept along with one that another tab has 
     tab.reload()
     expect own_caves(tab) == oldest_first
   }
+}
+
+test "a tab with unsaved changes still follows another, and doesn't undo its work" {
+  set_time_limit(120s)
+  (first, second) = (open_game(), open_game())
+  carve(first, "Old")
+  first.set_storage_full(true)
+  carve(first, "Mine")
+  go_to(first, "First Light")
+  first.set_storage_full(false)
+  delete_cave(second, "Old")
+  shoot(second, dud)
+  expect own_caves(first) == ["Mine: Draft"] and tally(first)[1] == "1"
+  shoot(first, winner)
+  second.reload()
+  expect own_caves(second) == ["Mine: Draft"] and tally(second) == ["1 of 1", "2", "1,200"]
+}
+
+test "unsaved caves outlast a save that's removed or damaged, or was changed unheard" {
+  set_time_limit(120s)
+  tab = open_game()
+  carve(tab, "Old")
+  tab.set_storage_full(true)
+  carve(tab, "Mine")
+  tab.click("Mute")
+  tab.set_storage_full(false)
+  (text, is_heard, kept) = each<(Str?, Bool, List<Text>)>(
+    (none, true, ["Old: Draft", "Mine: Draft"]),
+    ("[", true, ["Old: Draft", "Mine: Draft"]),
+    (`{"caves":{}}`, false, ["Mine: Draft"]),
+  )
+
+  tab.store(:local, shelf_key, text, is_heard: is_heard)
+  go_to(tab, "Mine")
+  expect not tab.is_visible(notice)
+  tab.reload()
+  expect own_caves(tab) == kept and tab.attribute("Mute", "aria-pressed") == "true"
 }
 
 type Move = carve | rename | reshape | win | miss | delete

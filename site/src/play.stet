@@ -8,8 +8,10 @@ import ./carving { Carving }
 import ./caves { levels }
 import ./cues { Counts, cues_between }
 import ./flight { fly }
+import ./keeper { keeper }
 import ./light { shine }
 import ./listing { Listing }
+import ./merge { merge }
 import ./progress { Progress }
 import ./round { Round }
 import ./shelf { Shelf }
@@ -18,10 +20,20 @@ import ./words
 
 const first_aim = Aim { notch: 60, power: 40 }
 
-live saved = storage.slot(
-  "crystal-cave.progress",
+const progress_key = "crystal-cave.progress"
+const flicks_key = "crystal-cave.flicks"
+const shelf_key = "crystal-cave.caves"
+
+// Each slot is read and changed through its keeper.
+live progress_slot =
+  storage.slot(progress_key, Progress(), from_text: Progress.read, on.outside_change: catch_up())
+
+live saved = keeper(
+  @progress_slot,
+  progress_key,
   Progress(),
-  from_text: Progress.read,
+  Progress.read,
+  Progress.merged,
   on.outside_change: catch_up(),
 )
 
@@ -30,13 +42,38 @@ live saved = storage.slot(
 data Flicks { by_cave: Map<Text, Int> = Map() }
 Flicks is Json
 
-live flicks =
-  storage.slot("crystal-cave.flicks", Flicks {}, on.outside_change: forget_cleared_if_flicked())
+// Where two tabs have both flicked, the count has to be one that neither has seen.
+fn Flicks.merged(base: Flicks, ours: Flicks, theirs: Flicks) -> Flicks {
+  by_cave = merge(
+    base.by_cave,
+    ours.by_cave,
+    theirs.by_cave,
+    (_, our, their) => max(our else 0, their else 0) + 1,
+  )
+  Flicks { by_cave }
+}
 
-live shelf = storage.slot(
-  "crystal-cave.caves",
+live flicks_slot =
+  storage.slot(flicks_key, Flicks {}, on.outside_change: forget_cleared_if_flicked())
+
+live flicks = keeper(
+  @flicks_slot,
+  flicks_key,
+  Flicks {},
+  json.try_decode<Flicks>,
+  Flicks.merged,
+  on.outside_change: forget_cleared_if_flicked(),
+)
+
+live shelf_slot =
+  storage.slot(shelf_key, Shelf(), from_text: Shelf.read, on.outside_change: follow_shelf())
+
+live shelf = keeper(
+  @shelf_slot,
+  shelf_key,
   Shelf(),
-  from_text: Shelf.read,
+  Shelf.read,
+  Shelf.merged,
   on.outside_change: follow_shelf(),
 )
 
@@ -158,7 +195,7 @@ fn forget(cave: Str) {
 
 // Each move saves this cave's shots whole, so it has to start from those that another tab saved.
 fn catch_up() {
-  if @saved.found is not none and saved_shots() != @round.shots { regrow(saved_shots()) }
+  if @progress_slot.found is not none and saved_shots() != @round.shots { regrow(saved_shots()) }
 }
 
 fn forget_cleared_if_flicked() {
@@ -198,12 +235,17 @@ fn regrow(take shots: List<Aim>) {
 
 fn save() {
   // The caves outlast a save that's damaged while the page is open, as the beams do.
-  if @shelf.is_unreadable { @shelf.change(it => it.rewrites +%= 1) }
+  if @shelf_slot.is_unreadable { @shelf.change(it => it.rewrites +%= 1) }
   (label, cave, shots) = (@open.label(), copy @save_key, copy @round.shots)
   @saved.change(progress => {
     progress.cave = label
     progress.shots[cave] = shots
   })
+
+  // There may be room by now for whatever else couldn't be saved.
+  @shelf.retry()
+  @flicks.retry()
+  sound.retry_save()
 }
 
 // This doesn't wait for the centuries to end, since the seed may be taken back before they do.
@@ -273,8 +315,8 @@ fn react_since(before: Counts) {
 }
 
 pub fn undo_move() {
-  shots = @cleared?.shots else return undo_seed()
-  regrow(shots)
+  if not @can_undo { return }
+  if copy @cleared is some(cleared) { regrow(cleared.shots) } else { undo_seed() }
   save()
 }
 
@@ -283,7 +325,6 @@ fn undo_seed() {
   last_shot = @round.shots.last() else return
   @history.undo(edit @round)
   set_aim(across_mirror(last_shot))
-  save()
 }
 
 pub fn start_over() {
@@ -291,6 +332,7 @@ pub fn start_over() {
   @cleared = Cleared { shots: @round.shots, flicks: flicks_here() }
   while @history.can_undo() { undo_seed() }
   say("The cave is cleared. Undo brings the beams back.")
+  save()
 }
 
 task pass_time {

@@ -1,6 +1,7 @@
 // What's kept from one visit to the next. listing.stet says what each cave is known by.
 import json { Json }
 import ./aim { Aim }
+import ./merge { merge }
 import ./round { seeds_in_pouch }
 
 pub type Progress {
@@ -74,6 +75,45 @@ pub fn Progress.forget(edit self, cave: Str) {
 
   _ = @shots.swap_remove(cave)
   _ = @best.swap_remove(cave)
+}
+
+// `ours` has changes to `base` that couldn't be saved, and another tab has saved `theirs` since.
+pub fn Progress.merged(base: Progress, ours: Progress, theirs: Progress) -> Progress {
+  // A score that either tab has earned since is kept, or a better one.
+  claim every cave, seeds in ours.best {
+    base.best.get(cave) == seeds or (result.best.get(cave) is some(kept) and kept <= seeds)
+  }
+
+  claim every cave, seeds in theirs.best {
+    base.best.get(cave) == seeds or (result.best.get(cave) is some(kept) and kept <= seeds)
+  }
+
+  // So are the beams that ours has grown, and theirs wherever ours hasn't played.
+  claim every cave, shots in ours.shots {
+    shots == (base.shots.get(cave) else []) or result.shots.get(cave) == shots
+  }
+
+  claim every cave, shots in theirs.shots {
+    shots == (base.shots.get(cave) else [])
+      or (ours.shots.get(cave) is some(our) and our != (base.shots.get(cave) else []))
+      or result.shots.get(cave) == shots
+  }
+
+  Progress {
+    cave: if ours.cave == base.cave { theirs.cave } else { ours.cave },
+    shots: merge(base.shots, ours.shots, theirs.shots, settle_shots),
+    best: merge(base.best, ours.best, theirs.best, (_, our, their) => better(our, their)),
+  }
+}
+
+// Beams that are on this tab's screen stay there. Opening a cave saves its shots, even if there are
+// none, but that isn't playing in it.
+fn settle_shots(base: List<Aim>?, ours: List<Aim>?, theirs: List<Aim>?) -> List<Aim>? {
+  if ours is some(shots) and shots != (base else []) { ours } else { theirs }
+}
+
+fn better(one: Int?, other: Int?) -> Int? {
+  if one is some(a) and other is some(b) { min(a, b) } else { one else other }
 }
 
 pub const most_stars = 3

@@ -1,5 +1,6 @@
 import ./caves { levels }
 import ./listing { Listing, shelved }
+import ./plan { Plan }
 import ./samples { carved, high_lamp, two_shots }
 
 // `middle` is the cave that the tests damage.
@@ -51,3 +52,35 @@ test "a damaged name loses nothing else" {
 }
 
 expect Shelf.read("[") is none and Shelf.read(`{"caves":7}`) is none
+
+fn reshaped(take cave: Carving, richness: Size) -> Carving {
+  cave.reshape(carved("Any", Plan { ..high_lamp, richness }, []))
+  cave
+}
+
+test "two tabs' changes to one cave are put together, and a deletion loses no edit" {
+  (draft, renamed) = (carved("Mine", high_lamp, []), carved("Attic", high_lamp, []))
+  (par_two, par_one) =
+    (carved("Mine", high_lamp, two_shots), carved("Mine", high_lamp, two_shots[1..]))
+  (ours, theirs, kept) = each<(Carving?, Carving?, Carving?)>(
+    (renamed, par_two, carved("Attic", high_lamp, two_shots)),
+    (par_two, renamed, carved("Attic", high_lamp, two_shots)),
+    (renamed, carved("Loft", high_lamp, []), renamed),
+    (par_one, par_two, par_one),
+    (par_two, par_one, par_one),
+    (renamed, reshaped(draft, 171), reshaped(renamed, 171)),
+    (reshaped(draft, 171), renamed, reshaped(renamed, 171)),
+    (reshaped(draft, 171), par_two, reshaped(draft, 171)),
+    (par_two, reshaped(draft, 171), reshaped(draft, 171)),
+    (reshaped(draft, 171), reshaped(draft, 172), reshaped(draft, 171)),
+    (none, renamed, renamed),
+    (none, par_two, par_two),
+    (renamed, none, renamed),
+    (reshaped(draft, 171), none, reshaped(draft, 171)),
+    (par_two, none, none),
+  )
+
+  merged =
+    Shelf.merged(three_caves(middle: draft), three_caves(middle: ours), three_caves(middle: theirs))
+  expect merged == three_caves(middle: kept)
+}

@@ -13,6 +13,10 @@ pub live is_muted = @muting.value
 
 pub fn toggle_mute() { @muting.set(not @is_muted) }
 
+pub fn retry_save() {
+  if @muting.has_failed { @muting.set(@is_muted) }
+}
+
 // Call this in the handler of a click or a key, which is the only place that some browsers allow
 // it.
 pub fn wake() {
