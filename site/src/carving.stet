@@ -16,7 +16,7 @@ pub type Carving {
   // The shots that set the par. A draft has none.
   pub readonly solution: List<Aim> = [],
   pub readonly is_received: Bool = false,
-  // How many times the layout has changed. Beams and scores belong to one edition.
+  // This changes with the layout. Beams and scores belong to one edition.
   pub readonly edition: u32 = 0,
 }
   claim is_sound(@plan)
@@ -118,8 +118,12 @@ pub fn Carving.rename(edit self, name: Name) {
   if not @is_received { @name = name }
 }
 
+// The page draws this at random. Otherwise a layout that couldn't be saved would have the same
+// edition as one that's carved without knowing of it, and they'd get each other's beams.
+pub type EditionStep = u32 where it > 0
+
 // Takes the layout of a draft. If that's a change, this is a draft again too.
-pub fn Carving.reshape(edit self, draft: Carving) {
+pub fn Carving.reshape(edit self, draft: Carving, step: EditionStep = 1) {
   claim if @is_received or draft.plan == old @plan {
     self == old self
   } else {
@@ -127,7 +131,7 @@ pub fn Carving.reshape(edit self, draft: Carving) {
   }
 
   if @is_received or draft.plan == @plan { return }
-  self = Carving { name: @name, plan: draft.plan, edition: @edition +% 1 }
+  self = Carving { name: @name, plan: draft.plan, edition: @edition +% step }
 }
 
 // A carving as it's saved, which may have been damaged since.

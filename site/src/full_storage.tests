@@ -104,6 +104,26 @@ test "unsaved caves outlast a save that's removed or damaged, or was changed unh
   expect own_caves(tab) == kept and tab.attribute("Mute", "aria-pressed") == "true"
 }
 
+test "an unsaved layout doesn't get the beams or score of one that another tab has carved" {
+  set_time_limit(120s)
+  (first, second) = (open_game(), open_game())
+  carve(first, "Mine")
+  for (tab, richness, aim) in [(first, "171", dud), (second, "172", winner)] {
+    tab.set_storage_full(tab == first)
+    edit_cave(tab, "Mine")
+    tab.type("Water's richness", richness)
+    tab.click("Save")
+    shoot(tab, aim)
+  }
+
+  first.set_storage_full(false)
+  go_to(first, "Mine")
+  second.reload()
+  expect own_caves(second) == ["Mine: Draft"] and tally(second) == ["0 of 1", "1", "600"]
+  edit_cave(second, "Mine")
+  expect second.value("Water's richness") == "171"
+}
+
 type Move = carve | rename | reshape | win | miss | delete
 
 // A cave as its maker left it. A best score is also its par.

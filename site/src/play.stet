@@ -4,7 +4,7 @@ import page
 import storage
 import extra/undo
 import ./aim { Aim }
-import ./carving { Carving }
+import ./carving { Carving, EditionStep }
 import ./caves { levels }
 import ./cues { Counts, cues_between }
 import ./flight { fly }
@@ -151,7 +151,8 @@ fn follow_shelf() {
 // Saves a draft from the workshop, in place of the cave that it was an edit of, and opens it.
 pub fn keep_cave(take draft: Carving, take original: (Text, Carving)?) {
   (id, before) = original else return add_cave(draft)
-  was = @shelf.change(it => it.revise(id, before, draft)) else return add_cave(draft)
+  step = EditionStep(1 + Random.below(u32.max_value()))
+  was = @shelf.change(it => it.revise(id, before, draft, step)) else return add_cave(draft)
   replaced = Listing.carved(id, was)
   enter(replaced.label())
   if replaced.save_key() != @save_key { forget(replaced.save_key()) }

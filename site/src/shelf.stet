@@ -2,7 +2,7 @@
 // so a page that opens one cave doesn't wait for all the others.
 import json { Json }
 import ./aim { Aim }
-import ./carving { Carving, Unchecked }
+import ./carving { Carving, EditionStep, Unchecked }
 import ./merge { merge }
 import ./plan { Plan }
 import ./progress { read_shots }
@@ -42,11 +42,17 @@ pub fn Shelf.record_win(edit self, id: Str, edition: u32, shots: [Aim]) {
 
 // Makes just the changes from `before` to `after`, so that a new name can't undo another tab's new
 // layout. Returns the cave that was there, or none if it has been deleted.
-pub fn Shelf.revise(edit self, id: Str, before: Carving, after: Carving) -> Carving? {
+pub fn Shelf.revise(
+  edit self,
+  id: Str,
+  before: Carving,
+  after: Carving,
+  step: EditionStep,
+) -> Carving? {
   was = try @get(id)
   var cave = copy was
   if after.name != before.name { cave.rename(after.name) }
-  if after.plan != before.plan { cave.reshape(after) }
+  if after.plan != before.plan { cave.reshape(after, step: step) }
   @put(id, cave)
   was
 }
