@@ -1,19 +1,13 @@
 import random
 import test_tabs { BrowserTab }
 import ./player {
-  carve_copy, cave_name, delete_cave, dud, edit_cave, go_to, mirror_copy, open_game, own_caves,
+  carve, cave_name, delete_cave, dud, edit_cave, go_to, mirror_copy, open_game, own_caves,
   shelf_key, shoot, tally, winner,
 }
 
 with test_tabs
 
 const notice = "Your changes couldn't be saved on this device."
-
-fn carve(tab: BrowserTab, name: Str) {
-  carve_copy(tab)
-  tab.type("Name", name)
-  tab.click("Save")
-}
 
 test "caves that found the storage full are saved by the next flick" {
   set_time_limit(120s)

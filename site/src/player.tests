@@ -115,6 +115,12 @@ pub fn carve_copy(tab: BrowserTab) {
   tab.click("Carve a copy")
 }
 
+pub fn carve(tab: BrowserTab, name: Str) {
+  carve_copy(tab)
+  tab.type("Name", name)
+  tab.click("Save")
+}
+
 pub fn mirror_copy(tab: BrowserTab) {
   tab.click("Caves")
   tab.click("Mirror a copy")
