@@ -235,6 +235,15 @@ test "beams outlast a save that's damaged while they're on the screen" {
   expect tally(tab)[1] == "2"
 }
 
+test "a win that's on the screen keeps its score if the save is removed" {
+  set_time_limit(120s)
+  tab = open_game()
+  shoot(tab, winner)
+  tab.store(:local, "crystal-cave.progress", none)
+  tab.reload()
+  expect scores(tab)[0] == "Par 1 · Best 1"
+}
+
 test "beams that couldn't be saved stay on the screen when another tab saves" {
   set_time_limit(120s)
   tab = open_game()

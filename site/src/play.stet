@@ -196,7 +196,8 @@ fn forget(cave: Str) {
 
 // Each move saves this cave's shots whole, so it has to start from those that another tab saved.
 fn catch_up() {
-  if @progress_slot.found is not none and saved_shots() != @round.shots { regrow(saved_shots()) }
+  if @progress_slot.found is none { return score_if_lit() }
+  if saved_shots() != @round.shots { regrow(saved_shots()) }
 }
 
 fn forget_cleared_if_flicked() {
