@@ -97,7 +97,8 @@ round, that the name is right, and that the original is left alone.
 another tab's, it's proved that a cave which only one of them changed is as that one left it, and
 that no cave goes unless one deleted it and the other didn't edit it. It's proved that each new
 score is kept or bettered, and that new beams are kept unless both tabs played in that cave. It's
-only tested what becomes of a cave that both changed, and that the page tries again when it should.
+only tested what becomes of a cave that both changed, and that the page tries again, and asks before
+it's left, when it should.
 
 Everything else is only tested: the flight, the pace of time, Undo and Start over, the controls, the
 words, the layout, and the drawing, which tests read back by the pixel. Random games, in the eight
@@ -153,7 +154,8 @@ with one that was left to finish. The layout is measured in 88 window sizes, and
   the middle, and is refused if none is found.
 - A drag, a piece's typed numbers and a run of typing in the name are each one edit, which Undo or Z
   takes back.
-- Nothing is kept until Save, which opens the cave. Cancel asks first if there are edits.
+- Nothing is kept until Save, which opens the cave. Cancel asks first if there are edits, and so
+  does the browser before the page is reloaded, closed or left.
 - A name has 1 to 30 characters, counted as code points, once the spaces around it are dropped.
   Names may repeat.
 - If another tab changes the cave meanwhile, Save replaces only the name or layout that was edited
@@ -221,6 +223,8 @@ with one that was left to finish. The layout is measured in 88 window sizes, and
   other tab's, as they would at Save.
 - An unsaved deletion is dropped if another tab has since changed that cave. An unsaved name or
   layout brings back a cave that another tab has deleted, but a par alone doesn't.
+- The browser asks before the page goes while a cave, an edit, a deletion or a par is unsaved. It
+  doesn't ask for beams or scores alone. A phone may close a tab without asking.
 - Other tabs can't see an unsaved cave, so a link that's opened again in one of them adds it twice.
 
 ## The code

@@ -1,4 +1,5 @@
 import icons { Icon }
+import router
 import widgets/dialog
 import widgets/tooltips
 import ./help { Help }
@@ -19,6 +20,12 @@ view Page() {
     <SharedLink/>
     <dialog.ConfirmDialog/>
   </main>
+}
+
+task ask_before_losing_work {
+  run while workshop.has_edits or play.has_unsaved_caves
+
+  await router.ask_before_leaving("Leave without saving?")
 }
 
 view Game() {

@@ -78,6 +78,7 @@ live shelf = keeper(
 )
 
 pub live own_caves = listing.shelved(@shelf.value)
+pub live has_unsaved_caves = @shelf.value.caves != @shelf.stored.caves
 
 // This is a copy, so that the round and its cave change together.
 pub var open = listing.find(@shelf.value, @saved.value.cave)

@@ -28,7 +28,7 @@ pub var held: (Int, Int)? = none
 pub var refusal: Text? = none
 
 live has_entries = @entries != Entries(@sketch)
-pub live has_edits = @history.can_undo() or @has_entries
+pub live has_edits = @is_open and (@history.can_undo() or @has_entries)
 
 // What Save would lose. It counts numbers that are only typed so far, since Save applies them.
 pub live warning: Str? = match @original {
@@ -141,7 +141,7 @@ pub fn save() {
 pub action cancel() {
   skip if running
 
-  if @is_open and @has_edits {
+  if @has_edits {
     question = "Discard your edits?"
     if not await dialog.confirm(
       question,
