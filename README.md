@@ -148,7 +148,8 @@ with one that was left to finish. The layout is measured in 88 window sizes, and
 - Drag a piece, or choose it from the list and type its place in whole centimeters from the top
   left. A boulder's place is the middle of the box around it.
 - Typed numbers take effect at Enter or their button, or else with whatever is done next, even Save.
-  If one is refused, its field goes back and Save waits.
+  The chosen piece's numbers are one edit, and the water's richness is another. Whichever is refused
+  goes back, and the other takes effect. Save then waits, as does a drag or a button that edits.
 - A drag that ends in an unsound place is refused whole. Escape calls one off.
 - A new corner halves the side after the chosen one. A new boulder goes in the open water nearest
   the middle, and is refused if none is found.

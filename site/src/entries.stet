@@ -15,17 +15,17 @@ pub fn Entries.new(sketch: Sketch) -> Entries {
   entries
 }
 
-// The changes that they ask for, or none if one isn't a whole number. A piece's numbers make one
-// change, so that it never has to pass through a place that's half typed.
-pub fn Entries.changes(self, sketch: Sketch) -> List<Change>? {
-  place = (try whole(@x), try whole(@y))
-  to_piece: Change = if sketch.chosen is :patch(_) {
-    :set_patch(place, try whole(@radius), try whole(@richness))
-  } else {
-    :move(place)
-  }
+// The two edits that they ask for. Each is none if one of its own numbers isn't whole.
+pub fn Entries.changes(self, sketch: Sketch) -> List<Change?> {
+  [@to_piece(sketch), whole(@water).map(richness => Change.set_richness(richness))]
+}
 
-  [to_piece, :set_richness(try whole(@water))]
+// A piece's numbers make one change, so that it never has to pass through a place that's half
+// typed.
+fn Entries.to_piece(self, sketch: Sketch) -> Change? {
+  place = (try whole(@x), try whole(@y))
+  if sketch.chosen is not :patch(_) { return :move(place) }
+  :set_patch(place, try whole(@radius), try whole(@richness))
 }
 
 fn whole(text: Str) -> Int? { text.trim().to_int() }

@@ -83,11 +83,9 @@ pub fn set_entries(take entries: Entries) { @entries = entries }
 // Returns false if one was refused.
 pub fn apply_entries() -> Bool {
   @refusal = none
-  match @entries.changes(@sketch) {
-    some(changes) => for change in changes { attempt(change) }
-    none => refuse("Places, radii and richness must be whole numbers.")
-  }
-
+  changes = @entries.changes(@sketch)
+  for change in changes { attempt(change else continue) }
+  if changes.has(none) { refuse("Places, radii and richness must be whole numbers.") }
   refresh()
   @refusal is none
 }
