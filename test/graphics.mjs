@@ -53,3 +53,33 @@ await withTab(flags, async tab => {
   await survives(tab, 540, restart)
   assert.equal((await tab.texts("option")).filter(it => it.startsWith("Boulder 1 at")).length, 1)
 })
+
+// The cave is drawn through canvases that are off the page, and the browser can lose any of them
+// by itself. This finds them all, however many there come to be.
+await withTab([], async tab => {
+  await tab.run(() => {
+    const { getContext } = HTMLCanvasElement.prototype
+    HTMLCanvasElement.prototype.getContext = function (...options) {
+      if (this.isConnected) window.pens = []
+      window.pens.push(getContext.apply(this, options))
+      return window.pens.at(-1)
+    }
+  })
+  await tab.click("Caves")
+  await tab.click("Mirror a copy")
+  await tab.shoot("270", "20")
+  await picture(tab)
+  const count = await tab.run(() => window.pens.length)
+  assert.ok(count > 1)
+  for (let i = 0; i < count; i++) {
+    await survives(tab, 540, async function wipe() {
+      await tab.run(i => window.pens[i].reset(), i)
+
+      // Some are only used when the mineral changes.
+      for (const button of ["Start over", "Undo"]) {
+        await tab.click(button)
+        await picture(tab)
+      }
+    })
+  }
+})
