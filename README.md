@@ -138,6 +138,7 @@ with one that was left to finish. The layout is measured in 88 window sizes, and
 - In any window of at least 320 by 256, the cave is at least 280 px wide and keeps its proportions,
   every control can be reached, and no text covers other text. The page may scroll up and down for
   that, but never sideways, and the keys that play don't scroll it.
+- If the browser restarts its graphics, the cave is drawn again as soon as it can be.
 - A damaged save loses only its bad scores, and in each cave the shots from the first bad one on.
   One that isn't JSON at all is set aside, and the game starts afresh.
 

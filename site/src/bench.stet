@@ -116,14 +116,17 @@ fn in_cm(event: PointerEvent, pixels: F64) -> Int {
 }
 
 fn paint(canvas: HTMLCanvasElement) {
-  var painted: (Plan, F64)? = none
+  var painted: (Plan, F64, Scene)? = none
   loop {
     _ = await Window.next_frame()
     (layout, scale) = (copy workshop.sketch.plan, sharp_scale(canvas))
-    if painted == (layout, scale) { continue }
+    if edit painted is some((old_layout, old_scale, old_scene)) {
+      if old_layout == layout and old_scale == scale and not old_scene.needs_remaking() { continue }
+    }
+
     round = Round(layout)
     var scene = Scene(canvas, scale, round.grove.cave, layout.is_mirrored)
     scene.draw(round, Glow {}.after(shine(round.grove), 0.0), 0.0)
-    painted = (layout, scale)
+    painted = (layout, scale, scene)
   }
 }

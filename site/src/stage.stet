@@ -126,7 +126,7 @@ fn animate(canvas: HTMLCanvasElement) {
 
     // For someone who has asked for less motion, nothing drifts or twinkles.
     time = if Window.matches_media("(prefers-reduced-motion: reduce)") { 0.0 } else { now }
-    if sharp_scale(canvas) != scale {
+    if sharp_scale(canvas) != scale or scene.needs_remaking() {
       scale = sharp_scale(canvas)
       scene = Scene(canvas, scale, play.round.grove.cave, play.level.plan.is_mirrored)
     }

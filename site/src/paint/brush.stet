@@ -36,6 +36,14 @@ pub fn fit(canvas: HTMLCanvasElement, scale: F64) -> Pen {
   pen
 }
 
+// Whether the browser's graphics are down. A browser that can't say never loses a canvas.
+pub fn is_lost(pen: Pen) -> Bool {
+  pen.is_context_lost() catch _ { false }
+}
+
+// A canvas comes back from that empty, and without what `fit` gave its pen.
+pub fn is_wiped(pen: Pen) -> Bool { is_lost(pen) or pen.line_join != :round }
+
 // A canvas that's off the page. One with a small scale blurs as it's stretched, at almost no cost.
 pub data Layer { pen: Pen, scale: F64 }
 

@@ -10,7 +10,7 @@ import ../plan
 import ../round { Round }
 import ../vector { Vector }
 import ./alcove { Relic, draw_alcove, draw_relic }
-import ./brush { Color, Layer, Pen, draw_glow, fit }
+import ./brush { Color, Layer, Pen, draw_glow, fit, is_lost, is_wiped }
 import ./crystal
 import ./lamp
 import ./rock
@@ -29,6 +29,7 @@ pub type Scene {
   rock: Layer,
   // Soft light is drawn here first, where it's blurred by being coarse.
   lighting: Layer,
+  was_lost: Bool = false,
 }
 
 // `scale` is in pixels to the centimeter. A mirrored scene shows all that it's given turned round.
@@ -47,6 +48,18 @@ pub fn Scene.new(canvas: HTMLCanvasElement, scale: F64, cave: Cave, is_mirrored:
   lamp.draw_chain(scene.depths.pen, cave)
   rock.draw_rock(scene.rock.pen, cave)
   scene
+}
+
+// Whether the browser has lost any of its canvases, and can draw again. Ask at every frame, since
+// each canvas goes and comes back in its own time.
+pub fn Scene.needs_remaking(edit self) -> Bool {
+  if is_lost(@pen) {
+    @was_lost = true
+    return false
+  }
+
+  pens = [@pen, @depths.pen, @backdrop.pen, @rock.pen, @lighting.pen]
+  @was_lost or pens.any(is_wiped) or @haze.is_wiped()
 }
 
 // `time` is in seconds, and moves only what's decoration.

@@ -5,7 +5,7 @@ import ../cave { pocket_spacing }
 import ../mineral { Mineral }
 import ../plan
 import ../vector { Vector }
-import ./brush { Color, Layer, Pen, fill, ice, noise, stroke, trace_circle }
+import ./brush { Color, Layer, Pen, fill, ice, is_wiped, noise, stroke, trace_circle }
 
 const green = Color { r: 4.0, g: 42.0, b: 38.0 }
 const richest = 170.0
@@ -17,6 +17,8 @@ pub type Haze { coarse: Layer, smooth: Layer }
 pub fn Haze.new() -> Haze {
   Haze { coarse: Layer(1.0 / F64(pocket_spacing)), smooth: Layer(0.125) }
 }
+
+pub fn Haze.is_wiped(self) -> Bool { is_wiped(@coarse.pen) or is_wiped(@smooth.pen) }
 
 pub fn Haze.draw(self, pen: Pen, mineral: Mineral) {
   draw_pockets(@coarse.pen, mineral)
