@@ -3,7 +3,8 @@
 import assert from "node:assert/strict"
 import { withTab } from "./lib/browser.mjs"
 
-// These have the graphics process draw the canvas, even where there's no GPU.
+// These have the graphics process draw the canvas, even where there is no GPU, and go on doing so
+// however often it crashes.
 const flags = [
   "--use-angle=swiftshader", "--enable-unsafe-swiftshader", "--ignore-gpu-blocklist",
   "--enable-gpu-rasterization", "--enable-accelerated-2d-canvas", "--disable-gpu-process-crash-limit",
