@@ -20,6 +20,7 @@ It's written in Stet, whose pages are experimental. It has only been tried in Ch
 
     stet run --watch    # serves it at http://127.0.0.1:8080, and needs Node 22.15 or later
     stet test           # the page tests need Chromium
+    stet test --scripts # also runs test/, which drives Chromium by itself
     stet prove
     stet release        # writes the site to site/dist
 
@@ -106,7 +107,9 @@ and in randomly edited caves, are compared with a plain model of the rules that 
 geometry. So is the check of soundness. The solution of each of the eight is played, and has to grow
 beams of the sizes that it always has. In each, a game that's cleared and brought back is compared
 with one that was left to finish. The layout is measured in 88 window sizes, and the workshop's in
-45, with one set of fonts. Which sound is due is tested, but nobody has listened to them.
+45. Each screen is also measured in 72 pairs of a window and a font size, as on a desktop and on a
+phone, with one set of typefaces. The cave is compared before and after a real restart of Chromium's
+graphics. Which sound is due is tested, but nobody has listened to them.
 
 ## The other rules
 
@@ -135,9 +138,10 @@ with one that was left to finish. The layout is measured in 88 window sizes, and
   grown, and scores a win that it sees, even if the other then takes that seed back in flight.
 - One limit: two tabs that save within milliseconds of each other may lose one change, since the
   browser has no lock on its storage.
-- In any window of at least 320 by 256, the cave is at least 280 px wide and keeps its proportions,
-  every control can be reached, and no text covers other text. The page may scroll up and down for
-  that, but never sideways, and the keys that play don't scroll it.
+- In any window of at least 320 by 256, with the browser's font at any size from 16 to 24 px, the
+  cave is at least 280 px wide and keeps its proportions, every control can be reached, and no text
+  is cut off or covers other text. The page may scroll up and down for that, but never sideways, and
+  the keys that play don't scroll it. Words grow with the font.
 - If the browser restarts its graphics, the cave is drawn again as soon as it can be.
 - A damaged save loses only its bad scores, and in each cave the shots from the first bad one on.
   One that isn't JSON at all is set aside, and the game starts afresh.

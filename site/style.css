@@ -39,11 +39,12 @@ canvas { display: block; width: 100%; aspect-ratio: 16 / 10 }
 .caption {
   position: absolute;
   translate: max(-50%, -0.229 * var(--width)) 0;
+  width: max-content;
+  max-width: 72%;
   padding: 0.15em 0.7em;
   border-radius: 1em;
   background: rgb(8 10 15 / 0.7);
   font: italic clamp(0.75rem, 1.3cqw, 1.05rem) var(--font-heading);
-  white-space: nowrap;
 }
 
 .pulling .caption { opacity: 0.3 }
@@ -108,7 +109,7 @@ dialog h2, .workshop h2 { color: #ffe2b0; font: 1.6rem/1.2 var(--font-heading) }
 .help ol { display: grid; gap: 0.6rem; padding-inline-start: 1.25rem; color: var(--muted-foreground) }
 .help b { color: var(--foreground) }
 
-.victory { display: flex; align-items: center; justify-content: center; gap: 1rem; height: 2.75rem }
+.victory { display: flex; flex-wrap: wrap; align-items: center; justify-content: center; gap: 1rem; min-height: 2.75rem }
 .victory b { color: #ffe2b0; font: 1.3rem var(--font-heading); font-variant-numeric: lining-nums }
 .victory .stars { font-size: 1.6rem }
 
@@ -169,6 +170,7 @@ dialog .row > * { margin-block: 0 }
 .workshop form { display: grid; grid-template-columns: minmax(0, 1fr); gap: 0.5rem }
 .workshop form > * { margin: 0 }
 .workshop input, .workshop select { width: 100%; min-width: 0 }
+.workshop select { height: auto; white-space: normal }
 .fields { display: grid; grid-template-columns: 1fr 1fr auto; align-items: end; gap: 0.5rem }
 .fields label:nth-child(3) { grid-column: 1 }
 .fields button { grid-column: 3 }
@@ -196,7 +198,7 @@ dialog .row > * { margin-block: 0 }
 .bench .chosen { stroke: #5ff0ff; stroke-width: clamp(12px, 1.4vw, 18px) }
 
 @media (orientation: landscape) and (width >= calc(280px + 21rem)) {
-  .workshop { grid-template: auto minmax(175px, 1fr) auto / minmax(280px, 1fr) 21rem; min-height: 0 }
+  .workshop { grid-template: auto minmax(175px, 1fr) auto / minmax(280px, 1fr) minmax(0, 21rem); min-height: 0 }
   .workshop aside { grid-area: 1 / 2 / 4; overflow-y: auto; padding-top: 0.75rem }
   .bench { container-type: size }
   .bench .picture { --width: min(100cqw, 160cqh) }
@@ -209,15 +211,28 @@ dialog .row > * { margin-block: 0 }
   .tally div { min-width: 0 }
   .aiming, .victory { grid-area: 2 / 1 / auto / -1; gap: 0.75rem }
   .aiming label { flex: 1; width: auto }
-  footer [role="status"] { display: grid; align-items: end; min-height: 3.9em; font-size: 1.05rem }
+  footer [role="status"] { display: grid; align-items: end; min-height: 3.9em }
 }
 
 @media (width < 30rem) {
-  h1 { font-size: 0.6rem; letter-spacing: 0.05em }
-  hgroup h2 { font-size: 1.35rem }
+  h1 { letter-spacing: 0.05em }
   .menu { gap: 0 }
-  .victory .stars { font-size: 1.2rem }
-  .victory b { font-size: 1.1rem }
+}
+
+/* A window is only this narrow beside a larger font. What shared a row may then need one each. */
+@media (width < 20rem) {
+  header, footer { display: flex; flex-wrap: wrap; justify-content: space-between; column-gap: 0; padding-inline: 12px }
+  .tally, .aiming, .victory, footer [role="status"] { flex: 100% }
+  .tally { order: 1; flex-wrap: wrap; gap: 0 0.25rem }
+  .tally dt { letter-spacing: 0 }
+  .aiming { flex-wrap: wrap; height: auto; row-gap: 0.5rem }
+  .aiming label { flex: 6rem }
+  .aiming button { flex: auto }
+  .history, .advice { order: 1 }
+  footer button.ghost { padding-inline: 0.4rem }
+  dialog { padding: 16px }
+  .fields input { padding-inline: 6px }
+  .picker ul { grid-template-columns: repeat(auto-fill, minmax(6.5rem, 1fr)) }
 }
 
 @media (width < 30rem) and (orientation: portrait) {
@@ -237,14 +252,30 @@ dialog .row > * { margin-block: 0 }
   header, footer { grid-column: 2; grid-template-columns: 1fr auto; gap: 0.25rem 0; padding: 0.5rem 0.5rem 0.25rem 0 }
   footer { grid-template-rows: 1fr }
   hgroup, .menu { grid-column: 1 / -1; text-align: center; justify-content: center }
-  hgroup h2 { font-size: 1.2rem }
   .tally { grid-area: 2 / 1 / auto / -1; justify-content: space-around; gap: 0 }
   .tally div { min-width: 0 }
-  .tally dd { font-size: 1.1rem }
   /* This may spread into the gaps beside it. If it needs more, the page scrolls. */
-  footer [role="status"] { min-height: auto; margin-block: -0.25rem; font-size: 0.9rem }
+  footer [role="status"] { min-height: auto; margin-block: -0.25rem }
   footer button.ghost { padding-inline: 0.4rem }
   .aiming, .victory { grid-area: 2 / 1 / auto / -1; gap: 0.5rem }
   .aiming label { flex: 1; width: auto; letter-spacing: 0 }
-  .victory .stars, .victory b { font-size: 0.9rem }
+}
+
+/* Words are smaller in those three layouts. These limits are theirs at the usual font, but in
+   pixels, so that choosing a larger font never makes a word smaller. */
+@media (width < 896px) {
+  footer [role="status"] { font-size: 1.05rem }
+}
+
+@media (width < 480px) {
+  h1 { font-size: 0.6rem }
+  hgroup h2 { font-size: 1.35rem }
+  .victory .stars { font-size: 1.2rem }
+  .victory b { font-size: 1.1rem }
+}
+
+@media (height < 480px) and (orientation: landscape) and (width >= 552px) {
+  hgroup h2 { font-size: 1.2rem }
+  .tally dd { font-size: 1.1rem }
+  footer [role="status"], .victory .stars, .victory b { font-size: 0.9rem }
 }

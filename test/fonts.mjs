@@ -2,7 +2,7 @@
 // With any font from 16 to 24 px, every screen fits every window of at least 320 by 256.
 import assert from "node:assert/strict"
 import { withTab } from "./lib/browser.mjs"
-import { layoutFaults } from "./lib/layout.mjs"
+import { layoutFaults, wordSizes } from "./lib/layout.mjs"
 
 // Each is a font's size, and a window's width and height.
 const setups = []
@@ -24,27 +24,19 @@ const widestName = "W".repeat(30)
 
 function setFont(tab, size) { return tab.tell("Page.setFontSizes", { fontSizes: { standard: size } }) }
 
-function sizeOfLine(tab) {
-  return tab.run(() => parseFloat(getComputedStyle(document.querySelector("footer p")).fontSize))
-}
-
-await withTab([], async tab => {
+async function checkScreens(tab) {
   const faults = []
   async function check(screen) {
     for (const [font, width, height] of setups) {
-      await setFont(tab, font)
       await tab.resize(width, height)
+      await setFont(tab, 16)
+      const usual = await tab.run(wordSizes)
+      await setFont(tab, font)
       const found = await tab.run(layoutFaults)
+      const sizes = await tab.run(wordSizes)
+      if (font > 16 && sizes.some((size, i) => size <= usual[i])) found.push("a word hasn't grown")
       if (found.length > 0) faults.push(`${screen}, at ${font} px in ${width} by ${height}: ${found.join("; ")}`)
     }
-  }
-
-  for (const [font, width, height] of setups) {
-    await tab.resize(width, height)
-    await setFont(tab, 16)
-    const usual = await sizeOfLine(tab)
-    await setFont(tab, font)
-    assert.ok(font === 16 || await sizeOfLine(tab) > usual, `words grow at ${font} px in ${width} by ${height}`)
   }
 
   await check("before a shot")
@@ -77,4 +69,12 @@ await withTab([], async tab => {
   await tab.click("Cancel")
   await check("the question before edits are discarded")
   assert.ok(faults.length === 0, faults.join("\n"))
-})
+}
+
+// A phone has larger controls, and its scroll bars take no room.
+const phone = [
+  "--hide-scrollbars",
+  "--blink-settings=primaryPointerType=2,availablePointerTypes=2,primaryHoverType=1,availableHoverTypes=1",
+]
+
+await Promise.all([[], phone].map(flags => withTab(flags, checkScreens)))

@@ -19,7 +19,10 @@ export function layoutFaults() {
     const { overflowX, overflowY } = getComputedStyle(element)
     if (element.matches("input, svg") || (element !== page && overflowX === "visible")) continue
     if (element.scrollWidth > element.clientWidth) faults.push(`${element.localName} is too wide`)
-    if (/hidden|clip/.test(overflowY) && element.scrollHeight > element.clientHeight + 1) {
+
+    // On a phone, the page behind a dialog is held still.
+    const isBehind = dialog && element === page
+    if (/hidden|clip/.test(overflowY) && !isBehind && element.scrollHeight > element.clientHeight + 1) {
       faults.push(`${nameOf(element)} is cut off below`)
     }
   }
@@ -31,6 +34,9 @@ export function layoutFaults() {
     if (!isShown(walker.currentNode.parentElement)) continue
     for (const box of range.getClientRects()) lines.push({ node: walker.currentNode, box })
   }
+
+  const captions = all(".caption").map(it => it.getBoundingClientRect())
+  if (captions.some((box, i) => captions.slice(0, i).some(other => overlap(box, other)))) faults.push("captions overlap")
 
   const controls = all("button, input, select, summary")
   const things = [...lines, ...[...controls, ...all("canvas")].map(node => ({ node, box: node.getBoundingClientRect() }))]
@@ -68,7 +74,8 @@ export function layoutFaults() {
     pen.font = `${style.fontSize} ${style.fontFamily}`
     const room = select.clientWidth - parseFloat(style.paddingLeft) - parseFloat(style.paddingRight)
     const { text } = select.selectedOptions[0]
-    if (pen.measureText(text).width > room) faults.push(`"${text}" is cut off`)
+    const fits = style.whiteSpace === "normal" ? select.scrollHeight <= select.clientHeight : pen.measureText(text).width <= room
+    if (!fits) faults.push(`"${text}" is cut off`)
   }
 
   for (const canvas of all("canvas")) {
@@ -76,4 +83,11 @@ export function layoutFaults() {
   }
 
   return [...new Set(faults)]
+}
+
+// Runs in the page too. It leaves out the captions, which also follow the size of the cave.
+export function wordSizes() {
+  return [...document.querySelectorAll("main :not(.caption, option, svg *)")]
+    .filter(element => [...element.childNodes].some(node => node instanceof Text && node.data.trim()))
+    .map(element => parseFloat(getComputedStyle(element).fontSize))
 }
