@@ -19,8 +19,7 @@ you can, in each of eight caves.
 It's written in Stet, whose pages are experimental. It has only been tried in Chromium.
 
     stet run --watch    # serves it at http://127.0.0.1:8080, and needs Node 22.15 or later
-    stet test           # the page tests need Chromium
-    stet test --scripts # also runs test/, which drives Chromium by itself
+    stet test --scripts # the page tests and the scripts need Chromium
     stet prove
     stet release        # writes the site to site/dist
 
@@ -98,8 +97,8 @@ round, that the name is right, and that the original is left alone.
 another tab's, it's proved that a cave which only one of them changed is as that one left it, and
 that no cave goes unless one deleted it and the other didn't edit it. It's proved that each new
 score is kept or bettered, and that new beams are kept unless both tabs played in that cave. It's
-only tested what becomes of a cave that both changed, and that the page tries again, and asks before
-it's left, when it should.
+only tested what becomes of a cave that both changed, that the page knows which changes are unsaved,
+and that it tries again, and asks before it's left, when it should.
 
 Everything else is only tested: the flight, the pace of time, Undo and Start over, the controls, the
 words, the layout, and the drawing, which tests read back by the pixel. Random games, in the eight
@@ -235,9 +234,10 @@ graphics. Which sound is due is tested, but nobody has listened to them.
 
 ## The code
 
-It's all in site/src, apart from tools/solve.stet, which finds the caves' solutions. A change to the
-flight or the growth may need new ones, and changes what people's saved shots grow. It may also cost
-carved caves their pars, and spoil the links that have been sent.
+It's all in site/src, apart from tools/solve.stet, which finds the caves' solutions, and the scripts
+in test/, which do to the browser what a page test can't. A change to the flight or the growth may
+need new ones, and changes what people's saved shots grow. It may also cost carved caves their pars,
+and spoil the links that have been sent.
 
 A mirror image's plan has its places as they're shown, and says that it's mirrored. Its round, and
 so its par shots and saved shots, are the other way round. Only the scene and the sling's aim cross
