@@ -1,10 +1,7 @@
 import ./cave { Cave }
-import ./flight { Flight, fly }
-import ./grove { Grove }
-import ./light { shine }
-import ./model
 import ./plan
-import ./round { Round }
+import ./referee { check_game }
+import ./samples { played }
 
 test "every cave has its own name" {
   expect Set.of(levels.map(level => level.name)).size == levels.size
@@ -29,69 +26,8 @@ test "the lamp, the sling and the alcoves are in open water" {
 
 test "each cave's solution lights it, with its last seed and no sooner" {
   level = levels[each(0..levels.size)]
-  var round = Round(level.plan)
-  for aim in level.solution {
-    expect round.flick(aim)
-    round.finish()
-  }
-
+  round = played(level.plan, level.solution)
   expect round.is_won() and round.shots.size == level.par()
-}
-
-// Random shots seldom light an alcove, so a game may begin with some of the solution.
-pub fn check_game(level: Level, solved: Int, aims: [Aim]) {
-  var round = Round(level.plan)
-  dissolved = model.units_in_water(round.grove)
-  for aim in level.solution[..min(solved, max(level.par() - 1, 0))] + aims {
-    before = copy round.grove
-    if not round.flick(aim) { continue }
-    check_flight(before, fly(before, aim))
-    round.finish()
-    check_solids(round.grove)
-    check_light(before, round.grove)
-
-    // Each seed brings four units of its own.
-    expect model.units_in_water(round.grove) + model.units_in_beams(round.grove)
-      == dissolved + 4 * round.shots.size
-  }
-}
-
-fn check_flight(grove: Grove, flight: Flight) {
-  for step in 0..flight.path.size by 7 {
-    place = (flight.path[step].x, flight.path[step].y)
-    expect model.is_wet(grove, place)
-    expect not grove.beams.any(beam => model.surrounds(beam.shape.corners, place))
-  }
-}
-
-fn check_solids(grove: Grove) {
-  for i, beam in grove.beams {
-    corners = beam.shape.corners
-    expect corners.all(corner => model.is_wet(grove, model.place(corner)))
-    expect not grove.cave.outlines.any(outline => model.cross(corners, outline))
-    for j, other in grove.beams {
-      if i == j { continue }
-      expect not model.cross(corners, other.shape.corners)
-      expect not model.surrounds(other.shape.corners, model.place(beam.tip))
-    }
-
-    // A beam that's said to have met something does touch it.
-    match grove.blocker(i, :lengthen) {
-      some(:beam) => expect grove.beams.count(other => beam.shape.touches(other.shape)) > 1
-      some(:lamp) => expect beam.shape.touches(grove.cave.lamp)
-      some(:rock) => expect grove.cave.rock_faces.any(face => beam.shape.touches(face))
-      else => {}
-    }
-  }
-}
-
-// The model's floats round, so the two may differ right at a limit.
-fn check_light(before: Grove, grove: Grove) {
-  (surely, perhaps) = (model.lit_alcoves(grove, 0.999999), model.lit_alcoves(grove, 1.000001))
-  for i, chain in shine(grove).alcoves {
-    expect if chain is none { not surely[i] } else { perhaps[i] }
-    expect chain is not none or shine(before).alcoves[i] is none
-  }
 }
 
 test "whole games keep the brief's rules, by a plain model of them" (
@@ -125,11 +61,6 @@ test "saved shots still grow the same beams" {
     (6, "1257x22 51x6 504x36 342x22"),
     (7, "954x25 273x23 435x34 585x33 666x33 132x16"),
   )
-  var round = Round(levels[index].plan)
-  for aim in levels[index].solution {
-    expect round.flick(aim)
-    round.finish()
-  }
-
+  round = played(levels[index].plan, levels[index].solution)
   expect round.grove.beams.map(beam => "{beam.length_cm()}x{beam.width_cm()}").join(" ") == sizes
 }

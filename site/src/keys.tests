@@ -1,6 +1,7 @@
 import test_tabs { BrowserTab, role }
 import ./player {
-  aim_shown, dud, go_to, open_game, place_shown, pull, shoot, status, tally, winner,
+  activate, aim_shown, dud, go_to, open_game, place_shown, pull, reach, shoot, shoot_three, status,
+  tally, winner,
 }
 import ./samples { link_a }
 
@@ -34,7 +35,7 @@ test "Escape calls off a drag" {
 
 test "Space presses a button that has the focus, but flicks once the arrows have been used" {
   tab = open_game()
-  for angle in ["200", "250", "300"] { shoot(tab, (angle, "20")) }
+  shoot_three(tab)
   expect tally(tab)[1] == "3"
   tab.click("Undo")
   tab.press("space")
@@ -84,21 +85,6 @@ test "after any button is pressed, Space either belongs to it or plays on" {
     tab.press("space")
     expect (button, tally(tab)) != (button, before)
   }
-}
-
-// Tabs on until the target has the focus.
-fn reach(tab: BrowserTab, target: Str) {
-  for _ in 0..40 {
-    if tab.is_focused(target) { return }
-    tab.press("tab")
-  }
-
-  panic("Tab doesn't reach {target}")
-}
-
-pub fn activate(tab: BrowserTab, button: Str) {
-  reach(tab, button)
-  tab.press("enter")
 }
 
 fn key_in(tab: BrowserTab, field: Str, text: Str) {

@@ -1,11 +1,10 @@
 // Mirror images, as the page plays and shows them.
 import test_tabs { css, BrowserTab, wait }
 import ./caves { levels }
-import ./keys { activate }
 import ./player {
-  aim_shown, carve_copy, cave_name, delete_cave, dud, flick, go_to, mirror_copy, own_caves,
-  par_shown, scores, share_cave, shows_stars, status, cave, color_at, edit_cave, go_to_own,
-  move_piece, open_game, place_shown, pull, shelve, shoot, tally,
+  activate, aim_shown, carve_copy, cave_name, color_at, delete_cave, dud, edit_cave, flick,
+  follow_hint, go_to, go_to_own, mirror_copy, move_piece, open_game, own_caves, par_shown,
+  place_shown, pull, scores, share_cave, shelve, shoot, shows_stars, status, tally,
 }
 import ./samples { carved, high_lamp }
 
@@ -77,10 +76,6 @@ fn send(fragment: Str) -> BrowserTab {
 fn hinted(tab: BrowserTab) -> List<Text> {
   tab.click("Hint")
   aim_shown(tab)
-}
-
-fn follow_hint(tab: BrowserTab) {
-  for key in ["h", "space", "space"] { tab.press(key) }
 }
 
 fn lists_piece(tab: BrowserTab, piece: Str) -> Bool { tab.texts(css("option")).has(piece) }

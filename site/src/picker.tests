@@ -1,8 +1,8 @@
 import random
 import test_tabs { becomes_true, css, role, wait }
 import ./player {
-  aim_shown, cave, cave_name, color_at, dud, flick, go_to, open_game, scores, shoot, status, tally,
-  winner,
+  aim_shown, cave, cave_name, color_at, dud, flick, go_to, open_game, scores, shoot, shoot_three,
+  status, tally, winner,
 }
 
 with test_tabs
@@ -141,7 +141,7 @@ test "a damaged shot or score costs no other score, and a real win replaces a fa
 test "a tab that was left open doesn't erase the beams that were grown in another" {
   set_time_limit(120s)
   (forgotten, tab) = (open_game(), open_game())
-  for angle in ["200", "250", "300"] { shoot(tab, (angle, "20")) }
+  shoot_three(tab)
   shoot(forgotten, ("90", "20"))
   tab.reload()
   expect tally(tab) == ["0 of 1", "4", "2,400"]

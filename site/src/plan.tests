@@ -3,8 +3,7 @@ import ./caves { levels }
 import ./flaw { flaw_in }
 import ./point { Point }
 import ./round { Round }
-import ./samples { room }
-import ./sketch { hacked_about }
+import ./samples { hacked_about, room }
 
 test "left and right change places, and nothing else changes" {
   plan = Plan { ..room(), patches: [Patch { x: 250, y: 460, radius: 150, richness: 7 }] }

@@ -48,6 +48,32 @@ pub fn shoot(tab: BrowserTab, aim: (Str, Str)) {
   tab.click(cave)
 }
 
+// Grows three beams in First Light, none of which lights it.
+pub fn shoot_three(tab: BrowserTab) {
+  for angle in ["200", "250", "300"] { shoot(tab, (angle, "20")) }
+}
+
+// Takes a hint, flicks that seed and skips ahead.
+pub fn follow_hint(tab: BrowserTab) {
+  for key in ["h", "space", "space"] { tab.press(key) }
+}
+
+// Tabs on until the target has the focus.
+pub fn reach(tab: BrowserTab, target: Str) {
+  for _ in 0..40 {
+    if tab.is_focused(target) { return }
+    tab.press("tab")
+  }
+
+  panic("Tab doesn't reach {target}")
+}
+
+// Presses a button by the keyboard alone.
+pub fn activate(tab: BrowserTab, button: Str) {
+  reach(tab, button)
+  tab.press("enter")
+}
+
 pub fn status(tab: BrowserTab) -> Text { tab.texts(css("footer [role=status]")).join("") }
 
 // The alcoves that are lit, the seeds and the years.

@@ -1,20 +1,10 @@
 import ./beam { Build }
 import ./mineral { Mineral, Pocket }
 import ./point { Point }
-import ./samples { room, seed, sown }
+import ./samples { played, room, seed, sown }
 
 // From (1000, 620) this sticks to the left wall, and its beam has a clear run across the room.
 const long_shot = Aim { notch: 360, power: 58 }
-
-fn played(plan: Plan, aims: [Aim]) -> Round {
-  var round = Round(plan)
-  for aim in aims {
-    _ = round.flick(aim)
-    round.finish()
-  }
-
-  round
-}
 
 test "a beam with room and mineral grows six meters in its six centuries" {
   round = played(Plan { ..room(), sling: (1000, 620) }, [long_shot])
@@ -53,7 +43,9 @@ test "the same beams grow at any frame rate" {
 }
 
 test "the pouch runs out after twelve seeds" {
-  round = played(room(0), List.filled_by(14, i => Aim { notch: i * 50, power: 30 }))
+  shots = List.filled_by(14, i => Aim { notch: i * 50, power: 30 })
+  var round = played(room(0), shots[..12])
+  for shot in shots[12..] { expect not round.flick(shot) }
   expect round.shots.size == 12 and round.grove.beams.size == 12 and not round.can_flick()
 }
 

@@ -1,11 +1,15 @@
-// Caves that are simple enough to work out answers for by hand.
+// Caves, shots and rounds for the tests. Most are simple enough to work out answers for by hand.
+import random
 import ./aim { Aim }
 import ./beam { Stance }
 import ./cave { Cave }
 import ./carving { Carving, Name }
 import ./caves { levels }
 import ./grove { Grove }
+import ./piece { pieces }
 import ./plan { Plan }
+import ./round { Round }
+import ./sketch { Sketch }
 import ./vector { Vector }
 
 // A room from (100, 100) to (1300, 800), with an alcove in the middle of its right wall and a
@@ -45,6 +49,40 @@ pub fn stretched(take grove: Grove) -> Grove {
   }
 
   grove
+}
+
+// Plays each shot to the end of its centuries. None of them may be refused.
+pub fn play_out(edit round: Round, shots: [Aim]) {
+  for shot in shots {
+    expect round.flick(shot)
+    round.finish()
+  }
+}
+
+pub fn played(plan: Plan, shots: [Aim]) -> Round {
+  var round = Round(plan)
+  play_out(edit round, shots)
+  round
+}
+
+// A cave after some hundreds of random edits, which leave it full of spikes and narrow cracks.
+pub fn hacked_about(seed: Int) -> Plan {
+  var dice = random.new(u64(seed)), sketch = Sketch("Copy", levels[seed % levels.size].plan)
+  for _ in 0..300 {
+    sketch.chosen = pieces(sketch.plan)[dice.below(pieces(sketch.plan).size)]
+    (x, y) = sketch.chosen.place(sketch.plan)
+    sketch.apply(match dice.below(20) {
+      0 => :add_boulder
+      1 => :add_patch
+      2 => :remove
+      3 => :toggle_alcove
+      4 => :set_richness(dice.below(251))
+      5..=7 => :add_corner
+      else => :move((x + dice.below(601) - 300, y + dice.below(601) - 300))
+    }) catch _ {}
+  }
+
+  sketch.plan
 }
 
 // First Light with its lamp raised. The second of these shots wins it, with or without the first.

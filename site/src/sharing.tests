@@ -2,8 +2,8 @@ import test_tabs { BrowserTab, css, role }
 import ./caves { levels }
 import ./plan { Plan }
 import ./player {
-  aim_shown, carve_copy, cave_name, delete_cave, dud, go_to, open_game, own_caves, refusal, shelve,
-  shoot, status, tally,
+  aim_shown, carve_copy, cave_name, delete_cave, dud, follow_hint, go_to, open_game, own_caves,
+  refusal, shelve, shoot, status, tally,
 }
 import ./samples { carved, high_lamp, link_a, two_shots }
 
@@ -118,9 +118,6 @@ test "following Hint from empty lights a received cave in par" {
   tab = open_game()
   tab.resize(400, 700)
   follow(tab, link.write(carved("Giants", levels[7].plan, levels[7].solution)))
-  for _ in 0..6 {
-    for key in ["h", "space", "space"] { tab.press(key) }
-  }
-
+  for _ in 0..6 { follow_hint(tab) }
   expect tally(tab) == ["4 of 4", "6", "3,600"] and tab.is_visible("On par")
 }

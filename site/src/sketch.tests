@@ -1,8 +1,9 @@
-import random
 import ./aim { Aim }
-import ./caves { Level, check_game, levels }
+import ./caves { Level, levels }
 import ./model
 import ./piece { pieces }
+import ./referee { check_game }
+import ./samples { hacked_about }
 
 fn copy_of(index: Int, chosen: Piece = :lamp) -> Sketch {
   var sketch = Sketch("Copy", levels[index].plan)
@@ -87,26 +88,6 @@ test "no change makes the workshop panic, or chooses a piece that isn't there" (
     sketch.apply(change) catch _ {}
     expect pieces(sketch.plan).has(sketch.chosen)
   }
-}
-
-// A cave after some hundreds of random edits, which leave it full of spikes and narrow cracks.
-pub fn hacked_about(seed: Int) -> Plan {
-  var dice = random.new(u64(seed)), sketch = copy_of(seed % levels.size)
-  for _ in 0..300 {
-    sketch.chosen = pieces(sketch.plan)[dice.below(pieces(sketch.plan).size)]
-    (x, y) = sketch.chosen.place(sketch.plan)
-    sketch.apply(match dice.below(20) {
-      0 => :add_boulder
-      1 => :add_patch
-      2 => :remove
-      3 => :toggle_alcove
-      4 => :set_richness(dice.below(251))
-      5..=7 => :add_corner
-      else => :move((x + dice.below(601) - 300, y + dice.below(601) - 300))
-    }) catch _ {}
-  }
-
-  sketch.plan
 }
 
 test "games in caves that were edited at random keep the brief's rules, by a plain model" (

@@ -1,15 +1,13 @@
 import random
 import test_tabs { BrowserTab, TestColor, becomes_true, wait }
 import ./caves { levels }
-import ./player { aim_shown, cave, dud, flick, go_to, open_game, scores, shoot, status, tally }
+import ./player {
+  aim_shown, cave, dud, flick, go_to, open_game, scores, shoot, shoot_three, status, tally,
+}
 
 with test_tabs
 
 const offer = "The cave is cleared. Undo brings the beams back."
-
-fn shoot_three(tab: BrowserTab) {
-  for angle in ["200", "250", "300"] { shoot(tab, (angle, "20")) }
-}
 
 fn has_nothing_to_undo(tab: BrowserTab) -> Bool {
   tally(tab)[1] == "0" and tab.is_disabled("Undo") and tab.is_disabled("Start over")

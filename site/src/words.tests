@@ -2,17 +2,9 @@ import ./aim { Aim }
 import ./beam { Build }
 import ./caves { levels }
 import ./plan { Plan }
-import ./samples { room }
+import ./samples { play_out, played, room }
 
-fn report_after(plan: Plan, aims: [Aim]) -> Text {
-  var round = Round(plan)
-  for aim in aims {
-    expect round.flick(aim)
-    round.finish()
-  }
-
-  report(round, "A tip.")
-}
+fn report_after(plan: Plan, shots: [Aim]) -> Text { report(played(plan, shots), "A tip.") }
 
 const drop = Aim { notch: 540, power: 10 }
 
@@ -32,12 +24,9 @@ test "the report gives the newest beam's length, what stopped it and whether it'
 
 test "a beam that goes on thickening isn't said to have starved" {
   // Its tip is in Thin Water's black patch, but its sides are still in the green.
-  var round = Round(levels[3].plan)
-  expect round.flick(Aim { notch: 21, power: 69 })
-  round.finish()
+  var round = played(levels[3].plan, [Aim { notch: 21, power: 69 }])
   (said, width) = (report(round, ""), round.grove.beams[0].width_cm())
-  expect round.flick(Aim { notch: 0, power: 70 })
-  round.finish()
+  play_out(edit round, [Aim { notch: 0, power: 70 }])
   expect (width, round.grove.beams[0].width_cm()) == (26, 36)
   expect said
     == "The beam grew 3.0 m and ran out of mineral at its tip. No chain joins it to the lamp yet."
@@ -61,15 +50,10 @@ test "a beam that's said to have starved stays as it is, whatever is shot next" 
 }
 
 test "a beam with room and mineral isn't promised more growth, since the next seed may stop it" {
-  var round = Round(levels[5].plan)
-  for (notch, power) in [(413, 81), (199, 67), (486, 85), (254, 57), (57, 19)] {
-    expect round.flick(Aim { notch, power })
-    round.finish()
-  }
-
+  shots = [(413, 81), (199, 67), (486, 85), (254, 57), (57, 19)]
+  var round = played(levels[5].plan, shots.map(((notch, power)) => Aim { notch, power }))
   (said, build) = (report(round, ""), round.grove.beams[4].build)
-  expect round.flick(Aim { notch: 123, power: 54 })
-  round.finish()
+  play_out(edit round, [Aim { notch: 123, power: 54 }])
   expect round.grove.beams[4].build == build and said.contains("may grow on after the next seed")
 }
 
