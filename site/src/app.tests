@@ -1,6 +1,6 @@
 import test_tabs { css, wait }
 import ./player {
-  cave, color_at, dud, flick, open_game, pull, shoot, status, tally, winner, aim_shown,
+  cave, color_at, dud, flick, open_game, pull, shoot, status, tally, first_light_winner, aim_shown,
 }
 
 with test_tabs
@@ -37,7 +37,7 @@ test "the tally and the report follow each seed" {
   wait(3s)
   expect tally(tab) == ["0 of 1", "1", "600"]
   expect status(tab) == "The beam grew 1.7 m and met the sling. No chain joins it to the lamp yet."
-  shoot(tab, winner)
+  shoot(tab, first_light_winner)
   expect tally(tab) == ["1 of 1", "2", "1,200"]
   expect status(tab) == "Every alcove is lit, after 2 seeds and 1,200 years."
 }
@@ -62,7 +62,7 @@ test "Undo and Start over also work while a seed is flying or growing" {
   set_time_limit(120s)
   tab = open_game()
   shoot(tab, dud)
-  flick(tab, winner)
+  flick(tab, first_light_winner)
   wait(each(500ms, 2s))
   (button, seeds, years) = each(("Undo", "1", "600"), ("Start over", "0", "0"))
   tab.click(button)

@@ -2,7 +2,7 @@ import random
 import test_tabs { BrowserTab }
 import ./player {
   carve, cave_name, delete_cave, dud, edit_cave, go_to, mirror_copy, open_game, own_caves,
-  shelf_key, shoot, tally, winner,
+  shelf_key, shoot, tally, first_light_winner,
 }
 
 with test_tabs
@@ -30,7 +30,7 @@ test "a par that found the storage full is saved by Start over" {
   tab = open_game()
   carve(tab, "Mine")
   tab.set_storage_full(true)
-  shoot(tab, winner)
+  shoot(tab, first_light_winner)
   tab.set_storage_full(false)
   tab.click("Start over")
   expect not tab.is_visible(notice)
@@ -72,7 +72,7 @@ test "a tab with unsaved changes still follows another, and doesn't undo its wor
   delete_cave(second, "Old")
   shoot(second, dud)
   expect own_caves(first) == ["Mine: Draft"] and tally(first)[1] == "1"
-  shoot(first, winner)
+  shoot(first, first_light_winner)
   second.reload()
   expect own_caves(second) == ["Mine: Draft"] and tally(second) == ["1 of 1", "2", "1,200"]
 }
@@ -102,7 +102,7 @@ test "an unsaved layout doesn't get the beams or score of one that another tab h
   set_time_limit(120s)
   (first, second) = (open_game(), open_game())
   carve(first, "Mine")
-  for (tab, richness, aim) in [(first, "171", dud), (second, "172", winner)] {
+  for (tab, richness, aim) in [(first, "171", dud), (second, "172", first_light_winner)] {
     tab.set_storage_full(tab == first)
     edit_cave(tab, "Mine")
     tab.type("Water's richness", richness)
@@ -151,7 +151,7 @@ fn make(tab: BrowserTab, edit caves: List<Made>, move: Move, number: Int) {
     }
     :win | :miss => {
       tab.press("r")
-      shoot(tab, if move == :win { winner } else { dud })
+      shoot(tab, if move == :win { first_light_winner } else { dud })
       newest.seeds = 1
       if move == :win { newest.best = 1 }
     }

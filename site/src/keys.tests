@@ -1,7 +1,7 @@
 import test_tabs { BrowserTab, role }
 import ./player {
   activate, aim_shown, dud, go_to, open_game, place_shown, pull, reach, shoot, shoot_three, status,
-  tally, winner,
+  tally, first_light_winner,
 }
 import ./samples { link_a }
 
@@ -73,8 +73,14 @@ test "after any button is pressed, Space either belongs to it or plays on" {
   set_time_limit(180s)
   tab = open_game()
   for (aim, button) in [
-    (dud, "Undo"), (dud, "Start over"), (dud, "Hint"), (dud, "Mute"), (dud, "Flick"),
-    (winner, "Undo"), (winner, "Start over"), (winner, "Next cave"),
+    (dud, "Undo"),
+    (dud, "Start over"),
+    (dud, "Hint"),
+    (dud, "Mute"),
+    (dud, "Flick"),
+    (first_light_winner, "Undo"),
+    (first_light_winner, "Start over"),
+    (first_light_winner, "Next cave"),
   ] {
     tab.press("r")
     shoot(tab, aim)

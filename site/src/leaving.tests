@@ -1,8 +1,8 @@
 import random
 import test_tabs { BrowserTab }
 import ./player {
-  carve, carve_copy, delete_cave, dud, edit_cave, go_to_own, mirror_copy, open_game, own_caves,
-  shelf_key, shelve, shoot,
+  carve, carve_copy, delete_cave, dud, edit_cave, go_to_own, high_lamp_winner, mirror_copy,
+  open_game, own_caves, progress_key, shelf_key, shelve, shoot,
 }
 import ./samples { carved, high_lamp, link_a, two_shots }
 
@@ -95,7 +95,7 @@ test "whatever is done to my caves, a reload asks exactly when it would change t
   tab.set_frame_rate(1)
   for deed in Deed.all {
     tab.set_storage_full(false)
-    tab.store(:local, "crystal-cave.progress", none)
+    tab.store(:local, progress_key, none)
     shelve(tab, [carved("Mine", high_lamp, two_shots)])
     go_to_own(tab, 1)
     tab.set_storage_full(is_full)
@@ -108,7 +108,7 @@ test "whatever is done to my caves, a reload asks exactly when it would change t
         tab.type(if deed == :rename { "Name" } else { "Y" }, "301")
         tab.click("Save")
       }
-      :win => shoot(tab, ("13", "54"))
+      :win => shoot(tab, high_lamp_winner)
       :miss => shoot(tab, dud)
       :delete => delete_cave(tab, "Mine")
       :regret => {

@@ -1,15 +1,14 @@
 import test_tabs { becomes_true, css, role }
 import ./plan { Plan }
 import ./player {
-  aim_shown, cave_name, delete_cave, dud, flick, go_to_own, open_game, own_caves, par_shown, scores,
-  shelf_key, shelve, shoot, status, tally,
+  aim_shown, cave_name, delete_cave, dud, flick, go_to_own, high_lamp_winner, open_game, own_caves,
+  par_shown, progress_key, scores, shelf_key, shelve, shoot, status, tally,
 }
 import ./samples { carved, high_lamp, two_shots }
 
 with test_tabs
 
 const draft = carved("High Lamp", high_lamp, [])
-const winner = ("13", "54")
 
 test "a draft has no par, stars or hints, until its maker's win is kept" {
   set_time_limit(120s)
@@ -21,11 +20,11 @@ test "a draft has no par, stars or hints, until its maker's win is kept" {
   expect aim_shown(tab) == ["30.0°", "40"] and own_caves(tab) == ["High Lamp: Draft"]
 
   // A seed that's taken back in flight sets nothing.
-  flick(tab, winner)
+  flick(tab, high_lamp_winner)
   tab.click("Undo")
   expect par_shown(tab) == "–"
   shoot(tab, dud)
-  flick(tab, winner)
+  flick(tab, high_lamp_winner)
   expect becomes_true(10s, () => tally(tab)[0] == "1 of 1")
   expect par_shown(tab) == "2" and status(tab) == "Centuries pass…"
   tab.press("space")
@@ -42,7 +41,7 @@ test "caves of one name keep their own beams and scores, and deleting one asks f
   tab = open_game()
   shelve(tab, [carved("First Light", high_lamp, []), carved("First Light", high_lamp, []), draft])
   go_to_own(tab, 1)
-  shoot(tab, winner)
+  shoot(tab, high_lamp_winner)
   go_to_own(tab, 2)
   expect tally(tab)[1] == "0" and scores(tab)[0] == "Par 1"
   shoot(tab, dud)
@@ -55,7 +54,7 @@ test "caves of one name keep their own beams and scores, and deleting one asks f
   tab.click("Close")
   tab.reload()
   expect own_caves(tab) == ["First Light: Draft", "High Lamp: Draft"] and tally(tab)[1] == "1"
-  expect tab.stored(:local, "crystal-cave.progress")?.contains(`"best":{}`) == true
+  expect tab.stored(:local, progress_key)?.contains(`"best":{}`) == true
 }
 
 test "a tab follows its cave's new name or deletion, even if it slept through that" {
@@ -86,7 +85,7 @@ test "a win in a layout that another tab has replaced earns nothing in the new o
   var changed = draft
   changed.reshape(carved("Any", Plan { ..high_lamp, richness: 171 }, []))
   shelve(tab, [changed], is_heard: false)
-  shoot(tab, winner)
+  shoot(tab, high_lamp_winner)
   expect tally(tab)[1] == "0" and own_caves(tab) == ["High Lamp: Draft"]
 }
 
@@ -95,7 +94,7 @@ test "an open cave outlasts a save that's damaged while it's on the screen" {
   tab = open_game()
   shelve(tab, [carved("High Lamp", high_lamp, two_shots)])
   go_to_own(tab, 1)
-  tab.store(:local, each(shelf_key, "crystal-cave.progress"), "[")
+  tab.store(:local, each(shelf_key, progress_key), "[")
   shoot(tab, dud)
   tab.reload()
   expect cave_name(tab) == "High Lamp" and par_shown(tab) == "2" and tally(tab)[1] == "1"
@@ -106,7 +105,7 @@ test "deleting the open cave opens First Light, and a seed in flight is dropped 
   tab = open_game()
   shelve(tab, [draft])
   go_to_own(tab, 1)
-  flick(tab, winner)
+  flick(tab, high_lamp_winner)
   delete_cave(tab, "High Lamp")
   expect cave_name(tab) == "First Light" and tally(tab) == ["0 of 1", "0", "0"]
   tab.reload()

@@ -2,9 +2,10 @@
 import test_tabs { css, BrowserTab, wait }
 import ./caves { levels }
 import ./player {
-  activate, aim_shown, carve_copy, cave_name, color_at, delete_cave, dud, edit_cave, flick,
-  follow_hint, go_to, go_to_own, mirror_copy, move_piece, open_game, own_caves, par_shown,
-  place_shown, pull, scores, share_cave, shelve, shoot, shows_stars, status, tally,
+  activate, aim_shown, carve_copy, cave_name, color_at, delete_cave, dud, edit_cave,
+  first_light_hint, flick, follow_hint, go_to, go_to_own, high_lamp_winner, mirror_copy, move_piece,
+  open_game, own_caves, par_shown, place_shown, pull, scores, share_cave, shelve, shoot,
+  shows_stars, status, tally,
 }
 import ./samples { carved, high_lamp }
 
@@ -83,7 +84,7 @@ fn lists_piece(tab: BrowserTab, piece: Str) -> Bool { tab.texts(css("option")).h
 test "a mirror image takes its par and hints from the original, and a second mirror undoes it" {
   set_time_limit(240s)
   tab = open_game()
-  shoot(tab, ("10", "56"))
+  shoot(tab, first_light_hint)
   mirror_copy(tab)
   for _ in 0..2 {
     expect cave_name(tab) == "Mirror of First Light" and tally(tab) == ["0 of 1", "0", "0"]
@@ -192,7 +193,7 @@ test "a draft's mirror image is a draft, and a received cave's is your own" {
   expect tally(tab) == ["0 of 1", "0", "0"]
 
   shoot(tab, dud)
-  shoot(tab, ("13", "54"))
+  shoot(tab, high_lamp_winner)
   friend = send(share_cave(tab, "High Lamp"))
   mirror_copy(friend)
   expect par_shown(friend) == "2" and hinted(friend) == ["270.0°", "20"]
@@ -233,7 +234,7 @@ test "a winning seed in flight sets the par that's mirrored, and outlasts the mi
   tab = open_game()
   shelve(tab, [carved("High Lamp", high_lamp, [])])
   go_to_own(tab, 1)
-  flick(tab, ("13", "54"))
+  flick(tab, high_lamp_winner)
   mirror_copy(tab)
   expect own_caves(tab) == ["High Lamp: Par 1 · Best 1", "Mirror of High Lamp: Par 1"]
   delete_cave(tab, "Mirror of High Lamp")

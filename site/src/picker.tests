@@ -1,8 +1,8 @@
 import random
 import test_tabs { becomes_true, css, role, wait }
 import ./player {
-  aim_shown, cave, cave_name, color_at, dud, flick, go_to, open_game, scores, shoot, shoot_three,
-  status, tally, winner,
+  aim_shown, cave, cave_name, color_at, dud, first_light_hint, first_light_winner, flick, go_to,
+  open_game, progress_key, scores, shoot, shoot_three, status, tally,
 }
 
 with test_tabs
@@ -11,7 +11,7 @@ test "a win is scored against par, and leads on to the next cave" {
   set_time_limit(120s)
   tab = open_game()
   shoot(tab, dud)
-  shoot(tab, winner)
+  shoot(tab, first_light_winner)
   expect tab.is_visible("1 over par") and tab.is_visible(role(:img, "2 of 3 stars"))
   expect color_at(tab, 700.0, 450.0).r < 100
   tab.click("Next cave")
@@ -25,11 +25,11 @@ test "a win is scored against par, and leads on to the next cave" {
 test "the list keeps the best score, whatever is played after it" {
   set_time_limit(120s)
   tab = open_game()
-  shoot(tab, winner)
+  shoot(tab, first_light_winner)
   expect tab.is_visible("On par")
   tab.click("Start over")
   shoot(tab, dud)
-  shoot(tab, winner)
+  shoot(tab, first_light_winner)
   tab.reload()
   expect scores(tab)
     == ["Par 1 · Best 1", "Par 2", "Par 2", "Par 2", "Par 3", "Par 3", "Par 4", "Par 6"]
@@ -54,14 +54,14 @@ test "each cave keeps its beams through a visit to another and a reload, and can
 
 test "a winning seed counts even if the player leaves while it's in flight" {
   tab = open_game()
-  flick(tab, winner)
+  flick(tab, first_light_winner)
   if each(true, false) { tab.reload() } else { go_to(tab, "Bank Shot") }
   expect scores(tab)[0] == "Par 1 · Best 1"
 }
 
 test "a seed that's undone in flight scores nothing" {
   tab = open_game()
-  flick(tab, winner)
+  flick(tab, first_light_winner)
   tab.click("Undo")
   tab.reload()
   expect scores(tab)[0] == "Par 1"
@@ -70,7 +70,7 @@ test "a seed that's undone in flight scores nothing" {
 test "a win is kept from when the tally shows it, though the victory bar waits for the centuries" {
   set_time_limit(120s)
   tab = open_game()
-  flick(tab, ("10", "56"))
+  flick(tab, first_light_hint)
   expect becomes_true(5s, () => tally(tab)[0] == "1 of 1")
   expect status(tab) == "Centuries pass…" and not tab.is_visible("On par")
   tab.click(each("Undo", "Start over"))
@@ -84,7 +84,7 @@ test "a win is kept from when the tally shows it, though the victory bar waits f
 test "a seed that's undone before the last alcove lights scores nothing" {
   set_time_limit(120s)
   tab = open_game()
-  flick(tab, ("10", "56"))
+  flick(tab, first_light_hint)
   expect becomes_true(5s, () => (tally(tab)[2].to_int() else 0) >= 200)
   expect tally(tab)[0] == "0 of 1"
   tab.click("Undo")
@@ -95,7 +95,7 @@ test "a seed that's undone before the last alcove lights scores nothing" {
 test "a save that's damaged, or names an unknown cave, opens the first cave" {
   tab = open_game()
   text = each(`{"cave":"Atlantis"}`, `{"shots":{"First Light":[{"notch":9999,"power":1}]}}`, "[")
-  tab.store(:local, "crystal-cave.progress", text)
+  tab.store(:local, progress_key, text)
   tab.reload()
   expect cave_name(tab) == "First Light" and tally(tab) == ["0 of 1", "0", "0"]
 }
@@ -104,7 +104,7 @@ test "two tabs that play at once keep each other's scores" {
   set_time_limit(120s)
   (one, other) = (open_game(), open_game())
   go_to(other, "The Two Chapels")
-  flick(one, winner)
+  flick(one, first_light_winner)
   shoot(other, ("304", "96"))
   flick(other, ("0", "44"))
   one.press("space")
@@ -117,7 +117,7 @@ test "two tabs that play at once keep each other's scores" {
 test "each cave's stars are counted against its own par" {
   tab = open_game()
   best = `{"best":{"First Light":4,"Bank Shot":4,"Cave of Swords":4}}`
-  tab.store(:local, "crystal-cave.progress", best)
+  tab.store(:local, progress_key, best)
   tab.click("Caves")
   expect tab.is_visible("6 of 24 stars")
   earned = [1, 2, 3, 7].map(place => tab.count(css(".picker li:nth-child({place}) .earned")))
@@ -129,11 +129,11 @@ test "a damaged shot or score costs no other score, and a real win replaces a fa
   tab = open_game()
   shots = `{"First Light":[{"notch":540,"power":20},{"notch":9999,"power":1}]}`
   best = `{"First Light":-3,"Bank Shot":4}`
-  tab.store(:local, "crystal-cave.progress", "\{\"shots\":{shots},\"best\":{best}}")
+  tab.store(:local, progress_key, "\{\"shots\":{shots},\"best\":{best}}")
   tab.reload()
   expect tally(tab) == ["0 of 1", "1", "600"]
   expect scores(tab)[..3] == ["Par 1", "Par 2", "Par 2 · Best 4"]
-  shoot(tab, winner)
+  shoot(tab, first_light_winner)
   tab.reload()
   expect scores(tab)[..3] == ["Par 1 · Best 2", "Par 2", "Par 2 · Best 4"]
 }
@@ -219,7 +219,7 @@ test "another tab's seed leaves the aim alone, and its win counts if that tab is
   other.type("Angle", "123")
   shoot(one, dud)
   expect aim_shown(other) == ["123.0°", "40"]
-  flick(one, winner)
+  flick(one, first_light_winner)
   one.close()
   other.click("Start over")
   expect scores(other)[0] == "Par 1 · Best 2"
@@ -229,7 +229,7 @@ test "beams outlast a save that's damaged while they're on the screen" {
   set_time_limit(120s)
   tab = open_game()
   shoot(tab, dud)
-  tab.store(:local, "crystal-cave.progress", "[")
+  tab.store(:local, progress_key, "[")
   shoot(tab, ("200", "20"))
   tab.reload()
   expect tally(tab)[1] == "2"
@@ -238,8 +238,8 @@ test "beams outlast a save that's damaged while they're on the screen" {
 test "a win that's on the screen keeps its score if the save is removed" {
   set_time_limit(120s)
   tab = open_game()
-  shoot(tab, winner)
-  tab.store(:local, "crystal-cave.progress", none)
+  shoot(tab, first_light_winner)
+  tab.store(:local, progress_key, none)
   tab.reload()
   expect scores(tab)[0] == "Par 1 · Best 1"
 }
@@ -249,7 +249,7 @@ test "beams that couldn't be saved stay on the screen when another tab saves" {
   tab = open_game()
   tab.set_storage_full(true)
   shoot(tab, dud)
-  tab.store(:local, "crystal-cave.progress", `{"cave":"Bank Shot"}`)
+  tab.store(:local, progress_key, `{"cave":"Bank Shot"}`)
   expect tally(tab)[1] == "1" and tab.is_visible("Your changes couldn't be saved on this device.")
 }
 
@@ -258,7 +258,7 @@ test "a tab that slept through another's save catches up when it's shown" {
   tab = open_game()
   tab.hide()
   saved = `{"shots":{"First Light":[{"notch":540,"power":20}]}}`
-  tab.store(:local, "crystal-cave.progress", saved, is_heard: false)
+  tab.store(:local, progress_key, saved, is_heard: false)
   tab.show()
   expect tally(tab) == ["0 of 1", "1", "600"]
 }

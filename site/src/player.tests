@@ -30,8 +30,12 @@ pub fn color_at(tab: BrowserTab, x: F64, y: F64) -> test_tabs.TestColor {
   tab.color_at(cave, x * scale, y * scale)
 }
 
-// This aim lights the first cave.
-pub const winner = ("13", "59")
+// An aim is an angle and a power. Each of these two lights First Light, and Hint gives the second.
+pub const first_light_winner = ("13", "59")
+pub const first_light_hint = ("10", "56")
+
+// This one lights High Lamp, from samples.tests.
+pub const high_lamp_winner = ("13", "54")
 
 // This one drops a seed on the floor, 168 cm below the sling's ring.
 pub const dud = ("270", "20")
@@ -104,6 +108,8 @@ pub fn shows_stars(tab: BrowserTab, count: Int) -> Bool {
   is_shown
 }
 
+// These are spelled out again here, so that the tests notice if the page's keys change.
+pub const progress_key = "crystal-cave.progress"
 pub const shelf_key = "crystal-cave.caves"
 
 // Saves these caves in place of any others, as another tab would.

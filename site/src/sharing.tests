@@ -2,8 +2,8 @@ import test_tabs { BrowserTab, css, role }
 import ./caves { levels }
 import ./plan { Plan }
 import ./player {
-  aim_shown, carve_copy, cave_name, delete_cave, dud, follow_hint, go_to, open_game, own_caves,
-  refusal, shelve, shoot, status, tally,
+  aim_shown, carve_copy, cave_name, delete_cave, dud, follow_hint, go_to, high_lamp_winner,
+  open_game, own_caves, refusal, shelve, shoot, status, tally,
 }
 import ./samples { carved, high_lamp, link_a, two_shots }
 
@@ -25,7 +25,7 @@ test "Share shows the link and copies it, once the cave has a par" {
   expect tab.is_disabled("Share High Lamp")
   tab.click(css(".own b"))
   shoot(tab, dud)
-  shoot(tab, ("13", "54"))
+  shoot(tab, high_lamp_winner)
   if each(true, false) {
     tab.click("Share")
   } else {
@@ -54,7 +54,7 @@ test "a link adds its cave once, which can be played and shared but not edited" 
   tab.click("Close")
   tab.click("Hint")
   expect aim_shown(tab) == ["270.0°", "20"]
-  shoot(tab, ("13", "54"))
+  shoot(tab, high_lamp_winner)
   expect tab.is_visible("1 under par") and tab.is_visible(role(:img, "3 of 3 stars"))
   expect own_caves(tab) == ["High Lamp: Par 2 · Best 1"]
   tab.click("Share")
@@ -77,7 +77,7 @@ test "a received cave's copy is a draft, and one that's deleted comes back empty
   set_time_limit(120s)
   tab = open_game()
   follow(tab, link_a)
-  shoot(tab, ("13", "54"))
+  shoot(tab, high_lamp_winner)
   carve_copy(tab)
   tab.type("Name", "Mine")
   tab.click("Save")

@@ -1,6 +1,7 @@
 import test_tabs { css, open_blank_tab, wait }
 import ./player {
-  aim_shown, cave, color_at, dud, flick, open_game, pull, shoot, status, tally, winner,
+  aim_shown, cave, color_at, dud, first_light_winner, flick, open_game, progress_key, pull, shoot,
+  status, tally,
 }
 
 with test_tabs
@@ -79,7 +80,7 @@ test "a dark beam is drawn cold, and a lit one warm" {
   set_time_limit(120s)
   tab = open_game()
   shoot(tab, dud)
-  shoot(tab, winner)
+  shoot(tab, first_light_winner)
   wait(1s)
   (dark, lit) = (color_at(tab, 330.0, 680.0), color_at(tab, 1100.0, 406.0))
   expect dark.b > dark.r + 20 and lit.r > lit.b and lit.r > 200
@@ -90,7 +91,7 @@ test "only the alcoves that are joined to the lamp are drawn lit" {
   tab = open_game()
   shots = `[{"notch":80,"power":48},{"notch":192,"power":20},{"notch":404,"power":60}]`
   saved = `{"cave":"Cave of Swords","shots":{"Cave of Swords":` + shots + "}}"
-  tab.store(:local, "crystal-cave.progress", saved)
+  tab.store(:local, progress_key, saved)
   tab.reload()
   wait(3s)
   expect tally(tab) == ["2 of 3", "3", "1,800"]

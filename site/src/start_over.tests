@@ -2,7 +2,8 @@ import random
 import test_tabs { BrowserTab, TestColor, becomes_true, wait }
 import ./caves { levels }
 import ./player {
-  aim_shown, cave, dud, flick, go_to, open_game, scores, shoot, shoot_three, status, tally,
+  aim_shown, cave, dud, first_light_hint, flick, go_to, open_game, progress_key, scores, shoot,
+  shoot_three, status, tally,
 }
 
 with test_tabs
@@ -50,7 +51,7 @@ test "a win that's cleared while it grows keeps its score, and comes back fully 
 test "a winning seed that's cleared in flight is scored only when it's brought back" {
   set_time_limit(120s)
   tab = open_game()
-  flick(tab, ("10", "56"))
+  flick(tab, first_light_hint)
   expect status(tab) == "The seed is on its way…"
   tab.press("r")
   expect scores(tab)[0] == "Par 1"
@@ -165,8 +166,7 @@ test "Start over and then Undo leaves any game as if its seeds had finished" {
   wait(16s)
   expect tally(hasty) == tally(patient) and status(hasty) == status(patient)
   expect picture(hasty) == picture(patient)
-  key = "crystal-cave.progress"
-  expect hasty.stored(:local, key) == patient.stored(:local, key)
+  expect hasty.stored(:local, progress_key) == patient.stored(:local, progress_key)
 }
 
 // Copies what one browser has saved to another, whose tab isn't told.

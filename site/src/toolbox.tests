@@ -1,9 +1,9 @@
 import test_tabs { BrowserTab, becomes_true }
 import ./caves { levels }
 import ./player {
-  aim_shown, carve_copy, cave_name, color_at, delete_cave, dud, edit_cave, flick, go_to, go_to_own,
-  move_piece, open_game, own_caves, par_shown, place_shown, refusal, scores, shelve, shoot,
-  shows_stars, status, tally,
+  aim_shown, carve_copy, cave_name, color_at, delete_cave, dud, edit_cave, first_light_hint, flick,
+  go_to, go_to_own, high_lamp_winner, move_piece, open_game, own_caves, par_shown, place_shown,
+  refusal, scores, shelve, shoot, shows_stars, status, tally,
 }
 import ./samples { carved, high_lamp, two_shots }
 
@@ -22,19 +22,19 @@ test "a copy is a draft until it's won, a new name keeps that win, and a new lay
   expect color_at(tab, 900.0, 300.0).r > 240 and not tab.is_visible(warning)
   tab.click("Save")
   expect cave_name(tab) == "High Lamp" and par_shown(tab) == "–" and tab.is_disabled("Hint")
-  shoot(tab, ("10", "56"))
+  shoot(tab, first_light_hint)
   expect status(tab).starts_with("The beam grew 6.1 m and may grow on after the next seed")
   expect tally(tab)[0] == "0 of 1"
   tab.click("Undo")
   shoot(tab, dud)
-  shoot(tab, ("13", "54"))
+  shoot(tab, high_lamp_winner)
   expect tab.is_visible("On par") and own_caves(tab) == ["High Lamp: Par 2 · Best 2"]
   tab.reload()
   expect tab.is_visible("On par") and own_caves(tab) == ["High Lamp: Par 2 · Best 2"]
   expect shows_stars(tab, 0)
 
   tab.click("Start over")
-  flick(tab, ("13", "54"))
+  flick(tab, high_lamp_winner)
   expect becomes_true(5s, () => tally(tab)[0] == "1 of 1") and status(tab) == "Centuries pass…"
   tab.click("Undo")
   tab.click("Hint")
@@ -99,7 +99,7 @@ test "the water's richness and its patches feed the beams" {
   // Save applies what has only been typed.
   tab.type("Water's richness", "0")
   tab.click("Save")
-  shoot(tab, ("10", "56"))
+  shoot(tab, first_light_hint)
   expect status(tab).starts_with("The beam grew 0.1 m and starved for want of mineral.")
   edit_cave(tab, "First Light")
   tab.click("Add patch")
@@ -109,19 +109,19 @@ test "the water's richness and its patches feed the beams" {
 
   tab.click("Save")
   expect tally(tab) == ["0 of 1", "0", "0"]
-  shoot(tab, ("10", "56"))
+  shoot(tab, first_light_hint)
   expect tab.is_visible("On par") and par_shown(tab) == "1"
 }
 
 test "a copy that's named for one of the eight takes nothing from it" {
   set_time_limit(120s)
   tab = open_game()
-  shoot(tab, ("10", "56"))
+  shoot(tab, first_light_hint)
   carve_copy(tab)
   tab.type("Piece", "Wall corner 7 at 960, 140")
   tab.click("Turn into an alcove")
   tab.click("Save")
-  shoot(tab, ("10", "56"))
+  shoot(tab, first_light_hint)
   expect tally(tab)[0] == "1 of 2" and own_caves(tab) == ["First Light: Draft"]
   expect scores(tab)[0] == "Par 1 · Best 1" and shows_stars(tab, 3)
   delete_cave(tab, "First Light")
@@ -194,7 +194,7 @@ test "saving an edit keeps what another tab has done to the cave meanwhile" {
   edit_cave(other, "High Lamp")
   move_piece(other, "Lamp at 900, 300", 900, 400)
   other.click("Save")
-  shoot(other, ("10", "56"))
+  shoot(other, first_light_hint)
   tab.click("Save")
   expect own_caves(tab) == ["Attic: Par 1 · Best 1"] and cave_name(other) == "Attic"
 

@@ -2,8 +2,8 @@ import random
 import test_tabs { BoundingBox, BrowserTab, css, wait }
 import ./carving { Name }
 import ./player {
-  aim_shown, carve_copy, cave, cave_name, dud, edit_cave, go_to, go_to_own, move_piece, open_game,
-  shelve, shoot, tally,
+  aim_shown, carve_copy, cave, cave_name, dud, edit_cave, go_to, go_to_own, high_lamp_winner,
+  move_piece, open_game, progress_key, shelve, shoot, tally,
 }
 import ./samples { carved, high_lamp, link_a, two_shots }
 
@@ -51,7 +51,7 @@ fn occupied(tab: BrowserTab) -> List<BoundingBox> {
 test "in any window from 320 by 256, the cave is 280 px wide or more, and nothing covers a word" {
   set_time_limit(180s)
   tab = open_game()
-  tab.store(:local, "crystal-cave.progress", saves[each(0..saves.size)][..])
+  tab.store(:local, progress_key, saves[each(0..saves.size)][..])
   tab.reload()
 
   // The first sizes are on each side of where the layout changes.
@@ -169,7 +169,7 @@ test "in the smallest window, a cave can be carved, won and shared by the pointe
   move_piece(tab, "Lamp at 900, 400", 900, 300)
   tab.click("Save")
   shoot(tab, dud)
-  shoot(tab, ("13", "54"))
+  shoot(tab, high_lamp_winner)
   tab.click("Share")
   expect tab.value("Link").ends_with(link_a)
 }
@@ -181,7 +181,7 @@ test "the workshop, and a cave with the widest name, fit any window from 320 by 
   tab = open_game()
   shelve(tab, [carved(widest_name, high_lamp, two_shots)])
   go_to_own(tab, 1)
-  shoot(tab, ("13", "54"))
+  shoot(tab, high_lamp_winner)
   is_editing = each(false, true)
   if is_editing {
     edit_cave(tab, widest_name)
