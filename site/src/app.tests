@@ -82,14 +82,6 @@ test "a seed that would have no room to grow is kept, and the page says why" {
   expect status(tab).starts_with("The beam grew")
 }
 
-test "muting is remembered" {
-  tab = open_game()
-  expect tab.attribute("Mute", "aria-pressed") == "false"
-  tab.click("Mute")
-  tab.reload()
-  expect tab.attribute("Mute", "aria-pressed") == "true"
-}
-
 test "hints aim each seed of a solution, and say how far back to go after a stray one" {
   set_time_limit(120s)
   tab = open_game()

@@ -1,8 +1,8 @@
 import random
 import test_tabs { BrowserTab }
 import ./player {
-  carve, cave_name, delete_cave, dud, edit_cave, go_to, mirror_copy, open_game, own_caves,
-  shelf_key, shoot, tally, first_light_winner,
+  carve, cave_name, delete_cave, dud, edit_cave, first_light_winner, go_to, mirror_copy, open_game,
+  own_caves, progress_key, shelf_key, shoot, tally,
 }
 
 with test_tabs
@@ -75,6 +75,15 @@ test "a tab with unsaved changes still follows another, and doesn't undo its wor
   shoot(first, first_light_winner)
   second.reload()
   expect own_caves(second) == ["Mine: Draft"] and tally(second) == ["1 of 1", "2", "1,200"]
+}
+
+test "beams that couldn't be saved stay on the screen when another tab saves" {
+  set_time_limit(120s)
+  tab = open_game()
+  tab.set_storage_full(true)
+  shoot(tab, dud)
+  tab.store(:local, progress_key, `{"cave":"Bank Shot"}`)
+  expect tally(tab)[1] == "1" and tab.is_visible(notice)
 }
 
 test "unsaved caves outlast a save that's removed or damaged, or was changed unheard" {
