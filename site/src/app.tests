@@ -1,9 +1,20 @@
-import test_tabs { css, wait }
+import test_tabs { css, role, wait }
 import ./player {
-  cave, color_at, dud, flick, open_game, pull, shoot, status, tally, first_light_winner, aim_shown,
+  aim_shown, cave, color_at, dud, first_light_hint, first_light_winner, flick, open_game, pull,
+  shoot, status, tally,
 }
 
 with test_tabs
+
+test "First Light is won as README.md says" {
+  set_time_limit(120s)
+  tab = open_game()
+  flick(tab, first_light_hint)
+  wait(6s)
+  expect status(tab) == "Every alcove is lit, after 1 seed and 600 years."
+  expect tab.is_visible("On par") and tab.is_visible(role(:img, "3 of 3 stars"))
+  expect tab.is_visible("Next cave")
+}
 
 test "pulling back and letting go grows a beam from the alcove to the lamp" {
   set_time_limit(120s)

@@ -77,6 +77,24 @@ test "a tab with unsaved changes still follows another, and doesn't undo its wor
   expect own_caves(second) == ["Mine: Draft"] and tally(second) == ["1 of 1", "2", "1,200"]
 }
 
+test "an unsaved name brings back a cave that another tab has deleted" {
+  set_time_limit(120s)
+  (first, second) = (open_game(), open_game())
+  carve(first, "Mine")
+  first.set_storage_full(true)
+  edit_cave(first, "Mine")
+  first.type("Name", "A longer name")
+  first.click("Save")
+  first.set_storage_full(false)
+  delete_cave(second, "Mine")
+  shoot(first, dud)
+  for tab in [first, second] {
+    tab.reload()
+    expect tab.browser_messages() == [] and own_caves(tab) == ["A longer name: Draft"]
+    expect cave_name(tab) == "A longer name" and tally(tab)[1] == "1"
+  }
+}
+
 test "beams that couldn't be saved stay on the screen when another tab saves" {
   set_time_limit(120s)
   tab = open_game()

@@ -1,5 +1,9 @@
+import ./aim { Aim }
 import ./beam { Stance }
-import ./samples { room, seed, sown, stretched }
+import ./caves { levels }
+import ./flaw { flaw_in }
+import ./plan { Plan }
+import ./samples { played, room, seed, sown, stretched }
 import ./vector { Vector }
 
 const dark: Chain? = none
@@ -38,6 +42,14 @@ test "beams that join an alcove but not the lamp stay dark" {
 test "rock doesn't carry the glow" {
   light = shine(stretched(sown(room(), [seed(700, 481, 90), seed(1310, 450, 135)])))
   expect light == Light { beams: [chain([0]), dark], alcoves: [dark] }
+}
+
+test "a beam that comes near enough lights an alcove from behind a thin boulder" {
+  plan = Plan { ..levels[0].plan, boulders: [[(1235, 425), (1245, 425), (1245, 515), (1235, 515)]] }
+  grove = played(plan, [Aim { notch: 24, power: 52 }]).grove
+  expect flaw_in(plan) is none and grove.beams[0].length_cm() == 315
+  expect grove.beams[0].shape.corners.all(corner => Vector.at(corner).x < 1235.0)
+  expect shine(grove).is_complete()
 }
 
 test "an alcove doesn't pass the glow to another beam that's in it" {

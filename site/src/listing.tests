@@ -1,8 +1,9 @@
 import test_tabs { becomes_true, css, role }
 import ./plan { Plan }
 import ./player {
-  aim_shown, cave_name, delete_cave, dud, flick, go_to_own, high_lamp_winner, open_game, own_caves,
-  par_shown, progress_key, scores, shelf_key, shelve, shoot, status, tally,
+  aim_shown, carve, cave_name, delete_cave, dud, first_light_winner, flick, go_to_own,
+  high_lamp_winner, open_game, own_caves, par_shown, progress_key, scores, shelf_key, shelve, shoot,
+  status, tally,
 }
 import ./samples { carved, high_lamp, two_shots }
 
@@ -34,6 +35,19 @@ test "a draft has no par, stars or hints, until its maker's win is kept" {
   tab.click("Start over")
   tab.click("Undo")
   expect tally(tab) == ["1 of 1", "2", "1,200"]
+}
+
+test "the page says that a cave is a draft, until its maker has won it" {
+  set_time_limit(120s)
+  tab = open_game()
+  carve(tab, "Mine")
+  expect status(tab)
+    == "This is a draft. Light every alcove to set its par, and then you can share it."
+  tab.press("h")
+  expect status(tab) == "A cave has no hints until its maker has won it."
+  shoot(tab, first_light_winner)
+  tab.click("Undo")
+  expect status(tab) == "You carved this cave. A win with fewer seeds lowers its par."
 }
 
 test "caves of one name keep their own beams and scores, and deleting one asks first" {

@@ -4,8 +4,8 @@ import ./caves { levels }
 import ./player {
   activate, aim_shown, carve_copy, cave_name, color_at, delete_cave, dud, edit_cave,
   first_light_hint, flick, follow_hint, go_to, go_to_own, high_lamp_winner, mirror_copy, move_piece,
-  open_game, own_caves, par_shown, place_shown, pull, scores, share_cave, shelve, shoot,
-  shows_stars, status, tally,
+  open_game, own_caves, par_shown, place_shown, progress_key, pull, scores, share_cave, shelf_key,
+  shelve, shoot, shows_stars, status, tally,
 }
 import ./samples { carved, high_lamp }
 
@@ -129,6 +129,39 @@ test "a mirror image can be shared without being played" {
   }
 
   expect friend.is_visible("On par")
+}
+
+test "a mirror image's link and save hold its shots as they're played" {
+  set_time_limit(120s)
+  tab = open_game()
+  mirror_copy(tab)
+  shoot(tab, ("170", "56"))
+  tab.click("Share")
+  fragment = Text(tab.value("Link").cut('#').1 else panic("a link has a #"))
+  expect fragment.size == 274
+  expect fragment.starts_with("m.g98w3V_ZcFVNaXJyb3Ig") and fragment.ends_with("GKo.60fcb18d")
+  for key in [progress_key, shelf_key] {
+    expect tab.stored(:local, key)?.contains(`[{"notch":20,"power":56}]`) == true
+  }
+
+  friend = send(fragment)
+  expect cave_name(friend) == "Mirror of First Light" and par_shown(friend) == "1"
+  expect status(friend) == "Someone carved this cave for you. Light it with few seeds."
+}
+
+test "in a mirror image, Start over and Undo leave the sling as each seed was aimed" {
+  set_time_limit(120s)
+  tab = open_game()
+  mirror_copy(tab)
+  for angle in ["340", "290"] { shoot(tab, (angle, "20")) }
+  tab.click("Start over")
+  expect aim_shown(tab) == ["340.0°", "20"]
+  tab.click("Undo")
+  expect tally(tab) == ["0 of 1", "2", "1,200"]
+  expect status(tab) == "The beam grew 1.4 m and met the sling. No chain joins it to the lamp yet."
+  tab.click("Undo")
+  expect tally(tab)[1] == "1" and status(tab).starts_with("The beam grew 1.5 m")
+  expect aim_shown(tab) == ["290.0°", "20"]
 }
 
 // These two would be lost if only their layouts were turned round.

@@ -1,8 +1,8 @@
 // When a win is scored, and what the victory bar says of it.
 import test_tabs { becomes_true, css, role }
 import ./player {
-  cave_name, color_at, dud, first_light_hint, first_light_winner, flick, go_to, open_game, scores,
-  shoot, status, tally,
+  cave_name, color_at, dud, first_light_hint, first_light_winner, flick, follow_hint, go_to,
+  open_game, scores, shoot, status, tally,
 }
 
 with test_tabs
@@ -20,6 +20,17 @@ test "a win is scored against par, and leads on to the next cave" {
 
   // This cave's lamp is drawn where the first had open water.
   expect color_at(tab, 700.0, 450.0).r > 240
+}
+
+test "the last cave's victory bar leads back to the first" {
+  set_time_limit(120s)
+  tab = open_game()
+  tab.resize(400, 700)
+  go_to(tab, "Hall of Giants")
+  for _ in 0..6 { follow_hint(tab) }
+  expect tally(tab) == ["4 of 4", "6", "3,600"] and tab.is_visible("On par")
+  tab.click("First cave")
+  expect cave_name(tab) == "First Light" and tally(tab) == ["0 of 1", "0", "0"]
 }
 
 test "a winning seed counts even if the player leaves while it's in flight" {

@@ -117,6 +117,19 @@ test "cleared beams come back even if they couldn't be saved" {
   expect tally(tab) == ["0 of 1", "3", "1,800"]
 }
 
+test "cleared beams that couldn't be saved are gone once another tab flicks and takes it back" {
+  set_time_limit(120s)
+  (first, second) = (open_game(), open_game())
+  first.set_storage_full(true)
+  shoot(first, dud)
+  first.click("Start over")
+  expect first.is_enabled("Undo")
+  first.set_storage_full(false)
+  shoot(second, ("200", "20"))
+  second.click("Undo")
+  expect has_nothing_to_undo(first) and status(first) == levels[0].tip
+}
+
 // The beams, the mineral and the light, as they're drawn at a grid of places.
 fn picture(tab: BrowserTab) -> List<TestColor> {
   box = tab.bounding_box(cave)
