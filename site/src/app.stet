@@ -7,8 +7,8 @@ import ./keys
 import ./panel { Controls, Tally }
 import ./picker { Picker }
 import ./play
+import ./saves
 import ./sharing { SharedLink }
-import ./sound
 import ./stage { Stage }
 import ./toolbox { Workshop }
 import ./workshop
@@ -23,7 +23,7 @@ view Page() {
 }
 
 task ask_before_losing_work {
-  run while workshop.has_edits or play.has_unsaved_caves
+  run while workshop.has_edits or saves.has_unsaved_caves
 
   await router.ask_before_leaving("Leave without saving?")
 }
@@ -47,11 +47,11 @@ view Menu() {
     <button
       class="ghost icon"
       aria-label="Mute"
-      aria-pressed={sound.is_muted}
+      aria-pressed={saves.is_muted}
       data-tip="Mute"
-      on.click={sound.toggle_mute()}
+      on.click={saves.toggle_mute()}
     >
-      <Icon name={if sound.is_muted { icons.volume_x } else { icons.volume_2 }}/>
+      <Icon name={if saves.is_muted { icons.volume_x } else { icons.volume_2 }}/>
     </button>
     <button
       class="ghost icon"

@@ -1,4 +1,15 @@
 // Putting together what two tabs have made of one save.
+import json { Json }
+
+// A value that tabs keep in storage between them.
+pub trait Keepable: Json + Equal + Copy + Owned {
+  // What stands in while nothing that can be read is saved.
+  new() -> Self uses nothing
+  read(text: Str) -> Self? uses nothing
+
+  // `ours` has changes to `base` that couldn't be saved, and another tab has saved `theirs` since.
+  merged(base: Self, ours: Self, theirs: Self) -> Self uses nothing
+}
 
 // `base` is what both started from. What only one of them has added, changed or removed is as that
 // one has it, and `settle` decides the rest. The order is ours, and then whatever only theirs has.

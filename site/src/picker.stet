@@ -9,6 +9,7 @@ import ./plan
 import ./play
 import ./point { Point }
 import ./progress { most_stars, stars }
+import ./saves
 import ./sharing
 import ./vector { Vector }
 import ./workshop
@@ -76,7 +77,7 @@ view Card(cave: Listing, on.enter) {
     <small>
       <span>
         if @level.has_par() { "Par {@level.par()}" } else { "Draft" }
-        if play.best.get(cave.save_key()) is some(best) { " · Best {best}" }
+        if saves.best.get(cave.save_key()) is some(best) { " · Best {best}" }
       </span>
       if @level.has_par() { <Stars count={stars_in(cave)}/> }
     </small>
@@ -126,7 +127,7 @@ fn ask_to_delete(take id: Text, take name: Text) {
 
 fn stars_in(cave: Listing) -> Int {
   level = cave.level()
-  if level.has_par() and play.best.get(cave.save_key()) is some(best) {
+  if level.has_par() and saves.best.get(cave.save_key()) is some(best) {
     stars(best, level.par())
   } else {
     0

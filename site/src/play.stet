@@ -1,91 +1,26 @@
 // The state of play, and what the player can do to it.
-import json { Json }
 import page
-import storage
 import extra/undo
 import ./aim { Aim }
 import ./carving { Carving, EditionStep }
 import ./caves { levels }
 import ./cues { Counts, cues_between }
 import ./flight { fly }
-import ./keeper { keeper }
 import ./light { shine }
 import ./listing { Listing }
-import ./merge { merge }
-import ./progress { Progress }
 import ./round { Round }
-import ./shelf { Shelf }
+import ./saves
 import ./sound
 import ./words
 
 const first_aim = Aim { notch: 60, power: 40 }
 
-const progress_key = "crystal-cave.progress"
-const flicks_key = "crystal-cave.flicks"
-const shelf_key = "crystal-cave.caves"
-
-// Each slot is read and changed through its keeper.
-live progress_slot =
-  storage.slot(progress_key, Progress(), from_text: Progress.read, on.outside_change: catch_up())
-
-live saved = keeper(
-  @progress_slot,
-  progress_key,
-  Progress(),
-  Progress.read,
-  Progress.merged,
-  on.outside_change: catch_up(),
-)
-
-// How many seeds have ever been flicked in each cave. The shots can't tell a tab that has slept
-// whether there's been another, since it may have been taken back.
-data Flicks { by_cave: Map<Text, Int> = Map() }
-Flicks is Json
-
-// Where two tabs have both flicked, the count has to be one that neither has seen.
-fn Flicks.merged(base: Flicks, ours: Flicks, theirs: Flicks) -> Flicks {
-  by_cave = merge(
-    base.by_cave,
-    ours.by_cave,
-    theirs.by_cave,
-    (_, our, their) => max(our else 0, their else 0) + 1,
-  )
-  Flicks { by_cave }
-}
-
-live flicks_slot =
-  storage.slot(flicks_key, Flicks {}, on.outside_change: forget_cleared_if_flicked())
-
-live flicks = keeper(
-  @flicks_slot,
-  flicks_key,
-  Flicks {},
-  json.try_decode<Flicks>,
-  Flicks.merged,
-  on.outside_change: forget_cleared_if_flicked(),
-)
-
-live shelf_slot =
-  storage.slot(shelf_key, Shelf(), from_text: Shelf.read, on.outside_change: follow_shelf())
-
-live shelf = keeper(
-  @shelf_slot,
-  shelf_key,
-  Shelf(),
-  Shelf.read,
-  Shelf.merged,
-  on.outside_change: follow_shelf(),
-)
-
-pub live own_caves = listing.shelved(@shelf.value)
-pub live has_unsaved_caves = @shelf.value.caves != @shelf.stored.caves
+pub live own_caves = listing.shelved(saves.shelf.value)
 
 // This is a copy, so that the round and its cave change together.
-pub var open = listing.find(@shelf.value, @saved.value.cave)
+pub var open = listing.find(saves.shelf.value, saves.progress.value.cave)
 pub live level = @open.level()
 pub live save_key = @open.save_key()
-pub live best = @saved.value.best
-
 pub var round = Round(@level.plan)
 
 // This is as the player sees it. In a mirror image, the round's shots go the other way.
@@ -113,7 +48,7 @@ pub live can_undo = @history.can_undo() or @cleared is not none
 
 // Whenever the page shows every alcove lit, that score has been kept, or a better one.
 tested claim if @light.is_complete() {
-  @best.get(@save_key) is some(seeds) and seeds <= @round.shots.size
+  saves.best.get(@save_key) is some(seeds) and seeds <= @round.shots.size
 }
 
 pub fn say(text: Str) { @notice = text }
@@ -128,24 +63,24 @@ pub fn across_mirror(shot: Aim) -> Aim {
   if @level.plan.is_mirrored { shot.mirrored() } else { shot }
 }
 
-task resume { regrow(saved_shots()) }
+task resume { regrow(saves.shots_in(@save_key)) }
 
 pub fn enter(label: Str) {
   // A seed that's still in flight may be a winning one.
   skip_ahead()
-  show(listing.find(@shelf.value, label))
-  save()
+  show(listing.find(saves.shelf.value, label))
+  save_move()
 }
 
 fn show(take cave: Listing) {
   @open = cave
-  regrow(saved_shots())
+  regrow(saves.shots_in(@save_key))
   set_aim(first_aim)
 }
 
 // The open cave may have a new name, par or layout, or may have been deleted.
-fn follow_shelf() {
-  now = listing.find(@shelf.value, @open.label())
+pub fn follow_shelf() {
+  now = listing.find(saves.shelf.value, @open.label())
   if now.save_key() == @save_key { @open = now } else { show(now) }
 }
 
@@ -153,10 +88,10 @@ fn follow_shelf() {
 pub fn keep_cave(take draft: Carving, take original: (Text, Carving)?) {
   (id, before) = original else return add_cave(draft)
   step = EditionStep(1 + Random.below(u32.max_value()))
-  was = @shelf.change(it => it.revise(id, before, draft, step)) else return add_cave(draft)
+  was = saves.shelf.change(it => it.revise(id, before, draft, step)) else return add_cave(draft)
   replaced = Listing.carved(id, was)
   enter(replaced.label())
-  if replaced.save_key() != @save_key { forget(replaced.save_key()) }
+  if replaced.save_key() != @save_key { saves.forget(replaced.save_key()) }
 }
 
 pub fn mirror_cave() {
@@ -168,7 +103,7 @@ pub fn mirror_cave() {
 
 fn add_cave(take carving: Carving) {
   id = page.uuid()
-  @shelf.change(it => it.put(id, carving))
+  saves.shelf.change(it => it.put(id, carving))
   enter(Listing.carved(id, carving).label())
 }
 
@@ -178,49 +113,33 @@ pub fn receive_cave(take carving: Carving) {
   }
 
   new_id = page.uuid()
-  id = @shelf.change(it => it.receive(new_id, carving))
+  id = saves.shelf.change(it => it.receive(new_id, carving))
   enter(Listing.carved(id, carving).label())
 }
 
-pub fn has_cave(id: Str) -> Bool { @shelf.value.caves.has(id) }
+pub fn has_cave(id: Str) -> Bool { saves.shelf.value.caves.has(id) }
 
 pub fn delete_cave(id: Str) {
-  deleted = @shelf.change(it => it.remove(id))
+  deleted = saves.shelf.change(it => it.remove(id))
   follow_shelf()
-  if deleted is some(carving) { forget(Listing.carved(id, carving).save_key()) }
-}
-
-fn forget(cave: Str) {
-  @saved.change(progress => progress.forget(cave))
-  @flicks.change(it => _ = it.by_cave.swap_remove(cave))
+  if deleted is some(carving) { saves.forget(Listing.carved(id, carving).save_key()) }
 }
 
 // Each move saves this cave's shots whole, so it has to start from those that another tab saved.
-fn catch_up() {
-  if @progress_slot.found is none { return score_if_lit() }
-  if saved_shots() != @round.shots { regrow(saved_shots()) }
+pub fn follow_progress() {
+  // If the save has been removed, the beams stay on the screen. Every score has gone with it,
+  // though, so a win that's showing has to be scored again.
+  if saves.progress.is_missing { return score_if_lit() }
+  if saves.shots_in(@save_key) != @round.shots { regrow(saves.shots_in(@save_key)) }
 }
 
-fn forget_cleared_if_flicked() {
-  if @cleared is some(cleared) and cleared.flicks != flicks_here() {
+// What Start over cleared can't come back once another tab has flicked a seed here.
+pub fn follow_flicks() {
+  if @cleared is some(cleared) and cleared.flicks != saves.flicks_in(@save_key) {
     @cleared = none
     @notice = none
   }
 }
-
-// A tab that the browser has put to sleep isn't told of another's saves.
-task catch_up_on_waking {
-  loop {
-    await Window.wait_for(["visibilitychange", "pageshow"])
-    @shelf.read_again()
-    @saved.read_again()
-    @flicks.read_again()
-  }
-}
-
-fn saved_shots() -> List<Aim> { @saved.value.shots.get(@save_key) else [] }
-
-fn flicks_here() -> Int { @flicks.value.by_cave.get(@save_key) else 0 }
 
 // Empties the cave, and plays these shots to their end.
 fn regrow(take shots: List<Aim>) {
@@ -236,28 +155,20 @@ fn regrow(take shots: List<Aim>) {
   score_if_lit()
 }
 
-fn save() {
-  // The caves outlast a save that's damaged while the page is open, as the beams do.
-  if @shelf_slot.is_unreadable { @shelf.change(it => it.rewrites +%= 1) }
-  (label, cave, shots) = (@open.label(), copy @save_key, copy @round.shots)
-  @saved.change(progress => {
-    progress.cave = label
-    progress.shots[cave] = shots
-  })
-
-  // There may be room by now for whatever else couldn't be saved.
-  @shelf.retry()
-  @flicks.retry()
-  sound.retry_save()
+// Each move is also the next chance to put right whatever else is wrong in storage.
+fn save_move() {
+  saves.mend_shelf()
+  saves.keep_shots(@open.label(), @save_key, @round.shots)
+  saves.retry_unsaved()
 }
 
 // This doesn't wait for the centuries to end, since the seed may be taken back before they do.
 fn score_if_lit() {
   if not @light.is_complete() { return }
-  (cave, shots) = (copy @save_key, copy @round.shots)
-  @saved.change(progress => progress.record_win(cave, shots.size))
+  shots = copy @round.shots
+  saves.keep_score(@save_key, shots.size)
   if copy @open is :carved(id, played) and played.is_improved_by(shots) {
-    @shelf.change(it => it.record_win(id, played.edition, shots))
+    saves.shelf.change(it => it.record_win(id, played.edition, shots))
     follow_shelf()
   }
 }
@@ -271,13 +182,8 @@ pub fn flick() {
   @cleared = none
   @notice = none
   sound.wake()
-  count_flick()
-  save()
-}
-
-fn count_flick() {
-  cave = copy @save_key
-  @flicks.change(it => it.by_cave.get_or_insert(cave, 0) += 1)
+  saves.count_flick(@save_key)
+  save_move()
 }
 
 fn launch(shot: Aim) -> Bool {
@@ -320,7 +226,7 @@ fn react_since(before: Counts) {
 pub fn undo_move() {
   if not @can_undo { return }
   if copy @cleared is some(cleared) { regrow(cleared.shots) } else { undo_seed() }
-  save()
+  save_move()
 }
 
 // The sling goes back to the aim of the seed that's taken back, so that it can be adjusted.
@@ -332,10 +238,10 @@ fn undo_seed() {
 
 pub fn start_over() {
   if not @can_start_over { return }
-  @cleared = Cleared { shots: @round.shots, flicks: flicks_here() }
+  @cleared = Cleared { shots: @round.shots, flicks: saves.flicks_in(@save_key) }
   while @history.can_undo() { undo_seed() }
   say("The cave is cleared. Undo brings the beams back.")
-  save()
+  save_move()
 }
 
 task pass_time {

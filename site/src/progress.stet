@@ -1,7 +1,7 @@
 // What's kept from one visit to the next. listing.stet says what each cave is known by.
 import json { Json }
 import ./aim { Aim }
-import ./merge { merge }
+import ./merge { Keepable, merge }
 import ./round { seeds_in_pouch }
 
 pub type Progress {
@@ -17,11 +17,66 @@ pub type Progress {
 
 pub Progress is Json
 
-pub fn Progress.new() -> Progress { Progress {} }
+pub fn Progress.record_win(edit self, cave: Str, seeds: Int) {
+  require 1 <= seeds <= seeds_in_pouch
+  claim @best.get(cave) == min(seeds, (old @best).get(cave) else seeds)
 
-// Reads a save. Whatever is damaged in it is left out, and the rest is kept.
-pub fn Progress.read(text: Str) -> Progress? {
-  json.decode_saved<Progress>(text) catch _ { return salvage(text) }
+  // A win in one cave does nothing for another.
+  claim every name: Text { name == cave or @best.get(name) == (old @best).get(name) }
+
+  // No best score is ever lost, or made worse.
+  claim every name, before in old @best { @best.get(name) is some(now) and now <= before }
+
+  @best[cave] = min(seeds, @best.get(cave) else seeds)
+}
+
+// This is for a cave that has been deleted, or whose layout has been replaced.
+pub fn Progress.forget(edit self, cave: Str) {
+  claim not @best.has(cave) and not @shots.has(cave)
+  claim every name: Text {
+    name == cave
+      or (@best.get(name) == (old @best).get(name) and @shots.get(name) == (old @shots).get(name))
+  }
+
+  _ = @shots.swap_remove(cave)
+  _ = @best.swap_remove(cave)
+}
+
+pub Progress is Keepable {
+  fn new() -> Progress { Progress {} }
+
+  // Reads a save. Whatever is damaged in it is left out, and the rest is kept.
+  fn read(text: Str) -> Progress? {
+    json.decode_saved<Progress>(text) catch _ { return salvage(text) }
+  }
+
+  fn merged(base: Progress, ours: Progress, theirs: Progress) -> Progress {
+    // A score that either tab has earned since is kept, or a better one.
+    claim every cave, seeds in ours.best {
+      base.best.get(cave) == seeds or (result.best.get(cave) is some(kept) and kept <= seeds)
+    }
+
+    claim every cave, seeds in theirs.best {
+      base.best.get(cave) == seeds or (result.best.get(cave) is some(kept) and kept <= seeds)
+    }
+
+    // So are the beams that ours has grown, and theirs wherever ours hasn't played.
+    claim every cave, shots in ours.shots {
+      shots == (base.shots.get(cave) else []) or result.shots.get(cave) == shots
+    }
+
+    claim every cave, shots in theirs.shots {
+      shots == (base.shots.get(cave) else [])
+        or (ours.shots.get(cave) is some(our) and our != (base.shots.get(cave) else []))
+        or result.shots.get(cave) == shots
+    }
+
+    Progress {
+      cave: if ours.cave == base.cave { theirs.cave } else { ours.cave },
+      shots: merge(base.shots, ours.shots, theirs.shots, settle_shots),
+      best: merge(base.best, ours.best, theirs.best, (_, our, their) => better(our, their)),
+    }
+  }
 }
 
 fn salvage(text: Str) -> Progress? {
@@ -50,60 +105,6 @@ pub fn read_shots(saved: json.Node) -> List<Aim> {
   }
 
   shots
-}
-
-pub fn Progress.record_win(edit self, cave: Str, seeds: Int) {
-  require 1 <= seeds <= seeds_in_pouch
-  claim @best.get(cave) == min(seeds, (old @best).get(cave) else seeds)
-
-  // A win in one cave does nothing for another.
-  claim every name: Text { name == cave or @best.get(name) == (old @best).get(name) }
-
-  // No best score is ever lost, or made worse.
-  claim every name, before in old @best { @best.get(name) is some(now) and now <= before }
-
-  @best[cave] = min(seeds, @best.get(cave) else seeds)
-}
-
-// This is for a cave that has been deleted, or whose layout has been replaced.
-pub fn Progress.forget(edit self, cave: Str) {
-  claim not @best.has(cave) and not @shots.has(cave)
-  claim every name: Text {
-    name == cave
-      or (@best.get(name) == (old @best).get(name) and @shots.get(name) == (old @shots).get(name))
-  }
-
-  _ = @shots.swap_remove(cave)
-  _ = @best.swap_remove(cave)
-}
-
-// `ours` has changes to `base` that couldn't be saved, and another tab has saved `theirs` since.
-pub fn Progress.merged(base: Progress, ours: Progress, theirs: Progress) -> Progress {
-  // A score that either tab has earned since is kept, or a better one.
-  claim every cave, seeds in ours.best {
-    base.best.get(cave) == seeds or (result.best.get(cave) is some(kept) and kept <= seeds)
-  }
-
-  claim every cave, seeds in theirs.best {
-    base.best.get(cave) == seeds or (result.best.get(cave) is some(kept) and kept <= seeds)
-  }
-
-  // So are the beams that ours has grown, and theirs wherever ours hasn't played.
-  claim every cave, shots in ours.shots {
-    shots == (base.shots.get(cave) else []) or result.shots.get(cave) == shots
-  }
-
-  claim every cave, shots in theirs.shots {
-    shots == (base.shots.get(cave) else [])
-      or (ours.shots.get(cave) is some(our) and our != (base.shots.get(cave) else []))
-      or result.shots.get(cave) == shots
-  }
-
-  Progress {
-    cave: if ours.cave == base.cave { theirs.cave } else { ours.cave },
-    shots: merge(base.shots, ours.shots, theirs.shots, settle_shots),
-    best: merge(base.best, ours.best, theirs.best, (_, our, their) => better(our, their)),
-  }
 }
 
 // Beams that are on this tab's screen stay there. Opening a cave saves its shots, even if there are

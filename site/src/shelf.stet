@@ -3,7 +3,7 @@
 import json { Json }
 import ./aim { Aim }
 import ./carving { Carving, EditionStep, Unchecked }
-import ./merge { merge }
+import ./merge { Keepable, merge }
 import ./plan { Plan }
 import ./progress { read_shots }
 
@@ -15,8 +15,6 @@ pub type Shelf {
 }
 
 pub Shelf is Json
-
-pub fn Shelf.new() -> Shelf { Shelf {} }
 
 pub fn Shelf.get(self, id: Str) -> Carving? { (try @caves.get(id)).checked() }
 
@@ -63,51 +61,39 @@ pub fn Shelf.remove(edit self, id: Str) -> Carving? {
   removed
 }
 
-// `ours` has changes to `base` that couldn't be saved, and another tab has saved `theirs` since.
-pub fn Shelf.merged(base: Shelf, ours: Shelf, theirs: Shelf) -> Shelf {
-  // A cave that only one tab has made, changed or deleted is as that tab left it.
-  claim every id: Text {
-    if theirs.caves.get(id) == base.caves.get(id) { result.caves.get(id) == ours.caves.get(id) }
+pub Shelf is Keepable {
+  fn new() -> Shelf { Shelf {} }
+
+  // Reads a save. Whatever is damaged in it is left out, and the rest is kept.
+  fn read(text: Str) -> Shelf? {
+    json.decode_saved<Shelf>(text) catch _ { return salvage(text) }
   }
 
-  claim every id: Text {
-    if ours.caves.get(id) == base.caves.get(id) { result.caves.get(id) == theirs.caves.get(id) }
+  fn merged(base: Shelf, ours: Shelf, theirs: Shelf) -> Shelf {
+    // A cave that only one tab has made, changed or deleted is as that tab left it.
+    claim every id: Text {
+      if theirs.caves.get(id) == base.caves.get(id) { result.caves.get(id) == ours.caves.get(id) }
+    }
+
+    claim every id: Text {
+      if ours.caves.get(id) == base.caves.get(id) { result.caves.get(id) == theirs.caves.get(id) }
+    }
+
+    // No cave goes unless a tab deleted it, and not then if the other has edited it.
+    claim every id, cave in ours.caves {
+      result.caves.has(id)
+        or (not theirs.caves.has(id)
+          and base.caves.get(id) is some(was)
+          and was.name == cave.name
+          and was.edition == cave.edition)
+    }
+
+    claim every id, cave in theirs.caves {
+      result.caves.has(id) or (not ours.caves.has(id) and base.caves.get(id) == cave)
+    }
+
+    Shelf { ..ours, caves: merge(base.caves, ours.caves, theirs.caves, settle) }
   }
-
-  // No cave goes unless a tab deleted it, and not then if the other has edited it.
-  claim every id, cave in ours.caves {
-    result.caves.has(id)
-      or (not theirs.caves.has(id)
-        and base.caves.get(id) is some(was)
-        and was.name == cave.name
-        and was.edition == cave.edition)
-  }
-
-  claim every id, cave in theirs.caves {
-    result.caves.has(id) or (not ours.caves.has(id) and base.caves.get(id) == cave)
-  }
-
-  Shelf { ..ours, caves: merge(base.caves, ours.caves, theirs.caves, settle) }
-}
-
-// Both tabs have changed one cave. As at Save, ours replaces only the name or layout that it
-// edited.
-fn settle(base: Unchecked?, ours: Unchecked?, theirs: Unchecked?) -> Unchecked? {
-  our = ours else return theirs
-  was = base else return our
-  (is_renamed, is_reshaped) = (our.name != was.name, our.edition != was.edition)
-
-  // A par alone doesn't bring back a cave that they've deleted.
-  their = theirs else return if is_renamed or is_reshaped { our } else { none }
-  name = if is_renamed { our.name } else { their.name }
-  var cave = Unchecked { ..if is_reshaped { our } else { their }, name }.checked() else return our
-  if cave.edition == our.edition { cave.record_win(our.solution) }
-  cave.unchecked()
-}
-
-// Reads a save. Whatever is damaged in it is left out, and the rest is kept.
-pub fn Shelf.read(text: Str) -> Shelf? {
-  json.decode_saved<Shelf>(text) catch _ { return salvage(text) }
 }
 
 fn salvage(text: Str) -> Shelf? {
@@ -130,4 +116,19 @@ fn salvage_cave(saved: json.Node) -> Unchecked? {
     solution,
     edition: saved.at("edition").decode<u32>() catch _ { 0 },
   }
+}
+
+// Both tabs have changed one cave. As at Save, ours replaces only the name or layout that it
+// edited.
+fn settle(base: Unchecked?, ours: Unchecked?, theirs: Unchecked?) -> Unchecked? {
+  our = ours else return theirs
+  was = base else return our
+  (is_renamed, is_reshaped) = (our.name != was.name, our.edition != was.edition)
+
+  // A par alone doesn't bring back a cave that they've deleted.
+  their = theirs else return if is_renamed or is_reshaped { our } else { none }
+  name = if is_renamed { our.name } else { their.name }
+  var cave = Unchecked { ..if is_reshaped { our } else { their }, name }.checked() else return our
+  if cave.edition == our.edition { cave.record_win(our.solution) }
+  cave.unchecked()
 }

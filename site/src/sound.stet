@@ -1,21 +1,12 @@
 // Glassy chimes, on a pentatonic scale so that any of them can ring together.
 import browser
-import storage
 import ./cues { Cue }
+import ./saves
 
 const scale = [0, 2, 4, 7, 9]
 const lowest_hertz = 196.0
 
 var audio: AudioContext? = none
-
-live muting = storage.slot("crystal-cave.muted", false)
-pub live is_muted = @muting.value
-
-pub fn toggle_mute() { @muting.set(not @is_muted) }
-
-pub fn retry_save() {
-  if @muting.has_failed { @muting.set(@is_muted) }
-}
 
 // Call this in the handler of a click or a key, which is the only place that some browsers allow
 // it.
@@ -24,7 +15,7 @@ pub fn wake() {
 }
 
 pub fn play(cue: Cue) {
-  if @is_muted { return }
+  if saves.is_muted { return }
   match cue {
     :rebound => ring(12 + Random.below(3), volume: 0.08, seconds: 0.25)
     :stick => ring(0, volume: 0.2, seconds: 0.5)
