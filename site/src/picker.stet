@@ -4,6 +4,7 @@ import widgets/dialog
 import ./carving { Carving }
 import ./cave { Cave }
 import ./caves { levels }
+import ./collection
 import ./listing { Listing }
 import ./plan
 import ./play
@@ -36,7 +37,7 @@ pub view Picker(on.close) {
         <button on.click={workshop.carve_copy()}><Icon name={icons.pickaxe}/>"Carve a copy"</button>
         <button
           on.click={
-            play.mirror_cave()
+            collection.mirror_cave()
             on.close()
           }
         >
@@ -44,11 +45,11 @@ pub view Picker(on.close) {
         </button>
       </div>
     </div>
-    if play.own_caves.is_empty() {
+    if collection.own_caves.is_empty() {
       <p class="muted">"Caves that you carve, or that friends send you, are kept here."</p>
     } else {
       <ul class="own">
-        for cave in play.own_caves key cave.label() {
+        for cave in collection.own_caves key cave.label() {
           <li>
             <Card cave={cave} on.enter={on.close()}/>
             if cave is :carved(id, carving) { <Actions id={id} carving={carving}/> }
@@ -121,7 +122,7 @@ fn ask_to_delete(take id: Text, take name: Text) {
     accept: "Delete",
     is_destructive: true,
   ) {
-    play.delete_cave(id)
+    collection.delete_cave(id)
   }
 }
 

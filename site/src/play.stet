@@ -1,9 +1,6 @@
-// The state of play, and what the player can do to it.
-import page
+// The game in the open cave, and what the player can do in it.
 import extra/undo
 import ./aim { Aim }
-import ./carving { Carving, EditionStep }
-import ./caves { levels }
 import ./cues { Counts, cues_between }
 import ./flight { fly }
 import ./light { shine }
@@ -15,12 +12,11 @@ import ./words
 
 const first_aim = Aim { notch: 60, power: 40 }
 
-pub live own_caves = listing.shelved(saves.shelf.value)
-
 // This is a copy, so that the round and its cave change together.
 pub var open = listing.find(saves.shelf.value, saves.progress.value.cave)
 pub live level = @open.level()
 pub live save_key = @open.save_key()
+
 pub var round = Round(@level.plan)
 
 // This is as the player sees it. In a mirror image, the round's shots go the other way.
@@ -76,69 +72,6 @@ fn show(take cave: Listing) {
   @open = cave
   regrow(saves.shots_in(@save_key))
   set_aim(first_aim)
-}
-
-// The open cave may have a new name, par or layout, or may have been deleted.
-pub fn follow_shelf() {
-  now = listing.find(saves.shelf.value, @open.label())
-  if now.save_key() == @save_key { @open = now } else { show(now) }
-}
-
-// Saves a draft from the workshop, in place of the cave that it was an edit of, and opens it.
-pub fn keep_cave(take draft: Carving, take original: (Text, Carving)?) {
-  (id, before) = original else return add_cave(draft)
-  step = EditionStep(1 + Random.below(u32.max_value()))
-  was = saves.shelf.change(it => it.revise(id, before, draft, step)) else return add_cave(draft)
-  replaced = Listing.carved(id, was)
-  enter(replaced.label())
-  if replaced.save_key() != @save_key { saves.forget(replaced.save_key()) }
-}
-
-pub fn mirror_cave() {
-  // A seed that's still in flight may be a winning one, which sets the par.
-  skip_ahead()
-  image = Carving.mirror_of(@level.name, @level.plan, @level.solution)
-  add_cave(image else panic("every cave that can be played is sound"))
-}
-
-fn add_cave(take carving: Carving) {
-  id = page.uuid()
-  saves.shelf.change(it => it.put(id, carving))
-  enter(Listing.carved(id, carving).label())
-}
-
-pub fn receive_cave(take carving: Carving) {
-  if levels.find_where(it => carving.matches(it.name, it.plan, it.solution)) is some(index) {
-    return enter(Listing.original(index).label())
-  }
-
-  new_id = page.uuid()
-  id = saves.shelf.change(it => it.receive(new_id, carving))
-  enter(Listing.carved(id, carving).label())
-}
-
-pub fn has_cave(id: Str) -> Bool { saves.shelf.value.caves.has(id) }
-
-pub fn delete_cave(id: Str) {
-  deleted = saves.shelf.change(it => it.remove(id))
-  follow_shelf()
-  if deleted is some(carving) { saves.forget(Listing.carved(id, carving).save_key()) }
-}
-
-// Each move saves this cave's shots whole, so it has to start from those that another tab saved.
-pub fn follow_progress() {
-  // If the save has been removed, the beams stay on the screen. Every score has gone with it,
-  // though, so a win that's showing has to be scored again.
-  if saves.progress.is_missing { return score_if_lit() }
-  if saves.shots_in(@save_key) != @round.shots { regrow(saves.shots_in(@save_key)) }
-}
-
-// What Start over cleared can't come back once another tab has flicked a seed here.
-pub fn follow_flicks() {
-  if @cleared is some(cleared) and cleared.flicks != saves.flicks_in(@save_key) {
-    @cleared = none
-    @notice = none
-  }
 }
 
 // Empties the cave, and plays these shots to their end.
@@ -257,4 +190,26 @@ task pass_time {
     react_since(before)
     last_frame = now
   }
+}
+
+// Each move saves this cave's shots whole, so it has to start from those that another tab saved.
+pub fn follow_progress() {
+  // If the save has been removed, the beams stay on the screen. Every score has gone with it,
+  // though, so a win that's showing has to be scored again.
+  if saves.progress.is_missing { return score_if_lit() }
+  if saves.shots_in(@save_key) != @round.shots { regrow(saves.shots_in(@save_key)) }
+}
+
+// What Start over cleared can't come back once another tab has flicked a seed here.
+pub fn follow_flicks() {
+  if @cleared is some(cleared) and cleared.flicks != saves.flicks_in(@save_key) {
+    @cleared = none
+    @notice = none
+  }
+}
+
+// The open cave may have a new name, par or layout, or may have been deleted.
+pub fn follow_shelf() {
+  now = listing.find(saves.shelf.value, @open.label())
+  if now.save_key() == @save_key { @open = now } else { show(now) }
 }

@@ -4,6 +4,7 @@ import icons { Icon }
 import router
 import widgets/dialog
 import ./carving { Carving }
+import ./collection
 import ./link
 import ./play
 import ./workshop
@@ -55,6 +56,6 @@ task open_link {
     return if workshop.is_open { workshop.refuse(bad.sentence()) } else { play.say(bad.sentence()) }
   }
 
-  play.receive_cave(carving)
+  collection.receive_cave(carving)
   workshop.cancel()
 }

@@ -3,6 +3,7 @@ import extra/undo
 import widgets/dialog
 import ./carving { Carving, name_from }
 import ./caves { Level, levels }
+import ./collection
 import ./entries { Entries }
 import ./listing { Listing }
 import ./piece { Piece }
@@ -32,7 +33,7 @@ pub live has_edits = @is_open and (@history.can_undo() or @has_entries)
 
 // What Save would lose. It counts numbers that are only typed so far, since Save applies them.
 pub live warning: Str? = match @original {
-  some((id, _)) if not play.has_cave(id) =>
+  some((id, _)) if not collection.has_cave(id) =>
     "This cave has been deleted. Saving makes a new draft of it."
   some((_, before)) if before.plan != @sketch.plan or @has_entries =>
     "Saving a changed layout makes this cave a draft again, with no par, beams or best score."
@@ -132,7 +133,7 @@ pub fn undo_edit() {
 pub fn save() {
   if not apply_entries() { return }
   name = name_from(@sketch.name) else return refuse("A name must have 1 to 30 characters.")
-  play.keep_cave(Carving.draft(name, @sketch.plan) else panic("a sketch is sound"), @original)
+  collection.keep_cave(Carving.draft(name, @sketch.plan) else panic("a sketch is sound"), @original)
   @is_open = false
 }
 
