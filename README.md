@@ -310,9 +310,16 @@ Take care with any change to the flight or the growth, since a save or a link ho
 beams. Such a change alters what people's saved shots grow, and may cost carved caves their pars and
 spoil the links that have been sent. The eight caves may then need new solutions too.
 
-A mirror image's plan has its places as they're shown, and says that it's mirrored. Its round, and
-so its par shots and saved shots, are the other way round. Only the scene and the sling's aim cross
-between the two.
+In a mirror image, each place and aim is either *as shown* or *as played*, which is the other way
+round. A plan, the workshop, the list's maps and the sling's controls are as shown. A round, the
+check of a cave's shape, and all par shots and saved shots are as played. These are the only places
+that look at whether a plan is mirrored:
+
+- `Plan.as_played` and `Cave.as_played` turn a layout round for the rules. `Cave.as_shown` doesn't.
+- `Aim.shown_to_played` and `Aim.played_to_shown` turn an aim round.
+- A `Scene` is given a round as played, and draws it as shown.
+- `Piece.place` rounds a boulder's middle the other way, so that it mirrors the original's.
+- A link marks a mirror image with `m.` at its start.
 
 | | |
 |-|-|

@@ -1,5 +1,6 @@
 // How a seed is flicked. An aim is two whole numbers, so a shot can be saved and played again.
 import json { Json }
+import ./plan { Plan }
 import ./vector { Vector }
 
 const notches_per_turn = 720
@@ -29,6 +30,16 @@ pub fn Aim.mirrored(self) -> Aim {
   claim result.power == @power and (result.notch + @notch) % 720 == 360
 
   Aim { ..self, notch: (notches_per_turn / 2 - @notch).floor_mod(notches_per_turn) }
+}
+
+// The shot to play in this plan, for an aim that's on the screen.
+pub fn Aim.shown_to_played(self, plan: Plan) -> Aim {
+  if plan.is_mirrored { @mirrored() } else { self }
+}
+
+// The aim to show in this plan, for a shot that's played there.
+pub fn Aim.played_to_shown(self, plan: Plan) -> Aim {
+  if plan.is_mirrored { @mirrored() } else { self }
 }
 
 pub fn Aim.at_degrees(self, degrees: F64) -> Aim {

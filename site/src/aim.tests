@@ -1,3 +1,5 @@
+import ./samples { room }
+
 test "a seed flies away from the pull" {
   expect Aim.of_pull(Vector { x: -0.5 }) == Aim { notch: 0, power: 50 }
   expect Aim.of_pull(Vector { y: 0.25 }) == Aim { notch: 180, power: 25 }
@@ -15,4 +17,11 @@ test "a nudge wraps the angle, and holds the power in its limits" {
 test "a mirrored aim has the same power, at 180° less the angle" {
   (notch, mirrored) = each((20, 340), (608, 472), (0, 360), (360, 0), (540, 540), (361, 719))
   expect Aim { notch, power: 56 }.mirrored() == Aim { notch: mirrored, power: 56 }
+}
+
+test "an aim is only turned round in a mirror image, and is shown as it was aimed" (shown: Aim) {
+  plan = each(room(), room().mirrored())
+  shot = shown.shown_to_played(plan)
+  expect shot == if plan.is_mirrored { shown.mirrored() } else { shown }
+  expect shot.played_to_shown(plan) == shown
 }

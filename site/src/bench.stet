@@ -48,7 +48,7 @@ view Handles() {
 
   <svg viewBox="0 0 {plan.width} {plan.height}" aria-hidden="true">
     if workshop.held is not none {
-      cave = Cave(@layout)
+      cave = Cave.as_shown(@layout)
       <g class="dragged" class.unsound={flaw_in(@layout) is not none}>
         for i, outline in cave.outlines + [cave.lamp.corners, cave.ring.corners] key i {
           <polygon points={svg_points(outline)}/>

@@ -13,7 +13,7 @@ pub fn name_from(text: Str) -> Name? { Name.of(unicode.trim(text)) }
 pub type Carving {
   pub readonly name: Name,
   pub readonly plan: Plan,
-  // The shots that set the par. A draft has none.
+  // The shots that set the par, as played. A draft has none.
   pub readonly solution: List<Aim> = [],
   pub readonly is_received: Bool = false,
   // This changes with the layout. Beams and scores belong to one edition.

@@ -42,7 +42,11 @@ spec fn sides(outline: [Point]) -> [Segment] {
     .map(i => Segment { from: outline[i], to: outline[(i + 1) % outline.size] })
 }
 
-pub fn Cave.new(plan: Plan) -> Cave {
+// This is the cave that the rules work in. For a mirror image, it's the original's.
+pub fn Cave.as_played(plan: Plan) -> Cave { Cave.as_shown(plan.as_played()) }
+
+// This is the cave as it looks, with everything at the place that the plan gives.
+pub fn Cave.as_shown(plan: Plan) -> Cave {
   outlines = [carve(plan.wall)] + plan.boulders.map(corners => corners.map(point_at))
   Cave {
     rock_faces: faces(outlines),
@@ -154,7 +158,8 @@ fn passes_left_of(face: Segment, point: Point) -> Bool {
   top.y <= point.y < bottom.y and bottom.minus(top).turned().dot(point.minus(top)) < 0
 }
 
-// The mineral that's in the water before anything has grown.
+// The mineral that's in the water before anything has grown. `recipe` has to be the same way round
+// as this cave.
 pub fn Cave.dissolve(self, recipe: Plan) -> Mineral {
   var pockets = List<Pocket>()
   for y in pocket_spacing / 2..plan.height by pocket_spacing {

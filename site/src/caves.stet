@@ -8,7 +8,7 @@ pub data Level {
   tip: Text,
   plan: Plan,
   // Shots that light every alcove, from tools/solve.stet or a cave's maker. They set the par, and
-  // are given as hints. A draft has none.
+  // are given as hints. They're as played, and a draft has none.
   solution: List<Aim>,
 }
 

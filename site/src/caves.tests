@@ -8,7 +8,7 @@ test "every cave has its own name" {
 }
 
 test "a cave fits in the picture, and its walls never cross" {
-  cave = Cave(levels[each(0..levels.size)].plan)
+  cave = Cave.as_played(levels[each(0..levels.size)].plan)
   for face in cave.rock_faces {
     corner = face.corners[0]
     expect 0 < corner.x / 256 < plan.width and 0 < corner.y / 256 < plan.height
@@ -19,7 +19,7 @@ test "a cave fits in the picture, and its walls never cross" {
 }
 
 test "the lamp, the sling and the alcoves are in open water" {
-  cave = Cave(levels[each(0..levels.size)].plan)
+  cave = Cave.as_played(levels[each(0..levels.size)].plan)
   expect (cave.alcoves + [cave.lamp_center, cave.sling]).all(place => cave.is_water(place))
   expect cave.rock_faces.all(face => face.is_clear_of(cave.lamp) and face.is_clear_of(cave.ring))
 }

@@ -32,7 +32,7 @@ pub table Flaw    | sentence: Str {
 pub spec fn is_sound(plan: Plan) -> Bool {
   opaque
 
-  has_sound_numbers(plan) and has_sound_shape(cave_as_played(plan))
+  has_sound_numbers(plan) and has_sound_shape(Cave.as_played(plan))
 }
 
 spec fn has_sound_numbers(plan: Plan) -> Bool {
@@ -104,10 +104,8 @@ pub fn flaw_in(plan: Plan) -> Flaw? {
   claim if result is none { is_sound(plan) }
 
   if flaw_in_numbers(plan) is some(flaw) { return flaw }
-  flaw_in_cave(cave_as_played(plan))
+  flaw_in_cave(Cave.as_played(plan))
 }
-
-fn cave_as_played(plan: Plan) -> Cave { Cave(plan.as_played()) }
 
 // A plan can hold any numbers, and only one that passes this is safe to make a Cave of.
 fn flaw_in_numbers(plan: Plan) -> Flaw? {

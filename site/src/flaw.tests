@@ -136,7 +136,7 @@ test "a plan is refused exactly when a plain model finds it unsound" {
       }
     }
 
-    is_sound = model.is_sound(Cave(next))
+    is_sound = model.is_sound(Cave.as_played(next))
     expect (next, flaw_in(next) is none) == (next, is_sound)
     if is_sound {
       plan = next

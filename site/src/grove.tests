@@ -66,7 +66,7 @@ fn beam_by_pocket(x: Int, y: Int) -> Grove {
   var beam = Beam(seed(300, 600, 0))
   while beam.length_cm() < 300 { beam = beam.after(:lengthen) }
   mineral = Mineral([Pocket { at: Point.cm(x, y), units: 100 }])
-  Grove { cave: Cave(room()), beams: [beam], mineral, supplied: 100 + 200 }
+  Grove { cave: Cave.as_played(room()), beams: [beam], mineral, supplied: 100 + 200 }
 }
 
 test "length is paid for within 80 cm of the tip, and thickness within 80 cm of the middle line" {

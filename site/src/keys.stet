@@ -33,8 +33,8 @@ pub fn press(event: KeyEvent) {
   // If a button kept the focus, the next Space would press that and not flick.
   stage.focus()
   match chosen {
-    :turn(notches) => play.set_aim(play.aim.nudged(notches: notches))
-    :add_power(power) => play.set_aim(play.aim.nudged(power: power))
+    :turn(notches) => play.set_shown_aim(play.shown_aim.nudged(notches: notches))
+    :add_power(power) => play.set_shown_aim(play.shown_aim.nudged(power: power))
     :flick => if play.round.is_busy() { play.skip_ahead() } else { play.flick() }
     :undo => play.undo_move()
     :start_over => play.start_over()

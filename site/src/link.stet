@@ -7,7 +7,7 @@ import ./carving { Carving, name_from }
 import ./flaw { Flaw, flaw_in }
 import ./plan { Plan }
 
-// People keep links, so this is a saved type.
+// People keep links, so this is a saved type. The plan is as shown, and the shots are as played.
 data Parcel { name: Text, plan: Plan, shots: List<Aim> }
 Parcel is Bytes
 

@@ -90,7 +90,7 @@ view NextCave(next: Int) {
 view Aiming() {
   <div class="aiming">
     <label>
-      <span>"Angle " <b>"{play.aim.degrees().to_fixed(1)}°"</b></span>
+      <span>"Angle " <b>"{play.shown_aim.degrees().to_fixed(1)}°"</b></span>
       <input
         type="range"
         on.keydown={keys.keep_arrows(event)}
@@ -98,20 +98,20 @@ view Aiming() {
         min="0"
         max="359.5"
         step="0.5"
-        value={play.aim.degrees()}
-        on.input={play.set_aim(play.aim.at_degrees(value))}
+        value={play.shown_aim.degrees()}
+        on.input={play.set_shown_aim(play.shown_aim.at_degrees(value))}
       />
     </label>
     <label>
-      <span>"Power " <b>"{play.aim.power}"</b></span>
+      <span>"Power " <b>"{play.shown_aim.power}"</b></span>
       <input
         type="range"
         on.keydown={keys.keep_arrows(event)}
         aria-label="Power"
         min="10"
         max="100"
-        value={play.aim.power}
-        on.input={play.set_aim(Aim { ..play.aim, power: value })}
+        value={play.shown_aim.power}
+        on.input={play.set_shown_aim(Aim { ..play.shown_aim, power: value })}
       />
     </label>
     <button class="primary" disabled={not play.round.can_flick()} on.click={play.flick()}>

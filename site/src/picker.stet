@@ -73,7 +73,7 @@ view Card(cave: Listing, on.enter) {
       on.enter()
     }
   >
-    <Chart cave={Cave(@level.plan)} is_lit={stars_in(cave) > 0}/>
+    <Chart cave={Cave.as_shown(@level.plan)} is_lit={stars_in(cave) > 0}/>
     <b>{@level.name}</b>
     <small>
       <span>

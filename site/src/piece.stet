@@ -1,4 +1,4 @@
-// The things in a plan that the maker can pick up.
+// The things in a plan that the maker can pick up. Every place here is as shown.
 import ./cave { Cave, surrounds }
 import ./plan { Plan }
 import ./point { Point }
@@ -64,7 +64,7 @@ pub fn piece_at(plan: Plan, at: (Int, Int), reach: Int, chosen: Piece) -> Piece?
     return piece
   }
 
-  boulders = Cave(plan).outlines[1..].list()
+  boulders = Cave.as_shown(plan).outlines[1..].list()
   :boulder(try boulders.find_where(outline => surrounds(outline, Point.cm(at.0, at.1))))
 }
 

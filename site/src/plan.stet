@@ -1,4 +1,9 @@
 // How a cave is written down. Every place is in centimeters from the top left.
+//
+// Growth isn't the same to the left as to the right, so a mirror image is played as its original,
+// and shown in a mirror. Its places and aims are therefore either *as shown*, which is how the
+// player sees them, or *as played*, which is how the rules take them. A plan's places are as shown.
+// Shots are as played, wherever they're kept. In any other cave, the two are the same.
 import bytes { Bytes }
 import json { Json }
 
@@ -33,8 +38,6 @@ pub data Plan {
   // The units of mineral in each pocket of water that no patch covers.
   richness: Size,
   patches: List<Patch> = [],
-  // Growth isn't the same to the left as to the right, so a mirror image is played as its original,
-  // and shown in a mirror. The places above are as they're shown, but shots are as they're played.
   is_mirrored: Bool = false,
 }
 

@@ -39,5 +39,5 @@ test "a mirror image is sound, and its outlines are those that are played, turne
   played = Round(plan).grove.cave.outlines
     .map(outline => { outline.map(at => Point { x: 1440 * 256 - at.x, y: at.y }) })
 
-  expect Cave(plan).outlines == [played[0].reversed()] + played[1..]
+  expect Cave.as_shown(plan).outlines == [played[0].reversed()] + played[1..]
 }

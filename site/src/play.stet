@@ -18,10 +18,11 @@ pub live level = @open.level()
 pub live save_key = @open.save_key()
 
 pub var round = Round(@level.plan)
-
-// This is as the player sees it. In a mirror image, the round's shots go the other way.
-pub var aim = first_aim
 var history = undo.History<Round>.new()
+
+// Where the sling points, as the player sees it and as the round will take it.
+pub var shown_aim = first_aim
+pub live played_aim = @shown_aim.shown_to_played(@level.plan)
 
 // What Start over cleared, for as long as Undo can bring it back, and the cave's flicks until then.
 data Cleared { shots: List<Aim>, flicks: Int }
@@ -32,11 +33,7 @@ var notice: Text? = none
 
 pub live light = shine(@round.grove)
 
-pub live preview = if @round.can_flick() {
-  some(fly(@round.grove, across_mirror(@aim)))
-} else {
-  none
-}
+pub live preview = if @round.can_flick() { some(fly(@round.grove, @played_aim)) } else { none }
 
 pub live message = @notice else words.report(@round, @level.tip)
 pub live can_start_over = @history.can_undo()
@@ -49,14 +46,9 @@ tested claim if @light.is_complete() {
 
 pub fn say(text: Str) { @notice = text }
 
-pub fn set_aim(new_aim: Aim) {
-  @aim = new_aim
+pub fn set_shown_aim(shown_aim: Aim) {
+  @shown_aim = shown_aim
   @notice = none
-}
-
-// Turns an aim that's seen into the shot that's played, or the other way about.
-pub fn across_mirror(shot: Aim) -> Aim {
-  if @level.plan.is_mirrored { shot.mirrored() } else { shot }
 }
 
 task resume { regrow(saves.shots_in(@save_key)) }
@@ -71,7 +63,7 @@ pub fn enter(label: Str) {
 fn show(take cave: Listing) {
   @open = cave
   regrow(saves.shots_in(@save_key))
-  set_aim(first_aim)
+  set_shown_aim(first_aim)
 }
 
 // Empties the cave, and plays these shots to their end.
@@ -100,15 +92,15 @@ fn score_if_lit() {
   if not @light.is_complete() { return }
   shots = copy @round.shots
   saves.keep_score(@save_key, shots.size)
-  if copy @open is :carved(id, played) and played.is_improved_by(shots) {
-    saves.shelf.change(it => it.record_win(id, played.edition, shots))
+  if copy @open is :carved(id, carving) and carving.is_improved_by(shots) {
+    saves.shelf.change(it => it.record_win(id, carving.edition, shots))
     follow_shelf()
   }
 }
 
 pub fn flick() {
   if not @round.can_flick() { return }
-  if not launch(across_mirror(@aim)) {
+  if not launch(@played_aim) {
     return say("A seed would have no room to grow there. Try another aim.")
   }
 
@@ -135,7 +127,7 @@ pub fn hint() {
 
   match @level.hint(@round.shots) {
     :shoot(shot) => {
-      set_aim(across_mirror(shot))
+      set_shown_aim(shot.played_to_shown(@level.plan))
       say("The sling is aimed for you. Press Flick to try it.")
     }
     :take_back(seeds) =>
@@ -166,7 +158,7 @@ pub fn undo_move() {
 fn undo_seed() {
   last_shot = @round.shots.last() else return
   @history.undo(edit @round)
-  set_aim(across_mirror(last_shot))
+  set_shown_aim(last_shot.played_to_shown(@level.plan))
 }
 
 pub fn start_over() {

@@ -7,7 +7,7 @@ import ./round { seeds_in_pouch }
 pub type Progress {
   // The cave that was open last.
   pub cave: Text = "",
-  // The shots that stand in each cave. Playing them again grows the same beams.
+  // The shots that stand in each cave, as played. Playing them again grows the same beams.
   pub shots: Map<Text, List<Aim>> = Map(),
   // The fewest seeds that each cave has been lit with.
   pub readonly best: Map<Text, Int> = Map(),

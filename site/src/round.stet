@@ -1,4 +1,4 @@
-// One try at a cave. Each seed flies, and then six centuries pass.
+// One try at a cave. Each seed flies, and then six centuries pass. All of it is as played.
 import ./aim { Aim }
 import ./beam { Beam, Step }
 import ./cave { Cave }
@@ -45,9 +45,8 @@ pub type Round {
   }
 
 pub fn Round.new(plan: Plan) -> Round {
-  played = plan.as_played()
-  cave = Cave(played)
-  Round { grove: Grove(cave, cave.dissolve(played)) }
+  cave = Cave.as_played(plan)
+  Round { grove: Grove(cave, cave.dissolve(plan.as_played())) }
 }
 
 pub fn Round.is_busy(self) -> Bool { @phase is not :aiming }

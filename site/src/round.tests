@@ -50,7 +50,7 @@ test "the pouch runs out after twelve seeds" {
 }
 
 test "when there's mineral for only one of two beams, the older gets it" {
-  var grove = Grove(Cave(room()), Mineral([Pocket { at: Point.cm(140, 610), units: 3 }]))
+  var grove = Grove(Cave.as_played(room()), Mineral([Pocket { at: Point.cm(140, 610), units: 3 }]))
   expect grove.plant(seed(102, 600, 0)) and grove.plant(seed(102, 620, 0))
   pass_season(edit grove, 1)
   expect grove.beams.map(beam => beam.length_cm()) == [9, 6]
@@ -61,7 +61,7 @@ test "a beam has starved only when neither its tip nor its sides can be fed" {
   // tips are 81 cm from the pocket, which has 27 or 26 units left, for a layer that costs 27.
   (units, steps, fate) =
     each((7, 2, Fate.still_growing), (77, 25, Fate.starved_at_tip), (76, 25, Fate.starved))
-  var grove = Grove(Cave(room()), Mineral([Pocket { at: Point.cm(102, 600), units }]))
+  var grove = Grove(Cave.as_played(room()), Mineral([Pocket { at: Point.cm(102, 600), units }]))
   expect grove.plant(seed(102, 600, 0))
   for _ in 0..steps { expect grove.grow(0, :lengthen) }
   expect Round { grove, shots: [long_shot], years: 600 }.fate(0) == fate
@@ -83,7 +83,8 @@ test "each season adds a segment to every beam, and every sixteenth adds a layer
 test "a beam spends on its length first, then on its left side, and then on its right" {
   // Eight segments cost 2 each, and so does the ninth. A layer then costs 11.
   (spare, left, right) = each((10, 1, 1), (11, 2, 1), (22, 2, 2))
-  var grove = Grove(Cave(room()), Mineral([Pocket { at: Point.cm(102, 600), units: 18 + spare }]))
+  var grove =
+    Grove(Cave.as_played(room()), Mineral([Pocket { at: Point.cm(102, 600), units: 18 + spare }]))
   expect grove.plant(seed(102, 600, 0))
   for _ in 0..8 { expect grove.grow(0, :lengthen) }
   pass_season(edit grove, 16)

@@ -2,7 +2,6 @@
 import random
 import ./aim { Aim }
 import ./beam { Stance }
-import ./cave { Cave }
 import ./carving { Carving, Name }
 import ./caves { levels }
 import ./grove { Grove }
@@ -37,7 +36,7 @@ pub fn seed(x: Int, y: Int, degrees: Int) -> Stance {
 }
 
 pub fn sown(plan: Plan, seeds: [Stance]) -> Grove {
-  var grove = Grove(Cave(plan), Cave(plan).dissolve(plan))
+  var grove = Round(plan).grove
   for stance in seeds { expect grove.plant(stance) }
   grove
 }

@@ -1,4 +1,4 @@
-// A cave in the workshop, and the edits that can be made to it.
+// A cave in the workshop, and the edits that can be made to it. Every place here is as shown.
 import ./cave { Cave }
 import ./flaw { Flaw, flaw_in, is_in_bounds, is_sound }
 import ./piece { Piece }
@@ -121,7 +121,7 @@ fn halfway(corners: [(Int, Int)], side: Int) -> (Int, Int) {
 
 // The boulder goes in the open water that's nearest the middle. It's smaller if room is short.
 fn with_boulder(plan: Plan) -> (Plan, Piece) {
-  cave = Cave(plan)
+  cave = Cave.as_shown(plan)
   places = List
     .filled_by(72 * 45, i => (10 + 20 * (i % 72), 10 + 20 * (i / 72)))
     .sorted_by(((x, y)) => (x - 720).pow(2) + (y - 450).pow(2))

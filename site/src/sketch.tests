@@ -96,6 +96,6 @@ test "games in caves that were edited at random keep the brief's rules, by a pla
 ) {
   set_time_limit(120s)
   plan = hacked_about(Int(seed))
-  expect model.is_sound(Cave(plan))
+  expect model.is_sound(Cave.as_played(plan))
   check_game(Level { name: "Hacked", tip: "", plan, solution: [] }, 0, aims)
 }

@@ -74,7 +74,7 @@ fn begin_pull(event: PointerEvent) {
     @pull = Pull {
       pointer: event.id,
       start: place_of(event),
-      aim_before: play.aim,
+      aim_before: play.shown_aim,
       has_skipped: was_busy,
     }
   }
@@ -85,7 +85,7 @@ fn move_pull(event: PointerEvent) {
   if held.pointer != event.id { return }
   full_length = (event.width / 5.0).clamp(130.0, 240.0)
   pulled = Aim.of_pull((place_of(event) - held.start) / full_length)
-  play.set_aim(pulled else held.aim_before)
+  play.set_shown_aim(pulled else held.aim_before)
   @pull = Pull { ..held, is_taut: pulled is not none }
 }
 
@@ -101,7 +101,7 @@ fn end_pull(event: PointerEvent) {
 }
 
 pub fn cancel_pull() {
-  if @pull is some(held) { play.set_aim(held.aim_before) }
+  if @pull is some(held) { play.set_shown_aim(held.aim_before) }
   @pull = none
 }
 
@@ -135,7 +135,7 @@ fn animate(canvas: HTMLCanvasElement) {
 
     // Letting go of a slack pull shoots nothing, so it shows no path.
     if play.preview is some(flight) and (@pull?.is_taut else true) {
-      scene.draw_aim(play.round, play.across_mirror(play.aim), flight, time)
+      scene.draw_aim(play.round, play.played_aim, flight, time)
     }
   }
 }
