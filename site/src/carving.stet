@@ -88,12 +88,14 @@ fn mirror_name(original: Str) -> Name {
   name_from(name) else panic("it starts with a word, and has been cut to fit")
 }
 
+pub fn Carving.is_draft(self) -> Bool { @solution.is_empty() }
+
 pub fn Carving.matches(self, name: Str, plan: Plan, solution: [Aim]) -> Bool {
   @name == name and @plan == plan and @solution == solution
 }
 
 pub fn Carving.is_improved_by(self, shots: [Aim]) -> Bool {
-  not @is_received and (@solution.is_empty() or shots.size < @solution.size)
+  not @is_received and (@is_draft() or shots.size < @solution.size)
 }
 
 // The maker's first win sets the par, and only a shorter one replaces it.
@@ -123,7 +125,7 @@ pub fn Carving.rename(edit self, name: Name) {
 pub type EditionStep = u32 where it > 0
 
 // Takes the layout of a draft. If that's a change, this is a draft again too.
-pub fn Carving.reshape(edit self, draft: Carving, step: EditionStep = 1) {
+pub fn Carving.reshape(edit self, draft: Carving, step: EditionStep) {
   claim if @is_received or draft.plan == old @plan {
     self == old self
   } else {

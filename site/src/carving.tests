@@ -31,9 +31,9 @@ test "the first win sets the par, and only a shorter one replaces it" {
 test "a new name keeps the par, and a new layout doesn't" {
   var cave = carved("High Lamp", high_lamp, two_shots)
   cave.rename("Attic")
-  cave.reshape(carved("Other", high_lamp, []))
+  cave.reshape(carved("Other", high_lamp, []), 1)
   expect cave == carved("Attic", high_lamp, two_shots)
-  cave.reshape(carved("Other", levels[0].plan, []))
+  cave.reshape(carved("Other", levels[0].plan, []), 1)
   expect cave.name == "Attic" and cave.plan == levels[0].plan
   expect cave.solution == [] and cave.edition == 1
 }

@@ -12,14 +12,14 @@ pub data Level {
   solution: List<Aim>,
 }
 
-pub fn Level.has_par(self) -> Bool { not @solution.is_empty() }
+pub fn Level.is_draft(self) -> Bool { @solution.is_empty() }
 pub fn Level.par(self) -> Int { @solution.size }
 
 // The next shot of the solution, or else how many seeds have to be taken back to rejoin it.
 pub type Hint = shoot(Aim) | take_back(seeds: Int)
 
 pub fn Level.hint(self, shots: [Aim]) -> Hint {
-  require @has_par()
+  require not @is_draft()
 
   // From empty, the hints are the solution's shots in turn.
   claim if shots.size < @solution.size and shots == @solution[..shots.size] {

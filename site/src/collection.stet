@@ -16,9 +16,12 @@ fn add_cave(take carving: Carving) {
   play.enter(Listing.carved(id, carving).label())
 }
 
-// Saves a draft from the workshop, in place of the cave that it was an edit of, and opens it.
-pub fn keep_cave(take draft: Carving, take original: (Text, Carving)?) {
-  (id, before) = original else return add_cave(draft)
+// A cave that's being edited, and how it was when the workshop opened.
+pub data EditedCave { id: Text, before: Carving }
+
+// Saves a draft from the workshop, in place of any cave that it was an edit of, and opens it.
+pub fn keep_cave(take draft: Carving, take edited: EditedCave?) {
+  EditedCave { id, before } = edited else return add_cave(draft)
   step = EditionStep(1 + Random.below(u32.max_value()))
   was = saves.shelf.change(it => it.revise(id, before, draft, step)) else return add_cave(draft)
   replaced = Listing.carved(id, was)
@@ -35,7 +38,7 @@ pub fn mirror_cave() {
 
 pub fn receive_cave(take carving: Carving) {
   if levels.find_where(it => carving.matches(it.name, it.plan, it.solution)) is some(index) {
-    return play.enter(Listing.original(index).label())
+    return play.enter(Listing.built_in(index).label())
   }
 
   new_id = page.uuid()

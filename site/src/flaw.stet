@@ -26,7 +26,6 @@ pub table Flaw    | sentence: Str {
   ring_in_boulder | "The sling's ring and a boulder can't touch or overlap."
   lamp_meets_ring | "The lamp and the sling's ring can't touch or overlap."
   alcove_in_rock  | "Every alcove's middle must be in water."
-  no_room         | "There's no open water for another boulder."
 }
 
 pub spec fn is_sound(plan: Plan) -> Bool {

@@ -7,7 +7,7 @@ test "a link brings the name, the layout and the par shots, as a cave that can't
   level = levels[each(0, 7)]
   var cave = read(write(carved("50% #1 & <b>é💎", level.plan, level.solution)))
   cave.rename("Mine")
-  cave.reshape(carved("Mine", high_lamp, []))
+  cave.reshape(carved("Mine", high_lamp, []), 1)
   expect cave.name == "50% #1 & <b>é💎"
     and cave.plan == level.plan
     and cave.solution == level.solution

@@ -1,14 +1,14 @@
-// A cave in the list, which is one of the eight or one from the shelf.
+// A cave in the list, which is one of the eight that are built in, or one from the shelf.
 import ./carving { Carving }
 import ./caves { Level, levels }
 import ./shelf { Shelf }
 
-pub type Listing = original(index: Int) | carved(id: Text, carving: Carving)
+pub type Listing = built_in(index: Int) | carved(id: Text, carving: Carving)
 
-pub const first_cave = Listing.original(0)
+pub const first_cave = Listing.built_in(0)
 
-pub fn originals() -> List<Listing> {
-  List.filled_by(levels.size, index => Listing.original(index))
+pub fn built_in_caves() -> List<Listing> {
+  List.filled_by(levels.size, index => Listing.built_in(index))
 }
 
 pub fn shelved(shelf: Shelf) -> List<Listing> {
@@ -21,13 +21,13 @@ pub fn find(shelf: Shelf, label: Str) -> Listing {
     return :carved(id, carving)
   }
 
-  originals().first_where(it => it.label() == label) else first_cave
+  built_in_caves().first_where(it => it.label() == label) else first_cave
 }
 
 // What tells it from every other cave, whatever is done to it.
 pub fn Listing.label(self) -> Text {
   match self {
-    :original(index) => levels[index].name
+    :built_in(index) => levels[index].name
     :carved(id, _) => "#{id}"
   }
 }
@@ -36,7 +36,7 @@ pub fn Listing.label(self) -> Text {
 // those of the old one, even from a tab that hasn't heard of the change.
 pub fn Listing.save_key(self) -> Text {
   match self {
-    :original(index) => levels[index].name
+    :built_in(index) => levels[index].name
     :carved(id, carving) => "#{carving.edition}:{id}"
   }
 }
@@ -45,7 +45,7 @@ pub fn Listing.level(self) -> Level {
   claim if self is :carved(_, it) { result.plan == it.plan and result.solution == it.solution }
 
   match self {
-    :original(index) => levels[index]
+    :built_in(index) => levels[index]
     :carved(_, it) => Level {
       name: it.name,
       tip: tip_for(it),
@@ -60,7 +60,7 @@ fn tip_for(carving: Carving) -> Str {
     return "Someone carved this cave for you. Light it with few seeds."
   }
 
-  if carving.solution.is_empty() {
+  if carving.is_draft() {
     "This is a draft. Light every alcove to set its par, and then you can share it."
   } else {
     "You carved this cave. A win with fewer seeds lowers its par."

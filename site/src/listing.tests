@@ -97,7 +97,7 @@ test "a win in a layout that another tab has replaced earns nothing in the new o
 
   // The same shot would win in the new layout too.
   var changed = draft
-  changed.reshape(carved("Any", Plan { ..high_lamp, richness: 171 }, []))
+  changed.reshape(carved("Any", Plan { ..high_lamp, richness: 171 }, []), 1)
   shelve(tab, [changed], is_heard: false)
   shoot(tab, high_lamp_winner)
   expect tally(tab)[1] == "0" and own_caves(tab) == ["High Lamp: Draft"]

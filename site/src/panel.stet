@@ -20,7 +20,7 @@ pub view Tally() {
     <div>
       <dt>"Par"</dt>
       <dd class="par">
-        if play.level.has_par() { "{play.level.par()}" } else { "–" }
+        if play.level.is_draft() { "–" } else { "{play.level.par()}" }
       </dd>
     </div>
     <div><dt>"Years"</dt><dd>{play.round.years.with_commas()}</dd></div>
@@ -42,7 +42,7 @@ pub view Controls() {
     <div class="advice" on.keydown={keys.keep_space(event)}>
       <button
         class="ghost"
-        disabled={play.round.is_won() or not play.level.has_par()}
+        disabled={play.round.is_won() or play.level.is_draft()}
         on.click={play.hint()}
       >
         <Icon name={icons.lightbulb}/>"Hint"
@@ -55,18 +55,14 @@ view Victory() {
   live seeds = play.round.shots.size
 
   <div class="victory" on.keydown={keys.keep_space(event)}>
-    if play.level.has_par() {
+    if not play.level.is_draft() {
       <Stars count={stars(@seeds, play.level.par())}/>
       <b>{words.against_par(@seeds, play.level.par())}</b>
     }
     match play.open {
-      :original(index) => <NextCave next={(index + 1) % levels.size}/>
+      :built_in(index) => <NextCave next={(index + 1) % levels.size}/>
       :carved(_, carving) => {
-        <button
-          class="primary"
-          disabled={not play.level.has_par()}
-          on.click={sharing.share(carving)}
-        >
+        <button class="primary" disabled={play.level.is_draft()} on.click={sharing.share(carving)}>
           <Icon name={icons.link}/>"Share"
         </button>
       }
@@ -78,7 +74,7 @@ view NextCave(next: Int) {
   <button
     class="primary"
     on.click={
-      play.enter(Listing.original(next).label())
+      play.enter(Listing.built_in(next).label())
       stage.focus()
     }
   >

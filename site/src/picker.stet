@@ -16,7 +16,7 @@ import ./vector { Vector }
 import ./workshop
 
 pub view Picker(on.close) {
-  live earned = listing.originals().sum(cave => stars_in(cave))
+  live earned = listing.built_in_caves().sum(cave => stars_in(cave))
 
   <dialog.Dialog class="picker" aria-label="Caves" on.close={on.close()}>
     <div class="row">
@@ -27,7 +27,7 @@ pub view Picker(on.close) {
       </button>
     </div>
     <ul>
-      for cave in listing.originals() key cave.label() {
+      for cave in listing.built_in_caves() key cave.label() {
         <li><Card cave={cave} on.enter={on.close()}/></li>
       }
     </ul>
@@ -77,10 +77,10 @@ view Card(cave: Listing, on.enter) {
     <b>{@level.name}</b>
     <small>
       <span>
-        if @level.has_par() { "Par {@level.par()}" } else { "Draft" }
+        if @level.is_draft() { "Draft" } else { "Par {@level.par()}" }
         if saves.best.get(cave.save_key()) is some(best) { " · Best {best}" }
       </span>
-      if @level.has_par() { <Stars count={stars_in(cave)}/> }
+      if not @level.is_draft() { <Stars count={stars_in(cave)}/> }
     </small>
   </button>
 }
@@ -99,7 +99,7 @@ view Actions(id: Str, carving: Carving) {
     <button
       class="ghost small"
       aria-label="Share {carving.name}"
-      disabled={carving.solution.is_empty()}
+      disabled={carving.is_draft()}
       on.click={sharing.share(carving)}
     >
       "Share"
@@ -128,7 +128,7 @@ fn ask_to_delete(take id: Text, take name: Text) {
 
 fn stars_in(cave: Listing) -> Int {
   level = cave.level()
-  if level.has_par() and saves.best.get(cave.save_key()) is some(best) {
+  if not level.is_draft() and saves.best.get(cave.save_key()) is some(best) {
     stars(best, level.par())
   } else {
     0

@@ -121,7 +121,7 @@ fn launch(shot: Aim) -> Bool {
 pub fn hint() {
   skip_ahead()
   if @round.is_won() { return }
-  if not @level.has_par() {
+  if @level.is_draft() {
     return say("A cave has no hints until its maker has won it.")
   }
 

@@ -50,7 +50,7 @@ pub fn Shelf.revise(
   was = try @get(id)
   var cave = copy was
   if after.name != before.name { cave.rename(after.name) }
-  if after.plan != before.plan { cave.reshape(after, step: step) }
+  if after.plan != before.plan { cave.reshape(after, step) }
   @put(id, cave)
   was
 }

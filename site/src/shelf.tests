@@ -54,7 +54,7 @@ test "a damaged name loses nothing else" {
 expect Shelf.read("[") is none and Shelf.read(`{"caves":7}`) is none
 
 fn reshaped(take cave: Carving, richness: Size) -> Carving {
-  cave.reshape(carved("Any", Plan { ..high_lamp, richness }, []))
+  cave.reshape(carved("Any", Plan { ..high_lamp, richness }, []), 1)
   cave
 }
 

@@ -16,6 +16,16 @@ pub type Change =
   | add_boulder
   | add_patch
 
+// Why a change wasn't made.
+pub type Refusal = unsound(Flaw) | no_room_for_boulder
+
+pub fn Refusal.sentence(self) -> Str {
+  match self {
+    :unsound(flaw) => flaw.sentence
+    :no_room_for_boulder => "There's no open water for another boulder."
+  }
+}
+
 // A change is made to the piece that's chosen. The name is only checked when it's saved.
 pub type Sketch { pub name: Text, pub readonly plan: Plan, pub chosen: Piece = :lamp }
   claim is_sound(@plan)
@@ -25,11 +35,11 @@ pub fn Sketch.new(name: Str, plan: Plan) -> Sketch fails Flaw {
   Sketch { name, plan }
 }
 
-pub fn Sketch.apply(edit self, change: Change) fails Flaw {
+pub fn Sketch.apply(edit self, change: Change) fails Refusal {
   claim if fails { self == old self } else { @name == old @name }
 
   (plan, chosen) = proposal(@plan, @chosen, change)
-  if flaw_in(plan) is some(flaw) { fail flaw }
+  if flaw_in(plan) is some(flaw) { fail Refusal.unsound(flaw) }
   @plan = plan
   @chosen = chosen
 }
@@ -39,7 +49,8 @@ pub fn Sketch.apply(edit self, change: Change) fails Flaw {
 fn proposal(take plan: Plan, chosen: Piece, change: Change) -> (Plan, Piece) {
   match change {
     // A boulder's corners are worked out from its place, which could overflow.
-    :move(to) if chosen is :boulder(_) and not is_in_bounds(to) => fail Flaw.rock_outside
+    :move(to) if chosen is :boulder(_) and not is_in_bounds(to) =>
+      fail Refusal.unsound(:rock_outside)
     :move(to) => plan = chosen.moved(plan, to)
     :set_patch((x, y), radius, richness) => if chosen is :patch(index) {
       plan.patches[index] = Patch { x, y, radius, richness: units(richness) }
@@ -66,7 +77,7 @@ fn proposal(take plan: Plan, chosen: Piece, change: Change) -> (Plan, Piece) {
   (plan, chosen)
 }
 
-fn units(richness: Int) -> Size { Size.of(richness) else fail Flaw.richness }
+fn units(richness: Int) -> Size { Size.of(richness) else fail Refusal.unsound(:richness) }
 
 fn without(take plan: Plan, chosen: Piece) -> (Plan, Piece) {
   var next = Piece.lamp
@@ -133,7 +144,7 @@ fn with_boulder(plan: Plan) -> (Plan, Piece) {
     }
   }
 
-  fail Flaw.no_room
+  fail Refusal.no_room_for_boulder
 }
 
 fn is_open_water(cave: Cave, at: Point, margin: Int) -> Bool {

@@ -51,9 +51,9 @@ test "things can be added up to their limits, and removed again" {
     added.push(sketch.chosen)
   }
 
-  var refusal: Flaw? = none
+  var refusal: Refusal? = none
   sketch.apply(change) catch it { refusal = it }
-  expect refusal == flaw
+  expect refusal == Refusal.unsound(flaw)
   for piece in added.reversed() {
     sketch.chosen = piece
     sketch.apply(:remove)
@@ -76,7 +76,7 @@ test "a cramped cave takes small boulders, until it has no open water" {
 
   // There's a nook on each side of the lamp.
   for _ in 0..2 { sketch.apply(:add_boulder) }
-  expect sketch.apply(:add_boulder) fails Flaw.no_room
+  expect sketch.apply(:add_boulder) fails Refusal.no_room_for_boulder
 }
 
 test "no change makes the workshop panic, or chooses a piece that isn't there" (

@@ -32,7 +32,7 @@ pub view Stage() {
         aria-label="The cave, with {play.round.grove.beams.size.with_noun("beam")}"
         on.mount={await animate(element)}
       ></canvas>
-      if play.open is :original(0) and play.round.shots.is_empty() {
+      if play.open is :built_in(0) and play.round.shots.is_empty() {
         <Captions cave={play.round.grove.cave}/>
       }
     </div>

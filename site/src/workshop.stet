@@ -3,7 +3,7 @@ import extra/undo
 import widgets/dialog
 import ./carving { Carving, name_from }
 import ./caves { Level, levels }
-import ./collection
+import ./collection { EditedCave }
 import ./entries { Entries }
 import ./listing { Listing }
 import ./piece { Piece }
@@ -12,8 +12,8 @@ import ./sketch { Change, Sketch }
 
 pub var is_open = false
 
-// The id of the cave that's being edited, and how it was at the start. A copy has none.
-pub var original: (Text, Carving)? = none
+// It's none while a copy is being carved.
+var edited: EditedCave? = none
 
 pub var sketch = sketch_of(levels[0])
 pub var entries = Entries(@sketch)
@@ -32,10 +32,10 @@ live has_entries = @entries != Entries(@sketch)
 pub live has_edits = @is_open and (@history.can_undo() or @has_entries)
 
 // What Save would lose. It counts numbers that are only typed so far, since Save applies them.
-pub live warning: Str? = match @original {
-  some((id, _)) if not collection.has_cave(id) =>
+pub live warning: Str? = match @edited {
+  some(cave) if not collection.has_cave(cave.id) =>
     "This cave has been deleted. Saving makes a new draft of it."
-  some((_, before)) if before.plan != @sketch.plan or @has_entries =>
+  some(cave) if cave.before.plan != @sketch.plan or @has_entries =>
     "Saving a changed layout makes this cave a draft again, with no par, beams or best score."
   else => none
 }
@@ -47,14 +47,14 @@ fn sketch_of(level: Level) -> Sketch {
 pub fn carve_copy() { begin(play.level, none) }
 
 pub fn edit_cave(id: Str, carving: Carving) {
-  begin(Listing.carved(id, carving).level(), (id, carving))
+  begin(Listing.carved(id, carving).level(), EditedCave { id, before: carving })
 }
 
-fn begin(take level: Level, take original: (Text, Carving)?) {
+fn begin(take level: Level, take edited: EditedCave?) {
   // A seed that's still in flight may be a winning one.
   play.skip_ahead()
   @is_open = true
-  @original = original
+  @edited = edited
   @sketch = sketch_of(level)
   @history.clear()
   @refusal = none
@@ -74,7 +74,7 @@ pub fn refuse(sentence: Str) {
 
 fn attempt(change: Change) {
   before = copy @sketch
-  @sketch.apply(change) catch flaw { return refuse(flaw.sentence) }
+  @sketch.apply(change) catch why { return refuse(why.sentence()) }
   if @sketch.plan != before.plan { @history.record(before) }
 }
 
@@ -133,7 +133,7 @@ pub fn undo_edit() {
 pub fn save() {
   if not apply_entries() { return }
   name = name_from(@sketch.name) else return refuse("A name must have 1 to 30 characters.")
-  collection.keep_cave(Carving.draft(name, @sketch.plan) else panic("a sketch is sound"), @original)
+  collection.keep_cave(Carving.draft(name, @sketch.plan) else panic("a sketch is sound"), @edited)
   @is_open = false
 }
 
