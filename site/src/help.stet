@@ -1,17 +1,10 @@
-import icons { Icon }
-import widgets/dialog
 import widgets/shortcuts
 import ./keys
 import ./round { seeds_in_pouch }
+import ./titled_dialog { TitledDialog }
 
 pub view Help(on.close) {
-  <dialog.Dialog class="help" aria-label="How to play" on.close={on.close()}>
-    <div class="row">
-      <h2>"How to play"</h2>
-      <button class="ghost icon end" aria-label="Close" on.click={on.close()}>
-        <Icon name={icons.x}/>
-      </button>
-    </div>
+  <TitledDialog class="help" aria-label="How to play" heading="How to play" on.close={on.close()}>
     <p>"Light every alcove with as few of your {seeds_in_pouch} seeds as you can."</p>
     <ol>
       <li>
@@ -45,5 +38,5 @@ pub view Help(on.close) {
       <summary>"Keys"</summary>
       <shortcuts.Sheet commands={keys.commands}/>
     </details>
-  </dialog.Dialog>
+  </TitledDialog>
 }

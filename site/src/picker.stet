@@ -12,20 +12,20 @@ import ./point { Point }
 import ./progress { most_stars, stars }
 import ./saves
 import ./sharing
+import ./titled_dialog { TitledDialog }
 import ./vector { Vector }
 import ./workshop
 
 pub view Picker(on.close) {
   live earned = listing.built_in_caves().sum(cave => stars_in(cave))
 
-  <dialog.Dialog class="picker" aria-label="Caves" on.close={on.close()}>
-    <div class="row">
-      <h2>"Caves"</h2>
-      <p class="muted">"{@earned} of {levels.size * most_stars} stars"</p>
-      <button class="ghost icon end" aria-label="Close" on.click={on.close()}>
-        <Icon name={icons.x}/>
-      </button>
-    </div>
+  <TitledDialog
+    class="picker"
+    aria-label="Caves"
+    heading="Caves"
+    note="{@earned} of {levels.size * most_stars} stars"
+    on.close={on.close()}
+  >
     <ul>
       for cave in listing.built_in_caves() key cave.label() {
         <li><Card cave={cave} on.enter={on.close()}/></li>
@@ -57,7 +57,7 @@ pub view Picker(on.close) {
         }
       </ul>
     }
-  </dialog.Dialog>
+  </TitledDialog>
 }
 
 view Card(cave: Listing, on.enter) {

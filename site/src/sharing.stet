@@ -1,12 +1,11 @@
 // Sending a cave as a link, and opening the link that the page was given.
 import browser
-import icons { Icon }
 import router
-import widgets/dialog
 import ./carving { Carving }
 import ./collection
 import ./link
 import ./play
+import ./titled_dialog { TitledDialog }
 import ./workshop
 
 // `outcome` says whether it was copied, once that's known.
@@ -31,16 +30,15 @@ pub action share(carving: Carving) {
 
 pub view SharedLink() {
   if @shared is some(it) {
-    <dialog.Dialog class="share" aria-label="Share" on.close={@shared = none}>
-      <div class="row">
-        <h2>"Share {it.name}"</h2>
-        <button class="ghost icon end" aria-label="Close" on.click={@shared = none}>
-          <Icon name={icons.x}/>
-        </button>
-      </div>
+    <TitledDialog
+      class="share"
+      aria-label="Share"
+      heading="Share {it.name}"
+      on.close={@shared = none}
+    >
       <label>"Link" <input readonly value={it.address}/></label>
       <p role="status">{it.outcome}</p>
-    </dialog.Dialog>
+    </TitledDialog>
   }
 }
 
