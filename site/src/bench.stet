@@ -5,11 +5,10 @@ import ./flaw { flaw_in }
 import ./glow { Glow }
 import ./light { shine }
 import ./paint/scene { Scene }
-import ./picker { svg_points }
+import ./paint/svg { svg_points }
 import ./piece { piece_at, pieces }
-import ./plan { Plan }
+import ./plan
 import ./round { Round }
-import ./stage { sharp_scale }
 import ./vector { Vector }
 import ./workshop
 
@@ -116,17 +115,20 @@ fn in_cm(event: PointerEvent, pixels: F64) -> Int {
 }
 
 fn paint(canvas: HTMLCanvasElement) {
-  var painted: (Plan, F64, Scene)? = none
+  var scene = new_scene(canvas), painted = copy workshop.sketch.plan
   loop {
     _ = await Window.next_frame()
-    (layout, scale) = (copy workshop.sketch.plan, sharp_scale(canvas))
-    if edit painted is some((old_layout, old_scale, old_scene)) {
-      if old_layout == layout and old_scale == scale and not old_scene.needs_remaking() { continue }
+    if scene.needs_remaking() or painted != workshop.sketch.plan {
+      scene = new_scene(canvas)
+      painted = workshop.sketch.plan
     }
-
-    round = Round(layout)
-    var scene = Scene(canvas, scale, round.grove.cave, layout.is_mirrored)
-    scene.draw(round, Glow {}.after(shine(round.grove), 0.0), 0.0)
-    painted = (layout, scale, scene)
   }
+}
+
+// Nothing moves in the workshop, so a scene is drawn just once.
+fn new_scene(canvas: HTMLCanvasElement) -> Scene {
+  round = Round(workshop.sketch.plan)
+  var scene = Scene(canvas, round.grove.cave, workshop.sketch.plan.is_mirrored)
+  scene.draw(round, Glow {}.after(shine(round.grove), 0.0), 0.0)
+  scene
 }

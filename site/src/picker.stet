@@ -6,9 +6,9 @@ import ./cave { Cave }
 import ./caves { levels }
 import ./collection
 import ./listing { Listing }
+import ./paint/svg { svg_points }
 import ./plan
 import ./play
-import ./point { Point }
 import ./progress { most_stars, stars }
 import ./saves
 import ./sharing
@@ -158,8 +158,4 @@ view Chart(cave: Cave, is_lit: Bool) {
       r="34"
     />
   </svg>
-}
-
-pub fn svg_points(outline: [Point]) -> Text {
-  outline.map(Vector.at).map(place => "{place.x},{place.y}").join(" ")
 }

@@ -116,8 +116,7 @@ task cancel_on_blur {
 fn place_of(event: PointerEvent) -> Vector { Vector { x: event.client_x, y: event.client_y } }
 
 fn animate(canvas: HTMLCanvasElement) {
-  var scale = sharp_scale(canvas)
-  var scene = Scene(canvas, scale, play.round.grove.cave, play.level.plan.is_mirrored)
+  var scene = new_scene(canvas)
   var glow = Glow {}, last_frame = 0.0
   loop {
     now = (await Window.next_frame()) / 1000.0
@@ -126,11 +125,7 @@ fn animate(canvas: HTMLCanvasElement) {
 
     // For someone who has asked for less motion, nothing drifts or twinkles.
     time = if Window.matches_media("(prefers-reduced-motion: reduce)") { 0.0 } else { now }
-    if sharp_scale(canvas) != scale or scene.needs_remaking() {
-      scale = sharp_scale(canvas)
-      scene = Scene(canvas, scale, play.round.grove.cave, play.level.plan.is_mirrored)
-    }
-
+    if scene.needs_remaking() { scene = new_scene(canvas) }
     scene.draw(play.round, glow, time)
 
     // Letting go of a slack pull shoots nothing, so it shows no path.
@@ -140,8 +135,6 @@ fn animate(canvas: HTMLCanvasElement) {
   }
 }
 
-// Pixels to the centimeter. It goes in steps, so that resizing the window seldom repaints the rock.
-pub fn sharp_scale(canvas: HTMLCanvasElement) -> F64 {
-  exact = F64(canvas.client_width) * window.device_pixel_ratio / F64(plan.width)
-  ((exact * 4.0).ceil() / 4.0).clamp(0.5, 2.0)
+fn new_scene(canvas: HTMLCanvasElement) -> Scene {
+  Scene(canvas, play.round.grove.cave, play.level.plan.is_mirrored)
 }

@@ -21,6 +21,7 @@ const firelight = Color { r: 186.0, g: 128.0, b: 66.0 }
 
 pub type Scene {
   pen: Pen,
+  scale: F64,
   depths: Layer,
   haze: water.Haze,
   // The depths with the haze over them, and the mineral that it shows.
@@ -32,10 +33,12 @@ pub type Scene {
   was_lost: Bool = false,
 }
 
-// `scale` is in pixels to the centimeter. A mirrored scene shows all that it's given turned round.
-pub fn Scene.new(canvas: HTMLCanvasElement, scale: F64, cave: Cave, is_mirrored: Bool) -> Scene {
+// A scene is given everything as played, and a mirrored one turns that round to show it.
+pub fn Scene.new(canvas: HTMLCanvasElement, cave: Cave, is_mirrored: Bool) -> Scene {
+  scale = sharp_scale(canvas)
   scene = Scene {
     pen: fit(canvas, scale),
+    scale,
     depths: Layer(0.5),
     haze: water.Haze(),
     backdrop: Layer(0.5),
@@ -50,9 +53,16 @@ pub fn Scene.new(canvas: HTMLCanvasElement, scale: F64, cave: Cave, is_mirrored:
   scene
 }
 
-// Whether the browser has lost any of its canvases, and can draw again. Ask at every frame, since
-// each canvas goes and comes back in its own time.
+// Pixels to the centimeter. It goes in steps, so that resizing the window seldom repaints the rock.
+fn sharp_scale(canvas: HTMLCanvasElement) -> F64 {
+  exact = F64(canvas.client_width) * window.device_pixel_ratio / F64(plan.width)
+  ((exact * 4.0).ceil() / 4.0).clamp(0.5, 2.0)
+}
+
+// Whether it needs another scale, or the browser has lost any of its canvases and can draw again.
+// Ask at every frame, since each canvas goes and comes back in its own time.
 pub fn Scene.needs_remaking(edit self) -> Bool {
+  if sharp_scale(@pen.canvas) != @scale { return true }
   if is_lost(@pen) {
     @was_lost = true
     return false
