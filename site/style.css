@@ -1,9 +1,15 @@
 @import "stet/look";
 
+/* This is --amber. The palette is worked out as the site is built, so it can't use a variable. */
 @palette { color: #ffb858; gray: cool }
 
 :root {
   --night: #080a0f;
+  --night-veil: rgb(8 10 15 / 0.7);
+  --amber: #ffb858; /* The lamp, and stars */
+  --cream: #ffe2b0; /* Headings */
+  --mist: #dfe7ee; /* The line under the cave */
+  --violet: #c4aaff; /* The sling's sliders, and the workshop's handles */
   --font-heading: "Iowan Old Style", "Palatino Linotype", Palatino, Georgia, "Liberation Serif", serif;
   color-scheme: dark;
 }
@@ -43,20 +49,22 @@ canvas { display: block; width: 100%; aspect-ratio: 16 / 10 }
   max-width: 72%;
   padding: 0.15em 0.7em;
   border-radius: 1em;
-  background: rgb(8 10 15 / 0.7);
+  background: var(--night-veil);
   font: italic clamp(0.75rem, 1.3cqw, 1.05rem) var(--font-heading);
 }
 
 .pulling .caption { opacity: 0.3 }
 .turn-phone { display: none; color: var(--muted-foreground) }
 
-header {
+header, footer {
   display: grid;
   grid-template-columns: 1fr auto 1fr;
   align-items: center;
   gap: 0.5rem 1rem;
-  padding: 0.75rem 1.25rem 0;
 }
+
+header { padding: 0.75rem 1.25rem 0 }
+footer { padding: 0 1.25rem 0.9rem }
 
 h1, .tally dt, .aiming label {
   color: var(--muted-foreground);
@@ -68,28 +76,17 @@ h1, .tally dt, .aiming label {
 /* A name may be one long word. */
 h2, .picker b { overflow-wrap: anywhere }
 
-hgroup h2 {
-  margin: 0;
-  color: #ffe2b0;
-  font: 1.6rem/1.2 var(--font-heading);
-}
+hgroup h2, dialog h2, .workshop h2 { color: var(--cream); font: 1.6rem/1.2 var(--font-heading) }
+hgroup h2 { margin: 0 }
 
 .tally { display: flex; gap: 1rem; margin: 0; text-align: center }
 .tally div { min-width: 5.5rem }
 .tally dd { margin: 0; font: 1.4rem/1.3 var(--font-heading); font-variant-numeric: lining-nums tabular-nums }
 
-footer {
-  display: grid;
-  grid-template-columns: 1fr auto 1fr;
-  align-items: center;
-  gap: 0.5rem 1rem;
-  padding: 0 1.25rem 0.9rem;
-}
-
 footer [role="status"] {
   grid-column: 1 / -1;
   margin: 0;
-  color: #dfe7ee;
+  color: var(--mist);
   font: 1.15rem/1.3 var(--font-heading);
   text-align: center;
 }
@@ -100,23 +97,22 @@ footer [role="status"] {
 .aiming label { width: 11rem; gap: 0 }
 .aiming span { display: flex; justify-content: space-between }
 .aiming b { color: var(--foreground); font-variant-numeric: tabular-nums }
-.aiming input { width: 100%; accent-color: #c4aaff }
+.aiming input { width: 100%; accent-color: var(--violet) }
 
 .menu { display: flex; justify-content: end; gap: 0.25rem }
 
-dialog h2, .workshop h2 { color: #ffe2b0; font: 1.6rem/1.2 var(--font-heading) }
 .help, .share { width: 34rem }
 .help ol { display: grid; gap: 0.6rem; padding-inline-start: 1.25rem; color: var(--muted-foreground) }
 .help b { color: var(--foreground) }
 
 .victory { display: flex; flex-wrap: wrap; align-items: center; justify-content: center; gap: 1rem; min-height: 2.75rem }
-.victory b { color: #ffe2b0; font: 1.3rem var(--font-heading); font-variant-numeric: lining-nums }
+.victory b { color: var(--cream); font: 1.3rem var(--font-heading); font-variant-numeric: lining-nums }
 .victory .stars { font-size: 1.6rem }
 
 .stars { display: inline-flex; gap: 0.1em; color: #59616e }
 .stars span { display: flex }
 .stars svg { width: 1em; height: 1em }
-.stars .earned { color: #ffb858 }
+.stars .earned { color: var(--amber) }
 .stars .earned svg { fill: currentColor }
 
 .picker { width: 58rem; max-width: calc(100vw - 1.5rem) }
@@ -131,7 +127,7 @@ dialog .row > * { margin-block: 0 }
 }
 
 .picker li { display: grid; grid-template: 1fr / minmax(0, 1fr); margin: 0 }
-.picker h3 { color: #ffe2b0; font: 1.25rem var(--font-heading) }
+.picker h3 { color: var(--cream); font: 1.25rem var(--font-heading) }
 .picker .own li > button { grid-template-rows: auto 1fr auto; align-items: start }
 .picker .actions { display: flex; flex-wrap: wrap }
 
@@ -148,14 +144,14 @@ dialog .row > * { margin-block: 0 }
   text-align: start;
 }
 
-.picker li > button:hover, .picker li > button[aria-current="true"] { border-color: #ffb858 }
+.picker li > button:hover, .picker li > button[aria-current="true"] { border-color: var(--amber) }
 .picker b { font: 1.05rem var(--font-heading) }
 .picker small { display: flex; align-items: center; justify-content: space-between; color: var(--muted-foreground) }
 
 .chart { width: 100%; height: auto; stroke: #66666e; stroke-width: 8 }
 .chart .water { fill: #0b3238 }
 .chart .boulder { fill: #24242a }
-.chart .lamp { fill: #ffb858; stroke: none }
+.chart .lamp { fill: var(--amber); stroke: none }
 .chart .alcove { fill: var(--night) }
 .chart.lit .water { fill: #1c5950 }
 .chart.lit .alcove { fill: #ffd9a0; stroke: none }
@@ -179,7 +175,7 @@ dialog .row > * { margin-block: 0 }
 #refusal {
   min-height: 2.6em;
   margin: 0.25rem 0.75rem;
-  color: #dfe7ee;
+  color: var(--mist);
   font: 1.05rem/1.3 var(--font-heading);
   text-align: center;
 }
@@ -194,7 +190,7 @@ dialog .row > * { margin-block: 0 }
 .bench .dragged { stroke: white; stroke-width: 2 }
 .bench .unsound { stroke: #ff6e6e }
 .bench .reach { stroke: rgb(150 245 215 / 0.5); stroke-dasharray: 4 5 }
-.bench .handle { stroke: #c4aaff; stroke-width: clamp(6px, 0.8vw, 10px); stroke-linecap: round }
+.bench .handle { stroke: var(--violet); stroke-width: clamp(6px, 0.8vw, 10px); stroke-linecap: round }
 .bench .chosen { stroke: #5ff0ff; stroke-width: clamp(12px, 1.4vw, 18px) }
 
 @media (orientation: landscape) and (width >= calc(280px + 21rem)) {
@@ -204,8 +200,12 @@ dialog .row > * { margin-block: 0 }
   .bench .picture { --width: min(100cqw, 160cqh) }
 }
 
-/* In a narrow window, the tally and the sliders each get a row. */
-@media (width < 56rem) {
+/* The game's small layouts follow. Where things go changes at a limit in rem, since a larger font
+   needs more room. Words shrink at a limit of their own, right after it. That counts each rem as
+   16px, or else choosing a larger font could cross it and make a word smaller. */
+
+/* In a narrow or a low window, the tally and the sliders each get a row. */
+@media (width < 56rem) or (height < 30rem) {
   header, footer { grid-template-columns: 1fr auto; padding-inline: 0.75rem }
   .tally { grid-area: 2 / 1 / auto / -1; justify-content: space-around; gap: 0 }
   .tally div { min-width: 0 }
@@ -214,9 +214,27 @@ dialog .row > * { margin-block: 0 }
   footer [role="status"] { display: grid; align-items: end; min-height: 3.9em }
 }
 
+@media (width < calc(56 * 16px)) {
+  footer [role="status"] { font-size: 1.05rem }
+}
+
+/* On a phone that's held upright, the header is packed closer. */
 @media (width < 30rem) {
   h1 { letter-spacing: 0.05em }
   .menu { gap: 0 }
+  @media (orientation: portrait) { .turn-phone { display: block } }
+}
+
+@media (width < calc(30 * 16px)) {
+  h1 { font-size: 0.6rem }
+  hgroup h2 { font-size: 1.35rem }
+  .victory .stars { font-size: 1.2rem }
+  .victory b { font-size: 1.1rem }
+}
+
+/* With no room under the cave, this would push it up over the tally. */
+@container (height < calc(100vw / 1.6 + 1.2rem)) {
+  .turn-phone { display: none }
 }
 
 /* A window is only this narrow beside a larger font. What shared a row may then need one each. */
@@ -235,46 +253,22 @@ dialog .row > * { margin-block: 0 }
   .picker ul { grid-template-columns: repeat(auto-fill, minmax(6.5rem, 1fr)) }
 }
 
-@media (width < 30rem) and (orientation: portrait) {
-  .turn-phone { display: block }
-}
-
-/* With no room under the cave, this would push it up over the tally. */
-@container (height < calc(100vw / 1.6 + 1.2rem)) {
-  .turn-phone { display: none }
-}
-
 /* On a phone that's held sideways, everything else moves into a column beside the cave, if there's
    room for both. A scroll bar's width comes out of the column. */
 @media (height < 30rem) and (orientation: landscape) and (width >= calc(280px + 17rem)) {
   main { grid-template: auto minmax(0, 1fr) / minmax(280px, 1fr) minmax(0, 17rem) }
   .stage { grid-area: 1 / 1 / 3 }
-  header, footer { grid-column: 2; grid-template-columns: 1fr auto; gap: 0.25rem 0; padding: 0.5rem 0.5rem 0.25rem 0 }
+  header, footer { grid-column: 2; gap: 0.25rem 0; padding: 0.5rem 0.5rem 0.25rem 0 }
   footer { grid-template-rows: 1fr }
   hgroup, .menu { grid-column: 1 / -1; text-align: center; justify-content: center }
-  .tally { grid-area: 2 / 1 / auto / -1; justify-content: space-around; gap: 0 }
-  .tally div { min-width: 0 }
   /* This may spread into the gaps beside it. If it needs more, the page scrolls. */
   footer [role="status"] { min-height: auto; margin-block: -0.25rem }
   footer button.ghost { padding-inline: 0.4rem }
-  .aiming, .victory { grid-area: 2 / 1 / auto / -1; gap: 0.5rem }
-  .aiming label { flex: 1; width: auto; letter-spacing: 0 }
+  .aiming, .victory { gap: 0.5rem }
+  .aiming label { letter-spacing: 0 }
 }
 
-/* Words are smaller in those three layouts. These limits are theirs at the usual font, but in
-   pixels, so that choosing a larger font never makes a word smaller. */
-@media (width < 896px) {
-  footer [role="status"] { font-size: 1.05rem }
-}
-
-@media (width < 480px) {
-  h1 { font-size: 0.6rem }
-  hgroup h2 { font-size: 1.35rem }
-  .victory .stars { font-size: 1.2rem }
-  .victory b { font-size: 1.1rem }
-}
-
-@media (height < 480px) and (orientation: landscape) and (width >= 552px) {
+@media (height < calc(30 * 16px)) and (orientation: landscape) and (width >= calc(280px + 17 * 16px)) {
   hgroup h2 { font-size: 1.2rem }
   .tally dd { font-size: 1.1rem }
   footer [role="status"], .victory .stars, .victory b { font-size: 0.9rem }
