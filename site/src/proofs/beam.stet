@@ -6,7 +6,7 @@ spec fn Stance.layer(self) -> Int { @heading.x * @heading.x + @heading.y * @head
 spec fn Stance.along(self) -> Int { @footing.x * @heading.x + @footing.y * @heading.y }
 spec fn Stance.across(self) -> Int { @footing.y * @heading.x - @footing.x * @heading.y }
 
-proof fn is_sound(stance: Stance) {
+proof fn stance_is_bounded(stance: Stance) {
   claim 255 * 255 <= stance.layer() <= 257 * 257
   claim stance.layer() <= stance.across() and stance.across() * 50 <= stance.layer() * 51
   claim stance.along().abs() + 3 * stance.across() <= 6 * stance.layer()
@@ -15,7 +15,7 @@ proof fn is_sound(stance: Stance) {
 proof fn is_convex(stance: Stance, build: Build) {
   claim are_convex(corners_of(stance, build))
 
-  is_sound(stance)
+  stance_is_bounded(stance)
   (layer, along, across) = (stance.layer(), stance.along(), stance.across())
   (length, left, right) = (3 * build.segments, build.left, build.right)
   c = corners_of(stance, build)
@@ -91,7 +91,7 @@ pub proof fn is_the_size_it_paid_for(beam: Beam) {
   spec twice_paid = 2 * 3 * beam.units() * grains_per_cm * grains_per_cm
   claim c.size == 5 and 6 * twice_paid <= 8 * twice_area <= 9 * twice_paid
 
-  is_sound(beam.stance)
+  stance_is_bounded(beam.stance)
   (layer, along, across) = (beam.stance.layer(), beam.stance.along(), beam.stance.across())
   (length, left, right) = (3 * beam.build.segments, beam.build.left, beam.build.right)
   prove twice_area

@@ -61,7 +61,7 @@ proof fn is_slender(beam: Beam, spot: Spot) {
 
   (stance, left, right) = (beam.stance, beam.build.left, beam.build.right)
   (root, heading, c) = (stance.root, stance.heading, corners_of(stance, beam.build))
-  is_sound(stance)
+  stance_is_bounded(stance)
   prove stance.aside(c[0]) == -left * stance.across()
     and stance.aside(c[4]) == right * stance.across()
   prove stance.aside(c[1]) == -left * stance.layer()
@@ -84,7 +84,7 @@ proof fn side_is_near(stance: Stance, middle: Point, exit: Spot, weights: Weight
   require stance.is_within_19_cm(middle.spot()) and stance.is_within_19_cm(exit)
   claim are_within(exit, middle.spot(), 46 * grains_per_cm)
 
-  is_sound(stance)
+  stance_is_bounded(stance)
   (scale, cm, layer) = (weights.first, weights.second, stance.layer())
   cancels(cm, 38 * scale, layer)
   prove cm * cm <= 38 * 38 * scale * scale
