@@ -80,11 +80,11 @@ stars. It's only tested that the page has recorded the score whenever it shows e
 that two tabs keep each other's beams and scores, and that a damaged save keeps what's sound in it.
 
 **A carved cave is sound.** It's proved that the workshop's cave, and every cave that's made,
-received or taken from a save, keeps the rules under "Sound caves" below, and that a
-refused edit changes nothing. There, a thing is "inside" an outline if it touches none of its faces
-and has a corner within it. It's only tested that an alcove's middle right on a face is refused,
-that no sound cave is, that each refusal has the right sentence, that each edit does what it says,
-and that the eight are sound.
+received or taken from a save, keeps the rules under "Sound caves" below, and that a refused edit
+changes nothing. There, a thing is "inside" an outline if it touches none of its faces and has a
+corner within it. It's only tested that an alcove's middle right on a face is refused, that no sound
+cave is, that each refusal has the right sentence, that each edit does what it says, and that the
+eight are sound.
 
 **A par can be met.** This is checked, by playing a carved cave's par shots through whenever they're
 set, received or taken from a save. It's proved that no carved cave has par shots which failed or
@@ -243,8 +243,8 @@ A cave is always sound. An edit that would break one of these rules is refused, 
 
 ### When the storage is full
 
-- A notice says so, until it's dismissed. The tab holds on to all that it couldn't save, and tries
-  again at each flick, Undo, Start over or opening of a cave.
+- A notice says so, unless one has already been dismissed. The tab holds on to all that it couldn't
+  save, and tries again at each flick, Undo, Start over or opening of a cave.
 - The browser asks before the page goes while a cave, an edit, a deletion or a par is unsaved. It
   doesn't ask for beams or scores alone. A phone may close a tab without asking.
 
@@ -258,7 +258,7 @@ A cave is always sound. An edit that would break one of these rules is refused, 
   replaces only the name, layout or beams that it changed. Of two scores or two pars, the better is
   kept.
 - A late name or layout brings back a cave that another tab has deleted, but a par alone doesn't.
-  The workshop says that its cave has been deleted, and Save then makes a new draft.
+  If that cave is open in the workshop, a warning says that it's gone, and Save makes a new draft.
 - A late deletion is dropped if another tab has since changed that cave.
 - Other tabs can't see an unsaved cave, so a link that's opened again in one of them adds it twice.
 
@@ -310,10 +310,25 @@ Take care with any change to the flight or the growth, since a save or a link ho
 beams. Such a change alters what people's saved shots grow, and may cost carved caves their pars and
 spoil the links that have been sent. The eight caves may then need new solutions too.
 
+| Part | Files |
+|-|-|
+| Exact geometry | point, shape, and spot, which only claims use |
+| The rules | mineral, beam, grove, light, aim, flight, round, and lemmas in proofs/ |
+| The caves | plan, cave, caves, listing |
+| Carved caves | flaw, carving, link, and for editing them piece, sketch, entries |
+| What's saved | progress, flicks, shelf |
+| Storage | saves, and for saving late keeper and merge |
+| The game | play, with cues, sound, glow and words |
+| The list and the workshop | collection, workshop |
+| The views | app, stage, panel, picker, help, keys, toolbox, bench, sharing, titled_dialog |
+| The drawing | paint/ |
+
+### As shown, and as played
+
 In a mirror image, each place and aim is either *as shown* or *as played*, which is the other way
 round. A plan, the workshop, the list's maps and the sling's controls are as shown. A round, the
-check of a cave's shape, and all par shots and saved shots are as played. These are the only places
-that look at whether a plan is mirrored:
+check of a cave's shape, and all par shots and saved shots are as played. `Plan.mirrored` makes a
+mirror image, and only these places treat one differently:
 
 - `Plan.as_played` and `Cave.as_played` turn a layout round for the rules. `Cave.as_shown` doesn't.
 - `Aim.shown_to_played` and `Aim.played_to_shown` turn an aim round.
@@ -321,16 +336,26 @@ that look at whether a plan is mirrored:
 - `Piece.place` rounds a boulder's middle the other way, so that it mirrors the original's.
 - A link marks a mirror image with `m.` at its start.
 
-| | |
+### The tests
+
+The tests of x.stet are beside it, in x.tests. These other files try the whole page, by subject.
+
+| File | What it tries |
 |-|-|
-| Exact geometry | point, shape, and spot, which only claims use |
-| The rules | mineral, beam, grove, light, aim, flight, round, progress, and lemmas in proofs/ |
-| The caves | plan, cave, caves, listing |
-| Carved caves | flaw, carving, shelf, link, and for editing them piece, sketch, entries |
-| Saving late | keeper, merge |
-| The state | play, with cues, sound, glow and words, and workshop |
-| The views | app, stage, panel, picker, help, keys, toolbox, bench, sharing |
-| The drawing | paint/ |
+| scores.tests | When a win is scored, and the victory bar |
+| start_over.tests | Start over, and the Undo that follows it |
+| saving.tests | Reloads, and damaged saves |
+| tabs.tests | Two tabs that play one game |
+| full_storage.tests | Saving late, in one tab or two |
+| leaving.tests | When the browser asks before the page goes |
+| mirror.tests | Mirror images |
+| window.tests | Small windows |
+
+Four files hold no tests, but only what the tests share. player.tests has a player's moves, the
+usual aims and the storage keys. samples.tests has caves and played rounds. model.tests is the plain
+model of the rules, and referee.tests holds a whole game against it.
+
+### Stet's own parts
 
 The page uses Stet's look, icons, dialog, tooltips, shortcuts and extra/undo. It leaves
 extra/gestures, which is for panning and zooming and would treat a second finger as a pinch, and
